@@ -1,0 +1,38 @@
+// How a text is split into words. The page explains the same rules in method.stet.
+import unicode
+
+const soft_hyphen = "\u{ad}"
+
+// `start` and `end` are byte offsets in the text. Words with the same `form` are the same word.
+pub data Word { start: Size, end: Size, form: Text }
+
+// These hold a word together when there's a letter on each side: the two apostrophes, the soft
+// hyphen that comes with text from a PDF, and the invisible joiners of Persian and Hindi.
+fn is_joiner(c: Char) -> Bool { c is '\'' | '’' | '\u{ad}' | '\u{200c}' | '\u{200d}' }
+
+// The spelling by which a word is searched, sorted and grouped. Accents count, and case doesn't.
+pub fn form_of(spelling: Str) -> Text {
+  unicode.lower(unicode.nfkc(spelling.replace("’", "'").replace(soft_hyphen, "")))
+}
+
+// Returns the text between two offsets, each of which is the edge of a word or of the text.
+pub fn between(text: Str, start: Int, end: Int) -> Str {
+  text.slice(start, end) else panic("a word's edge is inside a character")
+}
+
+pub fn split(text: Str) -> List<Word> {
+  var spans = List<(Size, Size)>()
+  var is_in_word = false, follows_joiner = false
+  for (at, c) in unicode.char_indices(text) {
+    // A combining mark, such as an accent, can go on with a word but can't begin one.
+    if unicode.is_word_char(c) and (is_in_word or unicode.mark_category(c) is none) {
+      if not is_in_word and not follows_joiner { spans.push((at, at)) }
+      spans[spans.size - 1].1 = at + c.utf8_size()
+      (is_in_word, follows_joiner) = (true, false)
+    } else {
+      (is_in_word, follows_joiner) = (false, is_in_word and is_joiner(c))
+    }
+  }
+
+  spans.map(((start, end)) => Word { start, end, form: form_of(between(text, start, end)) })
+}
