@@ -1,0 +1,91 @@
+// The second look: how often a group occurs in the whole collection, and how often it occurs once
+// the text that gave it the most is left out.
+
+// With fewer hits than this, it's no surprise if one text has most of them.
+pub const min_hits_to_judge = 5
+
+// A group's hits in some stretch of text, and the number of words in that stretch.
+pub data Rate { hits: Size, words: Size }
+
+// `spread` has a rate for each text, and `biggest` is the position of the one that's left out.
+pub data SecondLook { spread: List<Rate>, biggest: Size, whole: Rate, without: Rate }
+
+pub type Verdict =
+  | nothing_to_compare  // There's no other text.
+  | too_few
+  | shared  // No text has more than half of the hits.
+  | leans   // One has, but at least half of the rate is left without it.
+  | one_text
+
+pub fn second_look(take spread: List<Rate>) -> SecondLook {
+  require spread.size > 0
+  claim result.spread == spread and result.biggest < spread.size
+  claim result.whole.hits == spread.sum(text => text.hits)
+  claim result.whole.words == spread.sum(text => text.words)
+
+  // The text that's left out has the most hits, and is the shortest of those that do.
+  claim every text in spread {
+    left_out = spread[result.biggest]
+    text.hits < left_out.hits or (text.hits == left_out.hits and text.words >= left_out.words)
+  }
+
+  // The second rate is that of a collection which never had that text, in hits and in words.
+  claim result.without.hits == spread.without(result.biggest).sum(text => text.hits)
+  claim result.without.words == spread.without(result.biggest).sum(text => text.words)
+
+  biggest = biggest_contributor(spread)
+  whole = Rate { hits: spread.sum(text => text.hits), words: spread.sum(text => text.words) }
+  left_out = spread[biggest]
+  without = Rate { hits: whole.hits - left_out.hits, words: whole.words - left_out.words }
+  SecondLook { spread, biggest, whole, without }
+}
+
+// In a tie, leaving out the shorter text gives the lower rate, which is the harder test.
+fn biggest_contributor(spread: [Rate]) -> Size {
+  spread.find_max_by(text => (text.hits, -text.words)) else panic("there are no texts")
+}
+
+pub fn verdict(whole: Rate, without: Rate) -> Verdict {
+  require without.hits <= whole.hits and without.words <= whole.words
+  spec is_judged = without.words > 0 and whole.hits >= 5
+  spec has_majority = 2 * (whole.hits - without.hits) > whole.hits
+
+  // A group that has most of its hits in one text never goes unmarked, and no other is marked.
+  claim (result is :leans | :one_text) == (is_judged and has_majority)
+
+  // The strongest warning is for a rate that falls by more than half, and not for a long text.
+  claim (result is :one_text)
+    == (is_judged and 2 * without.hits * whole.words < whole.hits * without.words)
+
+  if without.words == 0 { return :nothing_to_compare }
+  if whole.hits < min_hits_to_judge { return :too_few }
+  if 2 * without.hits >= whole.hits { return :shared }
+  is_halved = 2 * i128(without.hits) * whole.words < i128(whole.hits) * without.words
+  if is_halved { :one_text } else { :leans }
+}
+
+pub fn SecondLook.verdict(self) -> Verdict { verdict(@whole, @without) }
+
+pub fn SecondLook.biggest_hits(self) -> Size { @spread[@biggest].hits }
+
+pub fn SecondLook.texts_with_hits(self) -> Int { @spread.count(text => text.hits > 0) }
+
+// There's no rate where there are no words, which isn't the same as a rate of zero.
+pub fn Rate.per_thousand(self) -> F64? {
+  claim (result is none) == (@words == 0)
+
+  if @words == 0 { return none }
+  F64(@hits) * 1000.0 / F64(@words)
+}
+
+// A small rate gets more than two decimals, so that a rare word never seems to be absent.
+pub fn Rate.figure(self) -> Text {
+  rate = @per_thousand() else return "—"
+  var decimals = 2, digits = rate * 100.0
+  while 0.0 < digits < 10.0 {
+    decimals += 1
+    digits *= 10.0
+  }
+
+  rate.to_fixed(decimals)
+}
