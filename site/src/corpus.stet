@@ -1,0 +1,48 @@
+// The texts that are searched, and how one occurrence of a word is named.
+import ./words { Word }
+
+// A text's `body` never changes and its `id` is never used again. So an occurrence is named for
+// good by that id and its offset, whatever is searched for and whichever other texts there are.
+pub data Source { id: Text, title: Text, body: Text }
+
+pub data Indexed { source: Source, words: List<Word> }
+
+// Texts can be long, so they're shared and not copied.
+pub type Corpus = List<Frozen<Indexed>>
+
+// A word as it's written, with what comes before and after it.
+pub data Passage { before: Text, word: Text, after: Text }
+
+pub fn index(take source: Source) -> Frozen<Indexed> {
+  found = words.split(source.body)
+  Frozen.of(Indexed { source, words: found })
+}
+
+pub fn occurrence_id(source_id: Str, start: Size) -> Text { "{start}@{source_id}" }
+
+pub fn source_id_of(occurrence: Str) -> Str? { occurrence.cut('@').1 }
+
+pub proof fn occurrences_never_share_an_id(a: Str, a_start: Size, b: Str, b_start: Size) {
+  claim source_id_of(occurrence_id(a, a_start)) == a
+  claim (occurrence_id(a, a_start) == occurrence_id(b, b_start)) == (a == b and a_start == b_start)
+}
+
+// Returns the word at `position`, with up to `reach` words of its own text on each side.
+pub fn Indexed.passage(self, position: Size, reach: Size) -> Passage {
+  require position < @words.size
+
+  word = @words[position]
+  Passage {
+    before: words.between(@source.body, @start_of(position - reach), word.start),
+    word: words.between(@source.body, word.start, word.end),
+    after: words.between(@source.body, word.end, @end_of(position + reach)),
+  }
+}
+
+// Before the first word, this is the start of the text.
+pub fn Indexed.start_of(self, position: Int) -> Size { @words.get(position)?.start else 0 }
+
+// After the last word, this is the end of the text.
+pub fn Indexed.end_of(self, position: Int) -> Size {
+  @words.get(position)?.end else @source.body.size
+}
