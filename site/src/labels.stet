@@ -1,0 +1,80 @@
+// The senses and notes that have been given to occurrences, and how to take a change back.
+import extra/undo
+
+pub data Label { sense: Text = "", note: Text = "" }
+
+// The keys are occurrences' ids. Nothing here knows of rows, so no sort or search can move a label.
+pub type Labels = Map<Text, Label>
+
+// `change` says what made this version, for Undo to name.
+data Version { labels: Labels, change: Text }
+
+pub type Notebook { current: Version, history: undo.History<Version> }
+  claim @history.max_steps > 0
+
+const max_undo_steps = 200
+
+pub fn label_of(labels: Labels, occurrence: Str) -> Label { labels.get(occurrence) else Label {} }
+
+fn put(edit labels: Labels, occurrence: Str, take label: Label) {
+  if label == Label {} { labels.swap_remove(occurrence) } else { labels[occurrence] = label }
+}
+
+pub fn Notebook.new(take labels: Labels) -> Notebook {
+  Notebook {
+    current: Version { labels, change: "" },
+    history: undo.History<Version>.new(max_undo_steps),
+  }
+}
+
+pub fn Notebook.labels(self) -> read Labels { @current.labels }
+
+pub fn Notebook.get(self, occurrence: Str) -> Label { label_of(@current.labels, occurrence) }
+
+pub fn Notebook.last_change(self) -> Str { @current.change }
+
+pub fn Notebook.set(edit self, occurrence: Str, label: Label, change: Str) {
+  claim @get(occurrence) == label
+  claim every other: Text { other == occurrence or @get(other) == old @get(other) }
+
+  if @get(occurrence) == label { return }
+  @begin(change)
+  put(edit @current.labels, occurrence, label)
+}
+
+// Gives them all one sense, as a single step. Their notes stay as they are.
+pub fn Notebook.set_senses(edit self, occurrences: [Text], sense: Str, change: Str) {
+  claim every id: Text {
+    @get(id) == if occurrences.has(id) { Label { ..old @get(id), sense } } else { old @get(id) }
+  }
+
+  // Doing it a second time adds no step, or one Undo would seem to do nothing.
+  if occurrences.all(id => @get(id).sense == sense) { return }
+  @begin(change)
+  for id in occurrences {
+    label = Label { ..@get(id), sense }
+    put(edit @current.labels, id, label)
+  }
+}
+
+fn Notebook.begin(edit self, change: Str) {
+  @history.record(@current)
+  @current.change = change
+}
+
+pub fn Notebook.can_undo(self) -> Bool { @history.can_undo() }
+
+pub fn Notebook.can_redo(self) -> Bool { @history.can_redo() }
+
+pub fn Notebook.undo(edit self) { @history.undo(edit @current) }
+
+pub fn Notebook.redo(edit self) { @history.redo(edit @current) }
+
+// Nothing calls this. It states the rule about Undo, which takes two calls.
+pub fn label_and_undo(edit notebook: Notebook, occurrences: [Text], sense: Str, change: Str) {
+  require occurrences.any(id => notebook.get(id).sense != sense)
+  claim identical(notebook.labels(), old notebook.labels())
+
+  notebook.set_senses(occurrences, sense, change)
+  notebook.undo()
+}
