@@ -1,0 +1,32 @@
+// Eight invented texts, in which most uses of "light" are already labeled. A file's first line is
+// its title, and a label follows its word, as in "light[weight]" or "light[weight|a note]".
+//
+// People's saved labels point into these texts, so rename a file if you change its words.
+import ./corpus { Source }
+import ./labels { Label, Labels }
+
+const files: [(Str, Str)] = embed "samples/"
+
+pub const word = "light"
+pub const sources: List<Source> = files.map(((name, file)) => parse(name, file).source)
+
+pub const first_labels: Labels =
+  Map.of_pairs(files.flat_map(((name, file)) => parse(name, file).labels))
+
+data Sample { source: Source, labels: List<(Text, Label)> }
+
+pub fn has(id: Str) -> Bool { sources.any(source => source.id == id) }
+
+fn parse(name: Str, file: Str) -> Sample {
+  (title, some(marked)) = file.cut('\n') else panic("a sample has only a title")
+  var sample = Sample { source: Source { id: "sample-{name}", title, body: "" }, labels: [] }
+  for piece in marked.split(']') {
+    (plain, mark) = piece.cut('[')
+    sample.source.body.add(plain)
+    (sense, note) = (mark else continue).cut('|')
+    id = corpus.occurrence_id(sample.source.id, sample.source.body.size - word.size)
+    sample.labels.push((id, Label { sense, note: note else "" }))
+  }
+
+  sample
+}
