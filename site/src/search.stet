@@ -22,6 +22,11 @@ pub fn parse(typed: Str) -> Query fails QueryProblem {
   Query { patterns }
 }
 
+pub fn problem_with(typed: Str) -> QueryProblem? {
+  _ = parse(typed) catch problem { return problem }
+  none
+}
+
 fn parse_pattern(term: Str) -> List<Text> fails QueryProblem {
   // With a letter for each star, the term is split just as a text would be.
   [word] = words.split(term.replace("*", "x")) else fail QueryProblem.not_one_word(term)

@@ -1,0 +1,95 @@
+// One row of the concordance for each hit.
+import fields
+import ./corpus { Corpus, Indexed, Passage }
+import ./labels { Labels }
+import ./search { Hit }
+
+// The number of words that a row has on each side.
+pub const reach = 10
+
+// The words that rows can be sorted by. Each case's name is also that of a field of Row.
+pub table Neighbor | offset: Int | label: Str {
+  left3            | -3          | "third word before"
+  left2            | -2          | "second word before"
+  left1            | -1          | "word before"
+  form             | 0           | "word itself"
+  right1           | 1           | "word after"
+  right2           | 2           | "second word after"
+  right3           | 3           | "third word after"
+}
+
+// `id` is the occurrence's. A neighbor is "" if it would be outside the text.
+pub data Row {
+  id: Text,
+  hit: Hit,
+  source_id: Text,
+  title: Text,
+  line: Passage,
+  left3: Text,
+  left2: Text,
+  left1: Text,
+  form: Text,
+  right1: Text,
+  right2: Text,
+  right3: Text,
+  sense: Text = "",
+  note: Text = "",
+}
+
+pub Row is fields.Fields
+
+pub fn of_hit(texts: Corpus, hit: Hit) -> Row {
+  require hit.text < texts.size and hit.word < texts[hit.text].words.size
+
+  // A row's id comes from its place in its text, and from nothing about the search.
+  claim result.id
+    == corpus.occurrence_id(texts[hit.text].source.id, texts[hit.text].words[hit.word].start)
+  claim result.hit == hit
+
+  text = texts[hit.text]
+  line = text.passage(hit.word, reach)
+  Row {
+    id: corpus.occurrence_id(text.source.id, text.words[hit.word].start),
+    hit,
+    source_id: text.source.id,
+    title: text.source.title,
+    line: Passage {
+      before: on_one_line(line.before),
+      word: line.word,
+      after: on_one_line(line.after),
+    },
+    left3: form_at(text, hit.word - 3),
+    left2: form_at(text, hit.word - 2),
+    left1: form_at(text, hit.word - 1),
+    form: form_at(text, hit.word),
+    right1: form_at(text, hit.word + 1),
+    right2: form_at(text, hit.word + 2),
+    right3: form_at(text, hit.word + 3),
+  }
+}
+
+pub fn labeled(rows: [Row], all: Labels) -> List<Row> {
+  claim result.size == rows.size
+  claim every i, row in rows {
+    label = labels.label_of(all, row.id)
+    result[i] == Row { ..row, sense: label.sense, note: label.note }
+  }
+
+  rows.map(row => {
+    label = labels.label_of(all, row.id)
+    Row { ..row, sense: label.sense, note: label.note }
+  })
+}
+
+fn form_at(text: Indexed, position: Int) -> Text { text.words.get(position)?.form else "" }
+
+// Each run of spaces and line breaks becomes one space.
+pub fn on_one_line(text: Str) -> Text {
+  var line = "", follows_space = false
+  for c in text.chars {
+    if not c.is_space() { line.push_char(c) } else if not follows_space { line.push(' ') }
+    follows_space = c.is_space()
+  }
+
+  line
+}

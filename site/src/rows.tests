@@ -1,0 +1,18 @@
+import ./corpus { Source }
+import ./search
+
+fn rows_in(bodies: [Str]) -> List<Row> {
+  texts = bodies.map(body => corpus.index(Source { id: body, title: "", body }))
+  search.find(texts, search.parse("light")).map(hit => of_hit(texts, hit))
+}
+
+test "neighbors reach across punctuation, but never into another text" {
+  found = rows_in(["Zero one Two. Three, light", "LIGHT! Four five six seven"])
+  expect found.map(row => [row.left3, row.left2, row.left1].join("/")) == ["one/two/three", "//"]
+  expect found.map(row => [row.right1, row.right2, row.right3].join("/")) == ["//", "four/five/six"]
+}
+
+test "a line keeps the text's spelling, and loses its line breaks" {
+  expect rows_in(["A\r\n\r\nLight,\tthen"])[0].line
+    == Passage { before: "A ", word: "Light", after: ", then" }
+}

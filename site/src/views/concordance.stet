@@ -1,0 +1,30 @@
+// The table, or a sentence that says why there's nothing to put in it.
+import extra/data_table
+import ../desk
+import ../library
+import ./occurrence { Occurrence }
+
+pub view Concordance() {
+  match desk.problem {
+    some(:blank) => <Notice title="Type a word above">
+      "Each place where it occurs will get a row."
+    </Notice>
+    some(:not_one_word(term)) => <Notice title="“{term}” isn’t one word">
+      "Spaces and hyphens split words. Find one of them, and then filter the rows by the other. To find several words at once, put commas between them."
+    </Notice>
+    none if desk.all_rows.is_empty() => <Notice title="No “{desk.searched}” here">
+      "It isn’t among the {library.word_count.with_noun("word", "words")} of these texts. A star finds longer forms too, as in walk*."
+    </Notice>
+    none => <Lines/>
+  }
+}
+
+view Notice(title: Str, children: view()) {
+  <section class="notice" role="status"><h2>{title}</h2><p>children()</p></section>
+}
+
+view Lines() {
+  <data_table.Table table={desk.table} label="Concordance" cards={false} class="concordance">
+    view row(_index, row) { <Occurrence row={row.record}/> }
+  </data_table.Table>
+}

@@ -1,0 +1,17 @@
+.source { color: var(--muted-foreground); font-size: 0.75rem }
+
+.line {
+  display: grid;
+  grid-template-columns: minmax(0, 1fr) auto minmax(0, 1fr);
+  align-items: baseline;
+  color: var(--quiet-ink);
+  font: 1rem/1.75rem var(--serif);
+  white-space: pre;
+}
+
+/* Each side keeps the end that's next to the word, and fades away at the other. */
+.before, .after { display: flex; overflow: hidden }
+.before { justify-content: flex-end; mask-image: linear-gradient(to right, transparent, #000 3rem) }
+.after { mask-image: linear-gradient(to left, transparent, #000 3rem) }
+
+.keyword { padding: 0 0.3rem; color: var(--foreground); font: inherit; font-weight: 700 }
