@@ -11,12 +11,37 @@
   --margin: clamp(0.75rem, 2.5vw, 2.5rem);
   --background: light-dark(#fbf9f4, #1a1815);
   --quiet-ink: light-dark(#4f4a42, #c2bbae);
+  --sorted: light-dark(#1f5f86, #86bfe3);
   --wash: light-dark(#f2eee4, #26231f);
 }
 
-.page { display: flex; flex-direction: column; height: 100dvh; max-width: 110rem; margin: 0 auto }
+.page { display: flex; flex-direction: column; height: 100dvh; max-width: 88rem; margin: 0 auto }
 .page > main { display: flex; flex: 1; flex-direction: column; min-height: 0 }
 
 .notice { max-width: 30rem; margin: 16vh auto 0; padding: 0 1rem; text-align: center; overflow-wrap: anywhere }
 .notice h2 { margin-bottom: 0.5rem; font-size: 1.5rem; font-weight: 400 }
 .notice p { color: var(--muted-foreground) }
+
+/* The table is extra/data_table's, with its rules taken out. */
+.concordance {
+  --source-width: 11rem;
+  --sense-width: 7.5rem;
+  --note-width: clamp(7rem, 12vw, 16rem);
+  --lean: calc(var(--sense-width) + var(--note-width) - var(--source-width));
+  flex: 1;
+  min-height: 0;
+  margin: 0;
+  padding: 0 var(--margin);
+  scroll-padding: 3rem 0;
+}
+
+.concordance :is(th, td) { box-sizing: border-box; padding: 0 }
+.concordance td { height: 1.75rem; border: 0; box-shadow: none; vertical-align: middle }
+.concordance th:nth-last-child(4) { width: var(--source-width) }
+.concordance th:nth-last-child(2) { width: var(--sense-width); padding-left: 0.4rem }
+.concordance th:nth-last-child(1) { width: var(--note-width); padding-left: 0.4rem }
+
+/* Three things, of which the second is on the page's center line. The columns to the right of them
+   are wider than those to the left, so the first gets the difference. */
+.astride { display: grid; grid-template-columns: var(--lean) minmax(0, 1fr) auto minmax(0, 1fr) }
+.astride > :first-child { grid-column: span 2 }

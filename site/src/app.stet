@@ -1,4 +1,5 @@
 import site
+import widgets/tooltips
 import ./views/concordance { Concordance }
 import ./views/masthead { Masthead }
 
@@ -8,5 +9,6 @@ view Page() {
   <div class="page">
     <Masthead/>
     <main><Concordance/></main>
+    <tooltips.Tooltips/>
   </div>
 }

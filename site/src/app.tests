@@ -1,11 +1,11 @@
 import test_tabs { css, open_tab }
-import ./helpers { keywords, look_up }
+import ./helpers { keywords, find_word }
 
 with test_tabs
 
 test "a search gives a row for each occurrence, with its text and its context" {
   tab = open_tab("/")
-  look_up(tab, "Eels, terrier")
+  find_word(tab, "Eels, terrier")
   expect keywords(tab) == ["eels", "eels", "eels", "terrier"]
   expect tab.texts(css(".source")).last() == "The Wexcombe Courier"
   expect tab.texts(css(".line .before")).last()
@@ -16,10 +16,10 @@ test "a search gives a row for each occurrence, with its text and its context" {
 
 test "a search that finds nothing says why" {
   tab = open_tab("/")
-  look_up(tab, "zebra")
+  find_word(tab, "zebra")
   expect tab.is_visible("No “zebra” here") and tab.has_text(css(".notice"), "the 2,362 words")
-  look_up(tab, "inward light")
+  find_word(tab, "inward light")
   expect tab.is_visible("“inward light” isn’t one word")
-  look_up(tab, " ")
+  find_word(tab, " ")
   expect tab.is_visible("Type a word above") and keywords(tab) == []
 }

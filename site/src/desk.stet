@@ -1,30 +1,79 @@
-// What's laid out for reading: the search and its rows.
-import extra/data_table { column }
-import ./corpus
+// What's laid out for reading: the search, and the order and filters of its rows.
+import extra/data_table { Column, FilterOption, Sort, column }
+import ./corpus { Corpus }
 import ./labeling
 import ./library
-import ./rows { Row }
+import ./rows { Neighbor, Row }
 import ./samples
 import ./search
 
 pub var searched: Text = samples.word
+var arrangement = data_table.Query {}
 
 pub live problem = search.problem_with(@searched)
 live found = find(library.texts, @searched)
 pub live all_rows = rows.labeled(@found, labeling.notebook.labels())
 
-live columns = [
-  column("title", "Text"),
-  column("line.word", "Line", also_shows: ["line.before", "line.after"]),
-  column("sense", "Sense"),
-  column("note", "Note"),
-]
+// A sense that's ticked stays on offer when its last row is relabeled. Otherwise the table would
+// drop that filter, and show every row.
+live sense_choices =
+  sense_options(@all_rows.map(row => row.sense_tag) + @arrangement.filter_values("sense_tag"))
 
-pub live table = data_table.table(@all_rows, row => row.id, @columns, is_paged: false)
+live text_choices =
+  library.texts.map(text => FilterOption { value: text.source.id, label: text.source.title })
 
-fn find(texts: corpus.Corpus, typed: Str) -> List<Row> {
+live all_columns = columns(@sense_choices, @text_choices)
+
+pub live table = data_table.table(
+  @all_rows,
+  row => row.id,
+  @all_columns,
+  @arrangement,
+  is_paged: false,
+  on.query: @arrangement = value,
+)
+
+pub live is_filtered = @arrangement.is_filtered()
+pub live sorted_neighbor = Neighbor.from_name(@table.sort?.field else "")
+
+fn find(texts: Corpus, typed: Str) -> List<Row> {
   query = search.parse(typed) catch _ { return [] }
   search.find(texts, query).map(hit => rows.of_hit(texts, hit))
 }
 
-pub fn look_up(typed: Str) { @searched = typed.trim() }
+fn sense_options(tags: [Text]) -> List<FilterOption> {
+  Set.of(tags).keys().sorted().map(tag => {
+    sense = tag.trim_prefix(rows.tag_mark)
+    FilterOption { value: tag, label: if sense.is_empty() { "No sense yet" } else { sense } }
+  })
+}
+
+// The hidden columns are only there to be sorted or filtered by.
+fn columns(senses: [FilterOption], texts: [FilterOption]) -> List<Column> {
+  named: List<Column> = [
+    column("source_id", "Text", sortable: false, options: texts, searchable: false),
+    column("line.word", "Line", also_shows: ["line.before", "line.after"]),
+    column("sense", "Sense"),
+    column("sense_tag", "Sense", options: senses, hidden: true, searchable: false),
+    column("note", "Note"),
+  ]
+
+  named + Neighbor.all.map(it => column(it.name, it.label, hidden: true, searchable: false))
+}
+
+// The filters were chosen for the last word, and would hide this one's rows.
+pub fn look_up(typed: Str) {
+  @searched = typed.trim()
+  clear_filters()
+}
+
+pub fn clear_filters() { @arrangement = @arrangement.unfiltered() }
+
+// The first press sorts from A to Z, the second from Z to A, and the third goes back to text order.
+pub fn sort_by(neighbor: Neighbor) {
+  is_descending = @sorted_neighbor == neighbor
+  if is_descending and @table.sort?.is_descending == true { return sort_as_written() }
+  @table.sort_by_each(neighbor.with_tiebreaks().map(it => Sort { field: it.name, is_descending }))
+}
+
+pub fn sort_as_written() { @table.sort_by(none) }

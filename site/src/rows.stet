@@ -3,9 +3,13 @@ import fields
 import ./corpus { Corpus, Indexed, Passage }
 import ./labels { Labels }
 import ./search { Hit }
+import ./words
 
 // The number of words that a row has on each side.
 pub const reach = 10
+
+// The table can't filter for a blank, so it filters by a sense with this mark in front.
+pub const tag_mark = "#"
 
 // The words that rows can be sorted by. Each case's name is also that of a field of Row.
 pub table Neighbor | offset: Int | label: Str {
@@ -34,6 +38,7 @@ pub data Row {
   right3: Text,
   sense: Text = "",
   note: Text = "",
+  sense_tag: Text = tag_mark,
 }
 
 pub Row is fields.Fields
@@ -72,12 +77,13 @@ pub fn labeled(rows: [Row], all: Labels) -> List<Row> {
   claim result.size == rows.size
   claim every i, row in rows {
     label = labels.label_of(all, row.id)
-    result[i] == Row { ..row, sense: label.sense, note: label.note }
+    result[i]
+      == Row { ..row, sense: label.sense, note: label.note, sense_tag: "{tag_mark}{label.sense}" }
   }
 
   rows.map(row => {
     label = labels.label_of(all, row.id)
-    Row { ..row, sense: label.sense, note: label.note }
+    Row { ..row, sense: label.sense, note: label.note, sense_tag: "{tag_mark}{label.sense}" }
   })
 }
 
@@ -92,4 +98,26 @@ pub fn on_one_line(text: Str) -> Text {
   }
 
   line
+}
+
+// Rows that tie on this neighbor go by the others on its side, from the word outward.
+pub fn Neighbor.with_tiebreaks(self) -> List<Neighbor> {
+  side: List<Neighbor> = if @offset < 0 {
+    [:left1, :left2, :left3]
+  } else {
+    [:right1, :right2, :right3]
+  }
+
+  [self] + side.filter(other => other != self)
+}
+
+// Cuts one side of a line round the word that's `offset` words from the middle, if it has one.
+pub fn mark(side: Str, offset: Int) -> Passage? {
+  found = words.split(side)
+  word = try found.get(if offset < 0 { found.size + offset } else { offset - 1 })
+  Passage {
+    before: words.between(side, 0, word.start),
+    word: words.between(side, word.start, word.end),
+    after: words.between(side, word.end, side.size),
+  }
 }

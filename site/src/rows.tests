@@ -16,3 +16,8 @@ test "a line keeps the text's spelling, and loses its line breaks" {
   expect rows_in(["A\r\n\r\nLight,\tthen"])[0].line
     == Passage { before: "A ", word: "Light", after: ", then" }
 }
+
+expect mark("one two, three ", -2) == Passage { before: "one ", word: "two", after: ", three " }
+expect mark(". One two", 1) == Passage { before: ". ", word: "One", after: " two" }
+expect mark("one ", -2) is none and mark(".", 1) is none
+expect Neighbor.left2.with_tiebreaks() == [:left2, :left1, :left3]

@@ -2,7 +2,9 @@
 import extra/data_table
 import ../desk
 import ../library
+import ./column_heads { ColumnHead }
 import ./occurrence { Occurrence }
+import ./toolbar { Toolbar }
 
 pub view Concordance() {
   match desk.problem {
@@ -24,7 +26,9 @@ view Notice(title: Str, children: view()) {
 }
 
 view Lines() {
+  <Toolbar/>
   <data_table.Table table={desk.table} label="Concordance" cards={false} class="concordance">
+    view header(index, column) { <ColumnHead index={index} column={column}/> }
     view row(_index, row) { <Occurrence row={row.record}/> }
   </data_table.Table>
 }

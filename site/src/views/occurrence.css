@@ -1,8 +1,6 @@
 .source { color: var(--muted-foreground); font-size: 0.75rem }
 
 .line {
-  display: grid;
-  grid-template-columns: minmax(0, 1fr) auto minmax(0, 1fr);
   align-items: baseline;
   color: var(--quiet-ink);
   font: 1rem/1.75rem var(--serif);
@@ -15,3 +13,5 @@
 .after { mask-image: linear-gradient(to left, transparent, #000 3rem) }
 
 .keyword { padding: 0 0.3rem; color: var(--foreground); font: inherit; font-weight: 700 }
+
+mark { padding: 0; background: none; color: var(--sorted) }

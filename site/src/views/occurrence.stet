@@ -1,17 +1,32 @@
 // One row of the concordance.
+import ../desk
 import ../rows { Row }
 
 pub view Occurrence(row: Row) {
   <tr class="occurrence">
     <td class="source">{row.title}</td>
-    <td>
-      <div class="line">
-        <div class="before"><span>{row.line.before}</span></div>
-        <b class="keyword">{row.line.word}</b>
-        <div class="after"><span>{row.line.after}</span></div>
-      </div>
-    </td>
+    <td><Line row={row}/></td>
     <td>{row.sense}</td>
     <td>{row.note}</td>
   </tr>
+}
+
+view Line(row: Row) {
+  live offset = desk.sorted_neighbor?.offset else 0
+
+  <div class="line astride">
+    <div class="before"><Side text={row.line.before} offset={min(@offset, 0)}/></div>
+    <b class="keyword">{row.line.word}</b>
+    <div class="after"><Side text={row.line.after} offset={max(@offset, 0)}/></div>
+  </div>
+}
+
+view Side(text: Str, offset: Int) {
+  <span>
+    if rows.mark(text, offset) is some(cut) {
+      {cut.before} <mark>{cut.word}</mark> {cut.after}
+    } else {
+      {text}
+    }
+  </span>
 }
