@@ -1,4 +1,13 @@
 import test_tabs { BrowserTab, css }
+import ./corpus { Source }
+import ./rows { Row }
+import ./search
+
+// The rows that a search for "light" finds in these texts.
+pub fn rows_in(bodies: [Str]) -> List<Row> {
+  texts = bodies.map(body => corpus.index(Source { id: body, title: "", body }))
+  search.find(texts, search.parse("light")).map(hit => rows.of_hit(texts, hit))
+}
 
 pub fn find_word(tab: BrowserTab, typed: Str) {
   tab.type("Word to find", typed)

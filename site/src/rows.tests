@@ -1,10 +1,4 @@
-import ./corpus { Source }
-import ./search
-
-fn rows_in(bodies: [Str]) -> List<Row> {
-  texts = bodies.map(body => corpus.index(Source { id: body, title: "", body }))
-  search.find(texts, search.parse("light")).map(hit => of_hit(texts, hit))
-}
+import ./helpers { rows_in }
 
 test "neighbors reach across punctuation, but never into another text" {
   found = rows_in(["Zero one Two. Three, light", "LIGHT! Four five six seven"])

@@ -1,0 +1,100 @@
+// Putting rows under headings, and giving each heading its second look.
+import extra/data_table/showing { Group }
+import ./rates { Rate, SecondLook }
+import ./rows { Row }
+
+// `blank` heads the rows that have nothing to be grouped by.
+pub table Grouping | label: Str    | blank: Str {
+  nothing          | "Nothing"     | "Every occurrence"
+  sense            | "Sense"       | "No sense yet"
+  before           | "Word before" | "Start of a text"
+  after            | "Word after"  | "End of a text"
+}
+
+// `group` has the rows that pass the filters. `look` counts the others too, since filtering for one
+// text would otherwise make every group seem to be that text's habit.
+pub data Section { group: Group, look: SecondLook }
+
+pub fn Grouping.name_of(self, row: Row) -> Text {
+  match self {
+    :nothing => ""
+    :sense => row.sense
+    :before => row.left1
+    :after => row.right1
+  }
+}
+
+// `matching` has the positions of the rows that pass the filters, in the order that they're sorted
+// in, and `lengths` has the number of words in each text. The largest group comes first.
+pub fn arrange(
+  rows: [Row],
+  matching: [Size],
+  grouping: Grouping,
+  lengths: [Size],
+  folded: Set<Text>,
+) -> List<Section> {
+  require every position in matching { position < rows.size }
+  require every row in rows { row.hit.text < lengths.size }
+  claim every position in matching {
+    any section in result { section.group.name == grouping.name_of(rows[position]) }
+  }
+
+  claim every section in result {
+    name = section.group.name
+    section.group.positions == matching.filter(position => grouping.name_of(rows[position]) == name)
+      and section.group.is_folded == folded.has(name)
+  }
+
+  claim every section in result {
+    is_spread(section.look.spread, section.group.name, rows, grouping, lengths)
+  }
+
+  names = rows.map(row => grouping.name_of(row))
+  spreads = spread_by_name(rows, grouping, lengths)
+  var sections = List<Section>()
+  for name, positions in showing.groups(matching, names) {
+    label: Text = if name.is_empty() { grouping.blank } else { name }
+    group = Group { name, label, positions, is_folded: folded.has(name) }
+    sections.push(Section { group, look: rates.second_look(spreads[name]) })
+  }
+
+  sections.sort_by(section => (-section.look.whole.hits, section.group.name[..]))
+  sections
+}
+
+fn spread_by_name(rows: [Row], grouping: Grouping, lengths: [Size]) -> Map<Text, List<Rate>> {
+  require every row in rows { row.hit.text < lengths.size }
+  claim every row in rows { result.has(grouping.name_of(row)) }
+  claim every name, spread in result { is_spread(spread, name, rows, grouping, lengths) }
+
+  var spreads = Map<Text, List<Rate>>()
+  for at, row in rows {
+    invariant every done in rows[..at] { spreads.has(grouping.name_of(done)) }
+    invariant every name, counted in spreads {
+      is_spread(counted, name, rows[..at], grouping, lengths)
+    }
+
+    edit spread = spreads.get_or_insert_by(grouping.name_of(row), () => lengths.map(words => Rate {
+      hits: 0,
+      words,
+    }))
+
+    spread[row.hit.text].hits += 1
+  }
+
+  spreads
+}
+
+// Every text is there with all its words, and with as many hits as it has rows in the group.
+spec fn is_spread(
+  spread: [Rate],
+  name: Str,
+  rows: [Row],
+  grouping: Grouping,
+  lengths: [Size],
+) -> Bool {
+  spread.size == lengths.size and every text, rate in spread {
+    rate.words == lengths[text]
+      and rate.hits == rows.count(row => row.hit.text == text and grouping.name_of(row) == name)
+  }
+}
