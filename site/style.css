@@ -2,7 +2,7 @@
 
 @palette { color: #a8402a; gray: warm; buttons: ink }
 
-/* The page is ink on paper. Red is kept for the text that a second look leaves out. */
+/* The page is ink on paper. Red marks a text that has most of a group, and blue the sorted word. */
 :root {
   --serif: "Iowan Old Style", Charter, "Palatino Linotype", Georgia, "Liberation Serif", serif;
   --font-heading: var(--serif);
@@ -11,6 +11,7 @@
   --margin: clamp(0.75rem, 2.5vw, 2.5rem);
   --background: light-dark(#fbf9f4, #1a1815);
   --quiet-ink: light-dark(#4f4a42, #c2bbae);
+  --pencil: light-dark(#a39b8b, #7c7567);
   --sorted: light-dark(#1f5f86, #86bfe3);
   --wash: light-dark(#f2eee4, #26231f);
 }

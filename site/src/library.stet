@@ -3,4 +3,7 @@ import ./corpus { Corpus }
 import ./samples
 
 pub live texts: Corpus = samples.sources.map(source => corpus.index(source))
-pub live word_count = @texts.sum(text => text.words.size)
+pub live lengths: List<Size> = @texts.map(text => text.words.size)
+pub live word_count = @lengths.sum()
+
+pub fn title_at(position: Size) -> Text { @texts[position].source.title }

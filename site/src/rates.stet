@@ -10,12 +10,15 @@ pub data Rate { hits: Size, words: Size }
 // `spread` has a rate for each text, and `biggest` is the position of the one that's left out.
 pub data SecondLook { spread: List<Rate>, biggest: Size, whole: Rate, without: Rate }
 
-pub type Verdict =
-  | nothing_to_compare  // There's no other text.
-  | too_few
-  | shared  // No text has more than half of the hits.
-  | leans   // One has, but at least half of the rate is left without it.
-  | one_text
+// A group leans on a text that has more than half of its hits. It's mostly that text's if its rate
+// also falls by more than half without it.
+pub table Verdict    | label: Str {
+  nothing_to_compare | "No other text"
+  too_few            | "Too few to judge"
+  shared             | "No text dominates"
+  leans              | "Leans on one text"
+  one_text           | "Mostly one text"
+}
 
 pub fn second_look(take spread: List<Rate>) -> SecondLook {
   require spread.size > 0

@@ -2,7 +2,9 @@
 import extra/data_table
 import ../desk
 import ../library
+import ../outline
 import ./column_heads { ColumnHead }
+import ./heading { Heading }
 import ./occurrence { Occurrence }
 import ./toolbar { Toolbar }
 
@@ -27,8 +29,21 @@ view Notice(title: Str, children: view()) {
 
 view Lines() {
   <Toolbar/>
-  <data_table.Table table={desk.table} label="Concordance" cards={false} class="concordance">
+  <data_table.Table
+    table={desk.table}
+    label="Concordance"
+    cards={false}
+    id="lines"
+    class="concordance"
+  >
     view header(index, column) { <ColumnHead index={index} column={column}/> }
-    view row(_index, row) { <Occurrence row={row.record}/> }
+    view body() {
+      for line in outline.lines key outline.key_of(line) row_height 28 {
+        match line {
+          :heading(part) => <Heading section={outline.parts[part]}/>
+          :row(position) => <Occurrence row={desk.all_rows[position]}/>
+        }
+      }
+    }
   </data_table.Table>
 }

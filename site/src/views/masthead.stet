@@ -1,5 +1,6 @@
 import icons { Icon }
 import ../desk
+import ../outline
 
 pub view Masthead() {
   <header>
@@ -11,7 +12,12 @@ pub view Masthead() {
 view SearchForm() {
   var typed = desk.searched
 
-  <form role="search" on.submit={desk.look_up(@typed)}>
+  fn find() {
+    desk.look_up(@typed)
+    outline.unfold_all()
+  }
+
+  <form role="search" on.submit={find()}>
     <input
       aria-label="Word to find"
       placeholder="word, words, word*"

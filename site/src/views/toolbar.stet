@@ -1,8 +1,12 @@
+import icons { Icon }
 import extra/data_table
 import ../desk
+import ../outline
+import ../sections { Grouping }
 
 pub view Toolbar() {
   <div class="toolbar">
+    <Groupings/>
     <div class="row">
       <data_table.Search table={desk.table} label="Filter rows"/>
       <data_table.Filter table={desk.table} field="sense_tag"/>
@@ -11,5 +15,33 @@ pub view Toolbar() {
         <button class="ghost" on.click={desk.clear_filters()}>"Show all"</button>
       }
     </div>
+  </div>
+}
+
+view Groupings() {
+  <div class="row">
+    <span class="muted">"Group by"</span>
+    <div class="segmented" role="group" aria-label="Group by">
+      for grouping in Grouping.all {
+        <button
+          aria-label="Group by {grouping.label.lower_ascii()}"
+          aria-pressed={outline.grouping == grouping}
+          on.click={outline.group_by(grouping)}
+        >
+          {grouping.label}
+        </button>
+      }
+    </div>
+    <button
+      class="ghost"
+      disabled={outline.parts.is_empty()}
+      on.click={if outline.is_all_folded { outline.unfold_all() } else { outline.fold_all() }}
+    >
+      if outline.is_all_folded {
+        <Icon name={icons.chevrons_up_down}/> "Unfold all"
+      } else {
+        <Icon name={icons.chevrons_down_up}/> "Headings only"
+      }
+    </button>
   </div>
 }

@@ -1,0 +1,38 @@
+// How the desk's rows are grouped, and which groups are folded away.
+import extra/data_table/showing { Line }
+import ./desk
+import ./library
+import ./sections { Grouping }
+
+pub var grouping = Grouping.sense
+var folded = Set<Text>()
+
+pub live parts =
+  sections.arrange(desk.all_rows, desk.table.positions, @grouping, library.lengths, @folded)
+
+pub live lines = showing.lines_of(@parts.map(part => part.group))
+pub live is_all_folded = not @parts.is_empty() and @parts.all(part => part.group.is_folded)
+
+pub fn key_of(line: Line) -> Text {
+  match line {
+    :heading(part) => "heading {@parts[part].group.name}"
+    :row(position) => desk.all_rows[position].id
+  }
+}
+
+// Someone who's comparing only the headings goes on seeing only headings.
+pub fn group_by(chosen: Grouping) {
+  was_overview = @is_all_folded
+  @grouping = chosen
+  if was_overview { fold_all() } else { unfold_all() }
+}
+
+pub fn toggle_fold(name: Str) {
+  if @folded.has(name) { @folded.swap_remove(name) } else { @folded.add(name) }
+}
+
+pub fn fold_all() {
+  @folded = Set.of(desk.all_rows.map(row => @grouping.name_of(row)))
+}
+
+pub fn unfold_all() { @folded.clear() }

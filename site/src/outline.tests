@@ -1,0 +1,71 @@
+// The figures here were counted from the samples' files by another program. The texts have 285,
+// 302, 346, 290, 280, 287, 300 and 272 words, which is 2,362 in all.
+import test_tabs { BrowserTab, css, in_row, open_tab }
+import ./helpers { filter_by, find_word, keywords }
+
+with test_tabs
+
+fn open_headings() -> BrowserTab {
+  tab = open_tab("/")
+  tab.click("Headings only")
+  tab
+}
+
+test "each sense has its count, its two rates and a verdict" {
+  tab = open_headings()
+  expect tab.texts(css(".name"))
+    == ["insight", "illumination", "No sense yet", "slight", "weight", "beacon", "ignite", "pale"]
+  expect tab.texts(css(".heading .count")) == ["30", "26", "19", "11", "10", "8", "8", "7"]
+  expect tab.texts(css(".whole b"))
+    == ["12.70", "11.01", "8.04", "4.66", "4.23", "3.39", "3.39", "2.96"]
+  expect tab.texts(css(".without b"))
+    == ["2.48", "10.11", "7.18", "4.31", "3.85", "0.00", "2.90", "2.41"]
+  expect tab.texts(css(".without cite"))[..3]
+    == ["Plain Discourses", "A Marsh Journal", "The Wexcombe Courier"]
+  expect tab.texts(css(".verdict"))[..2] == ["Mostly one text", "No text dominates"]
+}
+
+test "the strip and the gauges are drawn from the group's own hits" {
+  tab = open_headings()
+  filter_by(tab, "Sense", "illumination")
+  for i, percent in [100, 100, 20, 60, 20, 80, 80, 60] {
+    expect tab.attribute(css(".strip span:nth-child({i + 1}) i"), "style") == "height: {percent}%;"
+  }
+
+  expect tab.attribute(css(".strip .biggest"), "data-tip") == "A Marsh Journal: 5 in 285 words"
+  expect tab.attribute(css(".whole .gauge i"), "style") == "width: 100%;"
+  expect tab.attribute(css(".without .gauge i"), "style") == "width: 92%;"
+}
+
+test "rows can be grouped by the word on either side, or not at all" {
+  tab = open_headings()
+  tab.click("Group by word before")
+  expect tab.texts(css(".name"))[..3] == ["the", "a", "inward"]
+  expect tab.texts(css(".without b"))[..3] == ["12.90", "8.18", "0.00"]
+  expect tab.texts(css(".spread small"))[..3]
+    == ["in 8 of 8 texts", "in 7 of 8 texts", "in 1 of 8 texts"]
+  tab.click("Group by word after")
+  expect tab.texts(css(".name"))[..2] == ["of", "and"]
+  expect tab.texts(css(".rates b"))[..4] == ["5.08", "3.47", "4.66", "3.38"]
+  tab.click("Group by nothing")
+  expect tab.texts(css(".heading .count")) == ["119"]
+  expect tab.texts(css(".rates b")) == ["50.38", "45.14"]
+}
+
+test "filtering for one text doesn't make a group seem to be its habit" {
+  tab = open_headings()
+  filter_by(tab, "Sense", "illumination")
+  filter_by(tab, "Text", "A Marsh Journal")
+  expect tab.texts(css(".heading .count")) == ["5 of 26"]
+  expect tab.texts(css(".rates b")) == ["11.01", "10.11"]
+  expect tab.texts(css(".verdict")) == ["No text dominates"]
+}
+
+test "a group folds by itself, and a new search unfolds them all" {
+  tab = open_headings()
+  expect keywords(tab) == []
+  tab.click("Rows of pale")
+  expect keywords(tab).size == 7
+  find_word(tab, "candle")
+  expect keywords(tab).size == 5
+}

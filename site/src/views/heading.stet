@@ -1,0 +1,90 @@
+// A group's heading: its count, its spread across the texts, and its two rates.
+import icons { Icon }
+import ../library
+import ../outline
+import ../rates { Rate, SecondLook }
+import ../sections { Section }
+
+pub view Heading(section: Section) {
+  live group = section.group
+  live look = section.look
+
+  <tr class="heading" class.folded={@group.is_folded}>
+    <td colspan="4">
+      <div class="figures">
+        <div class="title">
+          <button
+            class="plain fold"
+            aria-label="Rows of {@group.label}"
+            aria-expanded={not @group.is_folded}
+            on.click={outline.toggle_fold(@group.name)}
+          >
+            <Icon name={icons.chevron_down}/>
+            <span class="name" class.blank={@group.name.is_empty()}>{@group.label}</span>
+          </button>
+          <span class="count">
+            if @group.positions.size < @look.whole.hits {
+              "{@group.positions.size.with_commas()} of "
+            }
+            {@look.whole.hits.with_commas()}
+          </span>
+        </div>
+        <Strip look={@look}/>
+        <Rates look={@look}/>
+        <Judgment look={@look}/>
+      </div>
+    </td>
+  </tr>
+}
+
+// There's a bar for each text, whose height is its number of hits.
+view Strip(look: SecondLook) {
+  live caption = "in {look.texts_with_hits()} of {look.spread.size.with_noun("text", "texts")}"
+
+  <div class="spread">
+    <div
+      class="strip"
+      role="img"
+      aria-label="Hits in each text: {look.spread.map(it => "{it.hits}").join(", ")}"
+    >
+      for text, rate in look.spread key text {
+        <span
+          class.biggest={text == look.biggest}
+          data-tip="{library.title_at(text)}: {rate.hits} in {rate.words.with_noun("word", "words")}"
+        >
+          if rate.hits > 0 {
+            <i style.height="{100 * rate.hits / look.biggest_hits()}%"></i>
+          }
+        </span>
+      }
+    </div>
+    <small>{@caption}</small>
+  </div>
+}
+
+view Rates(look: SecondLook) {
+  live higher = max(look.whole.per_thousand() else 0.0, look.without.per_thousand() else 0.0)
+
+  <div class="rates">
+    <RateLine class="whole" rate={look.whole} scale={@higher}>
+      "per 1,000 words, all texts"
+    </RateLine>
+    <RateLine class="without" rate={look.without} scale={@higher}>
+      "without " <cite>{library.title_at(look.biggest)}</cite>
+    </RateLine>
+  </div>
+}
+
+view RateLine(rate: Rate, scale: F64, children: view(), ...div) {
+  live percent = (100.0 * (rate.per_thousand() else 0.0) / scale).round().to_int_clamped(0, 100)
+
+  <div ...>
+    <span class="gauge"><i style.width="{@percent}%"></i></span>
+    <b>{rate.figure()}</b>
+    <small>children()</small>
+  </div>
+}
+
+view Judgment(look: SecondLook) {
+  <span class="verdict {look.verdict().name}">{look.verdict().label}</span>
+}
