@@ -16,7 +16,7 @@
   --wash: light-dark(#f2eee4, #26231f);
 }
 
-.page { display: flex; flex-direction: column; height: 100dvh; max-width: 88rem; margin: 0 auto }
+.page { display: flex; flex-direction: column; height: 100dvh; max-width: 88rem; margin: 0 auto; outline: 0 }
 .page > main { display: flex; flex: 1; flex-direction: column; min-height: 0 }
 
 .notice { max-width: 30rem; margin: 16vh auto 0; padding: 0 1rem; text-align: center; overflow-wrap: anywhere }

@@ -1,14 +1,22 @@
 import site
 import widgets/tooltips
+import ./labeling
 import ./views/concordance { Concordance }
+import ./views/footer { Footer }
 import ./views/masthead { Masthead }
 
 const config = site.Config { base: "./" }
 
 view Page() {
-  <div class="page">
+  <div
+    class="page"
+    tabindex="-1"
+    on.focusin={labeling.keep_draft()}
+    on.keydown={if not event.in_text_field { labeling.hear_undo_keys(event) }}
+  >
     <Masthead/>
     <main><Concordance/></main>
+    <Footer/>
     <tooltips.Tooltips/>
   </div>
 }

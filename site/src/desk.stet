@@ -14,6 +14,9 @@ pub live problem = search.problem_with(@searched)
 live found = find(library.texts, @searched)
 pub live all_rows = rows.labeled(@found, labeling.notebook.labels())
 
+pub live senses =
+  Set.of(@all_rows.map(row => row.sense)).keys().filter(it => not it.is_empty()).sorted()
+
 // A sense that's ticked stays on offer when its last row is relabeled. Otherwise the table would
 // drop that filter, and show every row.
 live sense_choices =
@@ -49,12 +52,12 @@ fn sense_options(tags: [Text]) -> List<FilterOption> {
 }
 
 // The hidden columns are only there to be sorted or filtered by.
-fn columns(senses: [FilterOption], texts: [FilterOption]) -> List<Column> {
+fn columns(tags: [FilterOption], texts: [FilterOption]) -> List<Column> {
   named: List<Column> = [
     column("source_id", "Text", sortable: false, options: texts, searchable: false),
     column("line.word", "Line", also_shows: ["line.before", "line.after"]),
     column("sense", "Sense"),
-    column("sense_tag", "Sense", options: senses, hidden: true, searchable: false),
+    column("sense_tag", "Sense", options: tags, hidden: true, searchable: false),
     column("note", "Note"),
   ]
 

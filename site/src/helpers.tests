@@ -21,3 +21,25 @@ pub fn filter_by(tab: BrowserTab, column: Str, choice: Str) {
   tab.click(choice)
   tab.press("escape")
 }
+
+// Opens the page on the five uses of "candle", in text order and with no labels.
+pub fn open_candles() -> BrowserTab {
+  tab = test_tabs.open_tab("/")
+  find_word(tab, "candle")
+  tab.click("Group by nothing")
+  tab
+}
+
+// Rows count from 1, as they're drawn.
+pub fn sense_in(row: Int) -> Text { css("tr:nth-child({row} of .occurrence) .sense") }
+
+pub fn note_in(row: Int) -> Text { css("tr:nth-child({row} of .occurrence) .note") }
+
+pub fn senses_shown(tab: BrowserTab) -> List<Text> {
+  List.filled_by(keywords(tab).size, i => tab.value(sense_in(i + 1)))
+}
+
+pub fn give_senses(tab: BrowserTab, senses: [Str]) {
+  for i, sense in senses { tab.type(sense_in(i + 1), sense) }
+  tab.press("enter")
+}

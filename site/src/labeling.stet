@@ -1,5 +1,97 @@
-// The labels as they stand.
-import ./labels { Notebook }
+// The labels as they stand, and the one that's being typed. They're saved in the browser.
+import json { Json }
+import storage
+import widgets/shortcuts
+import ./labels { Label, Labels, Notebook }
 import ./samples
 
-pub var notebook = Notebook(samples.first_labels)
+data Saved { labels: Labels }
+Saved is Json
+
+// What's typed in a row isn't kept until the focus leaves that row. Otherwise a new sense would
+// move the row to another group, or out of a filter, before its note could be written.
+pub data Draft { occurrence: Text, label: Label }
+
+live saved = storage.slot(
+  "labels",
+  Saved { labels: samples.first_labels },
+  area: :unsent,
+  on.outside_change: start_from_saved(),
+)
+
+pub var notebook = Notebook(@saved.value.labels)
+pub var draft: Draft? = none
+pub var news = ""
+
+// This forgets the history, since an undo would take back another tab's work as well.
+fn start_from_saved() {
+  @notebook = Notebook(@saved.value.labels)
+  @news = ""
+}
+
+// The draft is saved too, in case the tab is closed in the middle of a note.
+fn save() {
+  var all: Labels = @notebook.labels()
+  if @draft is some(typed) { labels.put(edit all, typed.occurrence, typed.label.tidied()) }
+  if all != @saved.value.labels { @saved.set(Saved { labels: all }) }
+}
+
+action save_after_pause() {
+  restart if running
+
+  await sleep(400ms)
+  save()
+}
+
+pub fn shown_label(occurrence: Str) -> Label {
+  if @draft is some(typed) and typed.occurrence == occurrence { return typed.label }
+  @notebook.get(occurrence)
+}
+
+pub fn write_draft(occurrence: Str, label: Label) {
+  move_to(occurrence)
+  @draft = Draft { occurrence, label }
+  save_after_pause()
+}
+
+pub fn move_to(occurrence: Str) {
+  if @draft?.occurrence != occurrence { keep_draft() }
+}
+
+pub fn keep_draft() {
+  typed = replace(edit @draft, none) else return
+  @notebook.set(typed.occurrence, typed.label.tidied(), "edited 1 row")
+  @news = ""
+  save()
+}
+
+pub fn drop_draft() {
+  @draft = none
+  save()
+}
+
+pub fn undo() {
+  keep_draft()
+  if not @notebook.can_undo() { return }
+  @news = "Undone: {@notebook.last_change()}"
+  @notebook.undo()
+  save()
+}
+
+pub fn redo() {
+  keep_draft()
+  if not @notebook.can_redo() { return }
+  @notebook.redo()
+  @news = "Redone: {@notebook.last_change()}"
+  save()
+}
+
+pub fn hear_undo_keys(event: KeyEvent) {
+  match shortcuts.keys_of(event) else "" {
+    "mod+z" => undo()
+    "mod+shift+z" | "mod+y" => redo()
+    else => return
+  }
+
+  event.prevent_default()
+}

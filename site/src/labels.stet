@@ -1,7 +1,15 @@
 // The senses and notes that have been given to occurrences, and how to take a change back.
+import json { Json }
+import unicode
 import extra/undo
 
 pub data Label { sense: Text = "", note: Text = "" }
+pub Label is Json
+
+// Two senses that look alike shouldn't make two groups because of a stray space.
+pub fn Label.tidied(self) -> Label {
+  Label { sense: unicode.nfc(unicode.words(@sense).join(" ")), note: unicode.trim(@note) }
+}
 
 // The keys are occurrences' ids. Nothing here knows of rows, so no sort or search can move a label.
 pub type Labels = Map<Text, Label>
@@ -16,7 +24,7 @@ const max_undo_steps = 200
 
 pub fn label_of(labels: Labels, occurrence: Str) -> Label { labels.get(occurrence) else Label {} }
 
-fn put(edit labels: Labels, occurrence: Str, take label: Label) {
+pub fn put(edit labels: Labels, occurrence: Str, take label: Label) {
   if label == Label {} { labels.swap_remove(occurrence) } else { labels[occurrence] = label }
 }
 

@@ -2,6 +2,7 @@
 import extra/data_table/showing { Line }
 import ./desk
 import ./library
+import ./rows { Row }
 import ./sections { Grouping }
 
 pub var grouping = Grouping.sense
@@ -11,6 +12,7 @@ pub live parts =
   sections.arrange(desk.all_rows, desk.table.positions, @grouping, library.lengths, @folded)
 
 pub live lines = showing.lines_of(@parts.map(part => part.group))
+pub live visible = @lines.filter_map(line => line.position())
 pub live is_all_folded = not @parts.is_empty() and @parts.all(part => part.group.is_folded)
 
 pub fn key_of(line: Line) -> Text {
@@ -36,3 +38,9 @@ pub fn fold_all() {
 }
 
 pub fn unfold_all() { @folded.clear() }
+
+// Returns the visible row that's `distance` below this one.
+pub fn row_from(id: Str, distance: Int) -> Row? {
+  at = try @visible.find_where(position => desk.all_rows[position].id == id)
+  desk.all_rows[try @visible.get(at + distance)]
+}

@@ -1,13 +1,14 @@
 // One row of the concordance.
 import ../desk
 import ../rows { Row }
+import ./label_fields { NoteField, SenseField }
 
 pub view Occurrence(row: Row) {
   <tr class="occurrence">
     <td class="source">{row.title}</td>
     <td><Line row={row}/></td>
-    <td>{row.sense}</td>
-    <td>{row.note}</td>
+    <td><SenseField row={row}/></td>
+    <td><NoteField row={row}/></td>
   </tr>
 }
 

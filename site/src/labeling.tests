@@ -1,0 +1,102 @@
+import test_tabs { css, open_tab, wait }
+import ./helpers {
+  filter_by, find_word, give_senses, note_in, open_candles, sense_in, senses_shown,
+}
+
+with test_tabs
+
+test "labels stay with their occurrences through sorts, groups, searches and a reload" {
+  tab = open_candles()
+  give_senses(tab, ["window", "saved", "egg", "ends", "chapel"])
+  tab.click("Sort by the word before")
+  expect senses_shown(tab) == ["egg", "window", "chapel", "saved", "ends"]
+  tab.click("Group by sense")
+  expect senses_shown(tab) == ["chapel", "egg", "ends", "saved", "window"]
+  find_word(tab, "eels")
+  expect senses_shown(tab) == ["", "", ""]
+  tab.reload()
+  find_word(tab, "lantern, cand*")
+  tab.click("Group by nothing")
+  expect senses_shown(tab) == ["", "window", "saved", "egg", "ends", "chapel", ""]
+  expect tab.is_visible("5 of 7 rows labeled")
+}
+
+test "a row stays put until its note is written, and then joins its group" {
+  tab = open_candles()
+  tab.click("Group by sense")
+  tab.type(sense_in(1), " bees   wax ")
+  tab.press("tab")
+  expect tab.is_focused(note_in(1)) and tab.texts(css(".name")) == ["No sense yet"]
+  tab.type(note_in(1), "a signal")
+  tab.click(css("h1"))
+  expect tab.texts(css(".name")) == ["No sense yet", "bees wax"]
+  expect (tab.value(sense_in(5)), tab.value(note_in(5))) == ("bees wax", "a signal")
+}
+
+test "Enter works down the unlabeled rows, though each one leaves the filter" {
+  tab = open_candles()
+  filter_by(tab, "Sense", "No sense yet")
+  tab.focus(sense_in(1))
+  for sense in ["a", "b", "c"] {
+    tab.type(css(".sense:focus"), sense)
+    tab.press("enter")
+  }
+
+  tab.click("Show all")
+  expect senses_shown(tab) == ["a", "b", "c", "", ""]
+}
+
+test "the arrows reach rows that weren't drawn yet, and step over headings" {
+  tab = open_tab("/")
+  tab.focus(sense_in(1))
+  for _ in 0..31 { tab.press("down") }
+  tab.press("up")
+  expect tab.is_focused("Sense for word 6 of A Marsh Journal")
+}
+
+test "a sense in use is offered, but is taken only if it's picked" {
+  tab = open_candles()
+  give_senses(tab, ["waxwork", "wax"])
+  tab.type(sense_in(3), "waxw")
+  tab.press("down")
+  tab.press("enter")
+  expect senses_shown(tab) == ["waxwork", "wax", "waxwork", "", ""]
+  expect tab.is_focused(sense_in(4))
+}
+
+test "Escape takes back what was being typed, and a reload doesn't" {
+  tab = open_candles()
+  tab.type(sense_in(1), "oops")
+  wait(1s)
+  tab.press("escape")
+  tab.type(note_in(2), "half a thou")
+  wait(1s)
+  tab.reload()
+  find_word(tab, "candle")
+  expect (tab.value(sense_in(1)), tab.value(note_in(2))) == ("", "half a thou")
+}
+
+test "undo and redo work from the keys and the buttons" {
+  tab = open_candles()
+  expect tab.is_disabled("Undo")
+  give_senses(tab, ["a", "b"])
+  tab.press("ctrl+z")
+  expect senses_shown(tab)[..2] == ["a", ""]
+  tab.click("Undo")
+  expect senses_shown(tab)[..2] == ["", ""] and tab.is_disabled("Undo")
+  tab.click("Redo")
+  tab.press("ctrl+shift+z")
+  expect senses_shown(tab)[..2] == ["a", "b"]
+}
+
+test "two tabs that label at the same time keep each other's work" {
+  (first, second) = (open_candles(), open_candles())
+  give_senses(first, ["a"])
+  first.type(sense_in(2), "b")
+  second.type(sense_in(3), "c")
+  second.press("enter")
+  first.press("enter")
+  expect senses_shown(first) == ["a", "b", "c", "", ""]
+  first.click("Undo")
+  expect senses_shown(second) == ["a", "", "c", "", ""] and first.is_disabled("Undo")
+}

@@ -1,0 +1,14 @@
+footer {
+  display: grid;
+  grid-template-columns: minmax(0, 1fr) auto minmax(0, 1fr);
+  align-items: center;
+  gap: 0.25rem 1rem;
+  padding: 0.6rem var(--margin);
+  border-top: 1px solid var(--border);
+}
+
+p { margin: 0; font-size: 0.82rem }
+
+.history { display: flex; grid-column: -2; align-items: center; justify-content: flex-end; gap: 0.25rem }
+.history button { flex: none }
+.news { overflow: hidden; text-overflow: ellipsis; white-space: nowrap }

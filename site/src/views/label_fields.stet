@@ -1,0 +1,104 @@
+// The two fields in each row, and the keys that move between rows.
+import text_search
+import widgets/combobox
+import ../desk
+import ../labeling
+import ../labels { Label }
+import ../outline
+import ../rows { Row }
+
+type Field = sense | note
+
+fn Field.id_in(self, row: Row) -> HtmlName { "field-{@name}-{row.hit.text}-{row.hit.word}" }
+
+fn place_of(row: Row) -> Text { "word {row.hit.word + 1} of {row.title}" }
+
+pub view SenseField(row: Row) {
+  live label = labeling.shown_label(row.id)
+  live offered = desk.senses.filter(
+    sense => sense != @label.sense
+      and text_search.fold(sense).starts_with(text_search.fold(@label.sense))
+  )
+  live list = combobox.choices(@offered, on.pick: write(value))
+
+  fn write(sense: Str) { labeling.write_draft(row.id, Label { ..@label, sense }) }
+
+  // Enter picks the suggestion, if one is active, and goes on to the next row either way.
+  fn hear(event: KeyEvent) {
+    was_taken = @list.is_showing and @list.press(event)
+    if not was_taken or event.key == "Enter" { press(event, row, :sense) }
+  }
+
+  <input
+    id={Field.sense.id_in(row)}
+    class="sense"
+    role="combobox"
+    aria-label="Sense for {place_of(row)}"
+    aria-expanded={@list.is_showing}
+    aria-controls={@list.id}
+    aria-activedescendant={@list.active_id}
+    placeholder="sense"
+    autocomplete="off"
+    autocapitalize="none"
+    spellcheck="false"
+    value={@label.sense}
+    on.input={
+      write(value)
+      @list.start_over()
+    }
+    on.keydown={hear(event)}
+    on.focusin={enter(event, row)}
+    on.blur={@list.close()}
+  />
+  <combobox.Listbox list={@list} popup_label="Senses in use">
+    view row(sense) { {sense} }
+  </combobox.Listbox>
+}
+
+pub view NoteField(row: Row) {
+  live label = labeling.shown_label(row.id)
+
+  <input
+    id={Field.note.id_in(row)}
+    class="note"
+    aria-label="Note for {place_of(row)}"
+    data-tip={if row.note.is_empty() { none } else { row.note }}
+    placeholder="note"
+    autocomplete="off"
+    value={@label.note}
+    on.input={labeling.write_draft(row.id, Label { ..@label, note: value })}
+    on.keydown={press(event, row, :note)}
+    on.focusin={enter(event, row)}
+  />
+}
+
+// The page keeps the draft whenever it hears the focus move, so it mustn't hear a move within a
+// row.
+fn enter(event: BasicEvent, row: Row) {
+  event.stop_propagation()
+  labeling.move_to(row.id)
+}
+
+fn press(event: KeyEvent, row: Row, field: Field) {
+  match event.key {
+    "Enter" => step(row, field, if event.shift { -1 } else { 1 })
+    "ArrowDown" => step(row, field, 1)
+    "ArrowUp" => step(row, field, -1)
+    "Escape" => labeling.drop_draft()
+    // While there's a draft, the undo keys belong to the field.
+    _ if labeling.draft is none => return labeling.hear_undo_keys(event)
+    else => return
+  }
+
+  event.prevent_default()
+}
+
+fn step(row: Row, field: Field, distance: Int) {
+  // The next row is found first, since keeping the draft may move this one.
+  next = outline.row_from(row.id, distance)
+  labeling.keep_draft()
+  if next is some(target) {
+    Window.reveal_row("lines", target.id)
+    Window.focus(field.id_in(target))
+  }
+}
