@@ -25,10 +25,11 @@
 
 /* The table is extra/data_table's, with its rules taken out. */
 .concordance {
-  --source-width: 11rem;
+  --tick-width: 2rem;
+  --source-width: 9.5rem;
   --sense-width: 7.5rem;
   --note-width: clamp(7rem, 12vw, 16rem);
-  --lean: calc(var(--sense-width) + var(--note-width) - var(--source-width));
+  --lean: calc(var(--sense-width) + var(--note-width) - var(--source-width) - var(--tick-width));
   flex: 1;
   min-height: 0;
   margin: 0;
@@ -38,6 +39,9 @@
 
 .concordance :is(th, td) { box-sizing: border-box; padding: 0 }
 .concordance td { height: 1.75rem; border: 0; box-shadow: none; vertical-align: middle }
+.concordance :is(th:first-child, .tick) { width: var(--tick-width); padding-left: 0.5rem }
+.page [type="checkbox"] { --primary: var(--sorted); --primary-text: var(--sorted) }
+.concordance [type="checkbox"]:not(:checked, :indeterminate, :hover, :focus-visible) { opacity: 0.45 }
 .concordance th:nth-last-child(4) { width: var(--source-width) }
 .concordance th:nth-last-child(2) { width: var(--sense-width); padding-left: 0.4rem }
 .concordance th:nth-last-child(1) { width: var(--note-width); padding-left: 0.4rem }

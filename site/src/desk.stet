@@ -1,4 +1,5 @@
 // What's laid out for reading: the search, and the order and filters of its rows.
+import text_search
 import extra/data_table { Column, FilterOption, Sort, column }
 import ./corpus { Corpus }
 import ./labeling
@@ -14,7 +15,7 @@ pub live problem = search.problem_with(@searched)
 live found = find(library.texts, @searched)
 pub live all_rows = rows.labeled(@found, labeling.notebook.labels())
 
-pub live senses =
+live senses =
   Set.of(@all_rows.map(row => row.sense)).keys().filter(it => not it.is_empty()).sorted()
 
 // A sense that's ticked stays on offer when its last row is relabeled. Otherwise the table would
@@ -33,6 +34,7 @@ pub live table = data_table.table(
   @all_columns,
   @arrangement,
   is_paged: false,
+  selectable: true,
   on.query: @arrangement = value,
 )
 
@@ -64,10 +66,17 @@ fn columns(tags: [FilterOption], texts: [FilterOption]) -> List<Column> {
   named + Neighbor.all.map(it => column(it.name, it.label, hidden: true, searchable: false))
 }
 
+// Returns the senses in use that could complete what's been typed.
+pub fn senses_like(typed: Str) -> List<Text> {
+  start = text_search.fold(typed)
+  @senses.filter(sense => sense != typed and text_search.fold(sense).starts_with(start))
+}
+
 // The filters were chosen for the last word, and would hide this one's rows.
 pub fn look_up(typed: Str) {
   @searched = typed.trim()
   clear_filters()
+  @table.clear_selection()
 }
 
 pub fn clear_filters() { @arrangement = @arrangement.unfiltered() }

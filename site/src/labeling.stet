@@ -70,6 +70,16 @@ pub fn drop_draft() {
   save()
 }
 
+pub fn set_senses(occurrences: [Text], typed: Str) {
+  keep_draft()
+  sense = labels.tidy_sense(typed)
+  count = occurrences.size.with_noun("row", "rows")
+  change = if sense.is_empty() { "cleared {count}" } else { "labeled {count} “{sense}”" }
+  @notebook.set_senses(occurrences, sense, change)
+  @news = "You {change}"
+  save()
+}
+
 pub fn undo() {
   keep_draft()
   if not @notebook.can_undo() { return }

@@ -7,8 +7,10 @@ pub data Label { sense: Text = "", note: Text = "" }
 pub Label is Json
 
 // Two senses that look alike shouldn't make two groups because of a stray space.
+pub fn tidy_sense(typed: Str) -> Text { unicode.nfc(unicode.words(typed).join(" ")) }
+
 pub fn Label.tidied(self) -> Label {
-  Label { sense: unicode.nfc(unicode.words(@sense).join(" ")), note: unicode.trim(@note) }
+  Label { sense: tidy_sense(@sense), note: unicode.trim(@note) }
 }
 
 // The keys are occurrences' ids. Nothing here knows of rows, so no sort or search can move a label.

@@ -1,5 +1,5 @@
 // How the desk's rows are grouped, and which groups are folded away.
-import extra/data_table/showing { Line }
+import extra/data_table/showing { Group, Line }
 import ./desk
 import ./library
 import ./rows { Row }
@@ -11,7 +11,8 @@ var folded = Set<Text>()
 pub live parts =
   sections.arrange(desk.all_rows, desk.table.positions, @grouping, library.lengths, @folded)
 
-pub live lines = showing.lines_of(@parts.map(part => part.group))
+pub live groups = @parts.map(part => part.group)
+pub live lines = showing.lines_of(@groups)
 pub live visible = @lines.filter_map(line => line.position())
 pub live is_all_folded = not @parts.is_empty() and @parts.all(part => part.group.is_folded)
 
@@ -43,4 +44,17 @@ pub fn unfold_all() { @folded.clear() }
 pub fn row_from(id: Str, distance: Int) -> Row? {
   at = try @visible.find_where(position => desk.all_rows[position].id == id)
   desk.all_rows[try @visible.get(at + distance)]
+}
+
+// The table can tick all that it takes to be showing, so for a moment that's just this group.
+pub fn tick(group: Group, is_ticked: Bool) {
+  desk.table.set_shown(copy group.positions)
+  desk.table.select_page(is_ticked)
+  desk.table.set_shown(@visible)
+}
+
+task tell_table_what_shows {
+  restart on @visible
+
+  desk.table.set_shown(@visible)
 }

@@ -43,6 +43,8 @@ pub data Row {
 
 pub Row is fields.Fields
 
+pub fn Row.place(self) -> Text { "word {@hit.word + 1} of {@title}" }
+
 pub fn of_hit(texts: Corpus, hit: Hit) -> Row {
   require hit.text < texts.size and hit.word < texts[hit.text].words.size
 

@@ -1,7 +1,11 @@
-// The bar under the table, with the progress so far, and Undo.
+// The bar under the table, with the progress so far, labeling in bulk, and Undo.
 import icons { Icon }
+import widgets/combobox
+import ../bulk
 import ../desk
 import ../labeling
+import ../labels
+import ../outline
 
 pub view Footer() {
   live labeled = desk.all_rows.count(row => not row.sense.is_empty())
@@ -9,7 +13,11 @@ pub view Footer() {
   <footer>
     <p class="progress muted">
       "{@labeled.with_commas()} of {desk.all_rows.size.with_noun("row", "rows")} labeled"
+      if not desk.table.selected.is_empty() {
+        " · " <button class="link" on.click={desk.table.clear_selection()}>"Untick all"</button>
+      }
     </p>
+    <BulkForm/>
     <div class="history">
       <p class="news muted" role="status">{labeling.news}</p>
       <button
@@ -30,4 +38,47 @@ pub view Footer() {
       </button>
     </div>
   </footer>
+}
+
+view BulkForm() {
+  var sense = ""
+  live is_ticking = not desk.table.selected.is_empty()
+  live targets = bulk.targets(outline.groups, desk.all_rows, desk.table.selected)
+  live kind = if @is_ticking { "ticked" } else { "visible" }
+  live which = @targets.size.with_noun("{@kind} row", "{@kind} rows")
+
+  fn give(chosen: Str) {
+    labeling.set_senses(@targets, chosen)
+    desk.table.clear_selection()
+    @sense = ""
+  }
+
+  <form on.submit={give(copy @sense)}>
+    <combobox.Combobox
+      aria-label="Sense for many rows"
+      placeholder="One sense for many rows"
+      autocapitalize="none"
+      text={@sense}
+      options={desk.senses_like(@sense)}
+      on.input={@sense = value}
+      on.pick={@sense = value}
+      on.keydown={if @sense.is_empty() { labeling.hear_undo_keys(event) }}
+    >
+      view row(option) { {option} }
+    </combobox.Combobox>
+    <button class="primary" disabled={labels.tidy_sense(@sense).is_empty() or @targets.is_empty()}>
+      "Label {@which}"
+    </button>
+    // This needs ticks, or the second half of a double click would clear every visible row.
+    <button
+      type="button"
+      class="ghost icon"
+      aria-label="Clear their senses"
+      data-tip="Clear the ticked rows’ senses"
+      disabled={not @is_ticking or @targets.is_empty()}
+      on.click={give("")}
+    >
+      <Icon name={icons.eraser}/>
+    </button>
+  </form>
 }

@@ -1,3 +1,5 @@
+.heading { --row-background: var(--background) }
+
 .figures {
   display: grid;
   grid-template-columns: minmax(0, 1fr) 14rem minmax(0, 24rem) 10rem;

@@ -1,5 +1,6 @@
 // A group's heading: its count, its spread across the texts, and its two rates.
 import icons { Icon }
+import ../desk
 import ../library
 import ../outline
 import ../rates { Rate, SecondLook }
@@ -8,11 +9,19 @@ import ../sections { Section }
 pub view Heading(section: Section) {
   live group = section.group
   live look = section.look
+  live is_ticked = @group.positions.all(at => desk.table.selected.has(desk.all_rows[at].id))
 
   <tr class="heading" class.folded={@group.is_folded}>
-    <td colspan="4">
+    <td colspan="5">
       <div class="figures">
         <div class="title">
+          <input
+            type="checkbox"
+            aria-label="Tick the rows of {@group.label}"
+            disabled={@group.is_folded}
+            checked={@is_ticked}
+            on.change={outline.tick(@group, checked)}
+          />
           <button
             class="plain fold"
             aria-label="Rows of {@group.label}"

@@ -1,5 +1,4 @@
 // The two fields in each row, and the keys that move between rows.
-import text_search
 import widgets/combobox
 import ../desk
 import ../labeling
@@ -11,14 +10,9 @@ type Field = sense | note
 
 fn Field.id_in(self, row: Row) -> HtmlName { "field-{@name}-{row.hit.text}-{row.hit.word}" }
 
-fn place_of(row: Row) -> Text { "word {row.hit.word + 1} of {row.title}" }
-
 pub view SenseField(row: Row) {
   live label = labeling.shown_label(row.id)
-  live offered = desk.senses.filter(
-    sense => sense != @label.sense
-      and text_search.fold(sense).starts_with(text_search.fold(@label.sense))
-  )
+  live offered = desk.senses_like(@label.sense)
   live list = combobox.choices(@offered, on.pick: write(value))
 
   fn write(sense: Str) { labeling.write_draft(row.id, Label { ..@label, sense }) }
@@ -33,7 +27,7 @@ pub view SenseField(row: Row) {
     id={Field.sense.id_in(row)}
     class="sense"
     role="combobox"
-    aria-label="Sense for {place_of(row)}"
+    aria-label="Sense for {row.place()}"
     aria-expanded={@list.is_showing}
     aria-controls={@list.id}
     aria-activedescendant={@list.active_id}
@@ -61,7 +55,7 @@ pub view NoteField(row: Row) {
   <input
     id={Field.note.id_in(row)}
     class="note"
-    aria-label="Note for {place_of(row)}"
+    aria-label="Note for {row.place()}"
     data-tip={if row.note.is_empty() { none } else { row.note }}
     placeholder="note"
     autocomplete="off"

@@ -1,3 +1,6 @@
+tr:is(:hover, :focus-within) { --row-background: var(--wash) }
+.ticked { --row-background: color-mix(in srgb, var(--sorted) 10%, var(--background)) }
+
 .source { color: var(--muted-foreground); font-size: 0.75rem }
 
 .line {

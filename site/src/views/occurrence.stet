@@ -1,10 +1,16 @@
 // One row of the concordance.
+import extra/data_table
 import ../desk
 import ../rows { Row }
 import ./label_fields { NoteField, SenseField }
 
 pub view Occurrence(row: Row) {
-  <tr class="occurrence">
+  live listed = data_table.Row { id: row.id, label: row.place(), record: row }
+
+  <tr class="occurrence" class.ticked={desk.table.selected.has(row.id)}>
+    <td class="tick">
+      <data_table.RowCheckbox table={desk.table} row={@listed}/>
+    </td>
     <td class="source">{row.title}</td>
     <td><Line row={row}/></td>
     <td><SenseField row={row}/></td>

@@ -1,0 +1,83 @@
+import test_tabs { css, open_tab }
+import ./helpers { filter_by, give_senses, note_in, open_candles, senses_shown }
+
+with test_tabs
+
+const field = "Sense for many rows"
+
+fn tick_in(row: Int) -> Text { css("tr:nth-child({row} of .occurrence) [type=checkbox]") }
+
+test "a bulk label skips filtered rows, and one undo gives each row its own sense back" {
+  tab = open_candles()
+  tab.type(note_in(1), "a signal")
+  give_senses(tab, ["a", "", "c", "d"])
+  filter_by(tab, "Text", "A Marsh Journal")
+  tab.type(field, "wax")
+  tab.click("Label 2 visible rows")
+  tab.click("Show all")
+  expect senses_shown(tab) == ["wax", "wax", "c", "d", ""]
+  expect tab.value(note_in(1)) == "a signal"
+  tab.click("Sort by the word before")
+  tab.click("Undo")
+  expect senses_shown(tab) == ["c", "a", "", "", "d"]
+  expect tab.is_visible("Undone: labeled 2 rows “wax”")
+}
+
+test "a folded group isn't labeled, even where it's ticked" {
+  tab = open_candles()
+  give_senses(tab, ["a", "a", "a", "b", "b"])
+  tab.click("Group by sense")
+  tab.click("Tick the rows of b")
+  tab.click("Rows of b")
+  tab.type(field, "wax")
+  expect tab.is_disabled("Label 0 ticked rows")
+  tab.click("Untick all")
+  tab.click("Label 3 visible rows")
+  tab.click("Group by nothing")
+  expect senses_shown(tab) == ["wax", "wax", "wax", "b", "b"]
+}
+
+test "Shift ticks a run of rows as they're drawn, and the keys undo their label" {
+  tab = open_candles()
+  give_senses(tab, ["a", "b", "a", "b", "a"])
+  tab.click("Group by sense")
+  tab.click(tick_in(1))
+  tab.key_down("shift")
+  tab.click(tick_in(3))
+  tab.key_up("shift")
+  tab.click("Group by nothing")
+  tab.type(field, "wax")
+  tab.press("enter")
+  tab.press("enter")
+  expect senses_shown(tab) == ["wax", "b", "wax", "b", "wax"]
+  tab.press("ctrl+z")
+  expect senses_shown(tab) == ["a", "b", "a", "b", "a"]
+}
+
+test "a double click on the eraser clears only what was ticked" {
+  tab = open_candles()
+  give_senses(tab, ["a", "b"])
+  tab.click(tick_in(2))
+  tab.double_click("Clear their senses")
+  expect senses_shown(tab) == ["a", "", "", "", ""]
+}
+
+test "merging one sense into another keeps the filter, and changes the figures" {
+  tab = open_tab("/")
+  filter_by(tab, "Sense", "beacon")
+  tab.type(field, "illumination")
+  tab.click("Label 8 visible rows")
+  expect tab.is_visible("Label 0 visible rows")
+  tab.click("Show all")
+  expect tab.texts(css(".heading .count")).first() == "34"
+
+  // That's 34 in 2,362 words, and 25 in the 2,082 that aren't the lighthouse's log.
+  expect tab.texts(css(".rates b"))[..2] == ["14.39", "12.01"]
+}
+
+test "rows that are only scrolled out of sight are labeled too" {
+  tab = open_tab("/")
+  tab.type(field, "any")
+  tab.click("Label 119 visible rows")
+  expect tab.is_visible("119 of 119 rows labeled")
+}
