@@ -1,4 +1,5 @@
 import site
+import widgets/dialog
 import widgets/tooltips
 import ./labeling
 import ./views/concordance { Concordance }
@@ -18,5 +19,6 @@ view Page() {
     <main><Concordance/></main>
     <Footer/>
     <tooltips.Tooltips/>
+    <dialog.ConfirmDialog/>
   </div>
 }

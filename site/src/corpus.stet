@@ -13,6 +13,23 @@ pub type Corpus = List<Frozen<Indexed>>
 // A word as it's written, with what comes before and after it.
 pub data Passage { before: Text, word: Text, after: Text }
 
+pub type Refusal = no_words | repeats(title: Text)
+
+pub fn Refusal.reason(self) -> Text {
+  match self {
+    :no_words => "has no words in it"
+    :repeats(title) => "is already here, as “{title}”"
+  }
+}
+
+// A text that was added twice would vouch for its own habits when one copy was left out.
+pub fn check_new(texts: Corpus, body: Str) fails Refusal {
+  if not words.has_any(body) { fail Refusal.no_words }
+  for text in texts {
+    if text.source.body.trim() == body.trim() { fail Refusal.repeats(text.source.title) }
+  }
+}
+
 pub fn index(take source: Source) -> Frozen<Indexed> {
   found = words.split(source.body)
   Frozen.of(Indexed { source, words: found })

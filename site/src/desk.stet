@@ -1,4 +1,5 @@
 // What's laid out for reading: the search, and the order and filters of its rows.
+import storage
 import text_search
 import extra/data_table { Column, FilterOption, Sort, column }
 import ./corpus { Corpus }
@@ -8,7 +9,9 @@ import ./rows { Neighbor, Row }
 import ./samples
 import ./search
 
-pub var searched: Text = samples.word
+live last_search = storage.slot<Text>("search", samples.word)
+
+pub var searched = @last_search.value
 var arrangement = data_table.Query {}
 
 pub live problem = search.problem_with(@searched)
@@ -75,6 +78,7 @@ pub fn senses_like(typed: Str) -> List<Text> {
 // The filters were chosen for the last word, and would hide this one's rows.
 pub fn look_up(typed: Str) {
   @searched = typed.trim()
+  @last_search.set(@searched)
   clear_filters()
   @table.clear_selection()
 }

@@ -43,3 +43,15 @@ pub fn give_senses(tab: BrowserTab, senses: [Str]) {
   for i, sense in senses { tab.type(sense_in(i + 1), sense) }
   tab.press("enter")
 }
+
+// Adds texts, each as its title and its words.
+pub fn add_texts(tab: BrowserTab, texts: [(Str, Str)]) {
+  tab.click("Add or choose texts")
+  for (title, body) in texts {
+    tab.type("Title or author", title)
+    tab.type("Its words", body)
+    tab.click("Add text")
+  }
+
+  tab.click("Close")
+}

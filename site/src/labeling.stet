@@ -2,6 +2,7 @@
 import json { Json }
 import storage
 import widgets/shortcuts
+import ./corpus
 import ./labels { Label, Labels, Notebook }
 import ./samples
 
@@ -77,6 +78,13 @@ pub fn set_senses(occurrences: [Text], typed: Str) {
   change = if sense.is_empty() { "cleared {count}" } else { "labeled {count} “{sense}”" }
   @notebook.set_senses(occurrences, sense, change)
   @news = "You {change}"
+  save()
+}
+
+// The history goes too, since it has steps in rows that no longer exist.
+pub fn forget_text(source_id: Str) {
+  @notebook = Notebook(@notebook.labels().filter((id, _) => corpus.source_id_of(id) != source_id))
+  @news = ""
   save()
 }
 

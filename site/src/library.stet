@@ -1,9 +1,69 @@
-// The texts that the page has.
-import ./corpus { Corpus }
+// The samples and the reader's own texts, and which of them are in the collection that's searched.
+import json { Json }
+import page
+import storage
+import ./corpus { Corpus, Source }
 import ./samples
 
-pub live texts: Corpus = samples.sources.map(source => corpus.index(source))
+data OwnText { title: Text, body: Text, order: Int }
+OwnText is Json
+
+live own = storage.records<OwnText>("texts", on.outside_change: index_own())
+live set_aside = storage.slot("set-aside", List<Text>())
+
+live sample_texts: Corpus = samples.sources.map(source => corpus.index(source))
+var own_texts: Corpus = []
+
+pub live is_loading = @own.is_loading
+pub live shelf: Corpus = @own_texts + @sample_texts
+pub live texts: Corpus = @shelf.filter(text => is_included(text.source.id))
 pub live lengths: List<Size> = @texts.map(text => text.words.size)
 pub live word_count = @lengths.sum()
+pub live has_own_texts = not @own_texts.is_empty()
+
+task index_once_loaded {
+  run while not @own.is_loading
+
+  index_own()
+}
+
+// Splitting a novel takes a moment, so a text that hasn't changed isn't split again.
+fn index_own() {
+  ids = @own.all.keys().sorted_by(id => @own.all[id].order)
+  @own_texts = ids.map(id => {
+    source = Source { id, title: @own.all[id].title, body: @own.all[id].body }
+    @own_texts.first_where(text => text.source == source) else corpus.index(source)
+  })
+}
 
 pub fn title_at(position: Size) -> Text { @texts[position].source.title }
+
+pub fn is_included(id: Str) -> Bool { not @set_aside.value.has(id) }
+
+pub fn include(ids: [Text], is_wanted: Bool) {
+  @set_aside.change(aside => {
+    aside.retain(id => not ids.has(id))
+    if not is_wanted { aside.extend(ids) }
+  })
+}
+
+// The first real text sets the samples aside, so that invented words don't get into real rates.
+pub fn add(title: Str, body: Str) fails corpus.Refusal {
+  corpus.check_new(@shelf, body)
+  if not @has_own_texts { include(samples.ids, false) }
+  order = (@own.all.map((_, text) => text.order).max() else 0) + 1
+  name: Text = if title.is_blank() { "Text {order}" } else { title.trim() }
+  @own.set(page.uuid(), OwnText { title: name, body, order })
+  index_own()
+}
+
+pub fn rename(id: Str, title: Str) {
+  if title.is_blank() { return }
+  @own.change(id, text => text.title = title.trim())
+  index_own()
+}
+
+pub fn remove(id: Str) {
+  @own.remove(id)
+  index_own()
+}

@@ -9,13 +9,12 @@ const files: [(Str, Str)] = embed "samples/"
 
 pub const word = "light"
 pub const sources: List<Source> = files.map(((name, file)) => parse(name, file).source)
+pub const ids: List<Text> = sources.map(source => source.id)
 
 pub const first_labels: Labels =
   Map.of_pairs(files.flat_map(((name, file)) => parse(name, file).labels))
 
 data Sample { source: Source, labels: List<(Text, Label)> }
-
-pub fn has(id: Str) -> Bool { sources.any(source => source.id == id) }
 
 fn parse(name: Str, file: Str) -> Sample {
   (title, some(marked)) = file.cut('\n') else panic("a sample has only a title")

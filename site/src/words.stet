@@ -10,6 +10,17 @@ pub data Word { start: Size, end: Size, form: Text }
 // hyphen that comes with text from a PDF, and the invisible joiners of Persian and Hindi.
 fn is_joiner(c: Char) -> Bool { c is '\'' | '’' | '\u{ad}' | '\u{200c}' | '\u{200d}' }
 
+// A combining mark, such as an accent, can go on with a word but can't begin one.
+fn can_begin_word(c: Char) -> Bool { unicode.is_word_char(c) and unicode.mark_category(c) is none }
+
+pub fn has_any(text: Str) -> Bool {
+  for c in text.chars {
+    if can_begin_word(c) { return true }
+  }
+
+  false
+}
+
 // The spelling by which a word is searched, sorted and grouped. Accents count, and case doesn't.
 pub fn form_of(spelling: Str) -> Text {
   unicode.lower(unicode.nfkc(spelling.replace("’", "'").replace(soft_hyphen, "")))
@@ -24,8 +35,7 @@ pub fn split(text: Str) -> List<Word> {
   var spans = List<(Size, Size)>()
   var is_in_word = false, follows_joiner = false
   for (at, c) in unicode.char_indices(text) {
-    // A combining mark, such as an accent, can go on with a word but can't begin one.
-    if unicode.is_word_char(c) and (is_in_word or unicode.mark_category(c) is none) {
+    if can_begin_word(c) or (is_in_word and unicode.is_word_char(c)) {
       if not is_in_word and not follows_joiner { spans.push((at, at)) }
       spans[spans.size - 1].1 = at + c.utf8_size()
       (is_in_word, follows_joiner) = (true, false)

@@ -1,12 +1,21 @@
 import icons { Icon }
 import ../desk
 import ../outline
+import ./texts { TextsDialog }
 
 pub view Masthead() {
+  var shows_texts = false
+
   <header>
     <h1>"Concordance " <em>"with a second look"</em></h1>
     <SearchForm/>
+    <div class="actions">
+      <button on.click={@shows_texts = true}>
+        <Icon name={icons.library}/>"Add or choose texts"
+      </button>
+    </div>
   </header>
+  if @shows_texts { <TextsDialog on.close={@shows_texts = false}/> }
 }
 
 view SearchForm() {

@@ -1,0 +1,71 @@
+import test_tabs { css, open_tab }
+import ./helpers { add_texts, filter_by, find_word, give_senses, senses_shown }
+
+with test_tabs
+
+test "pasted texts take the samples' place, and are there after a reload" {
+  tab = open_tab("/")
+  add_texts(tab, [("Ames", "Bank, bank and bank."), ("", "We sat on the far bank.")])
+  find_word(tab, "bank")
+  tab.reload()
+  expect tab.texts(css(".source")) == ["Ames", "Ames", "Ames", "Text 2"]
+
+  // That's 4 in 10 words, and 1 in 6.
+  expect tab.texts(css(".rates b")) == ["400.00", "166.67"]
+}
+
+test "one text alone has no second rate" {
+  tab = open_tab("/")
+  add_texts(tab, [("Ames", "Light")])
+  expect tab.texts(css(".rates b")) == ["1000.00", "—"] and tab.is_visible("No other text")
+}
+
+test "labels stay put while texts are set aside, renamed and deleted" {
+  tab = open_tab("/")
+  add_texts(tab, [("Ames", "light a"), ("Bell", "light b"), ("Cole", "light c")])
+  tab.click("Group by nothing")
+  give_senses(tab, ["a", "b", "c"])
+  tab.click("Add or choose texts")
+  tab.click("Include Bell")
+  tab.type("Title of Cole", "Cowper")
+  tab.click("Delete Ames")
+  tab.click("Delete")
+  expect tab.is_visible("1 text, 2 words")
+  tab.click("Include Bell")
+  tab.click("Close")
+  add_texts(tab, [("Ames", "light a")])
+  expect tab.texts(css(".source")) == ["Bell", "Cowper", "Ames"]
+  expect senses_shown(tab) == ["b", "c", ""]
+}
+
+test "a text with no words is refused, and stays in its form if that's closed" {
+  tab = open_tab("/")
+  add_texts(tab, [("Dots", "…")])
+  tab.click("Add or choose texts")
+  expect tab.value("Its words") == "…" and tab.is_visible("8 texts, 2,362 words")
+  tab.click("Add text")
+  expect tab.is_visible("That has no words in it.")
+}
+
+test "files are added by their names, but not twice, and not if they aren't text" {
+  tab = open_tab("/")
+  tab.add_file("emma.txt", "text/plain", "A light step".bytes)
+  tab.add_file("copy.txt", "text/plain", "A light step\n".bytes)
+  tab.add_file("scan.pdf", "application/pdf", [0x25, 0xc3, 0x28])
+  tab.click("Add or choose texts")
+  tab.drop_files(css(".drop-zone"), ["emma.txt", "copy.txt", "scan.pdf"])
+  expect tab.is_checked("Include emma") and tab.is_visible("1 text, 3 words")
+  expect tab.texts(css("form [role=alert]")) == [
+    "copy.txt is already here, as “emma”.",
+    "scan.pdf isn’t plain text in UTF-8. Open it, and paste its text here.",
+  ]
+}
+
+test "with no texts ticked, the page says what to do" {
+  tab = open_tab("/")
+  filter_by(tab, "Text", "Plain Discourses")
+  tab.click("Add or choose texts")
+  tab.click("Untick the samples")
+  tab.click("Close")
+  expect tab.is_visible("No texts to search")
+}

@@ -1,0 +1,21 @@
+.halves { display: grid; grid-template-columns: repeat(auto-fit, minmax(min(18rem, 100%), 1fr)); gap: 2rem 2.5rem }
+
+textarea { height: 10rem; field-sizing: fixed; font: 1rem/1.4 var(--serif) }
+p { margin: 0; font-size: 0.82rem }
+small { color: var(--muted-foreground); font: 0.75rem var(--font-sans) }
+
+ul { max-height: 19rem; margin: 0.75rem 0; padding: 2px; overflow: auto; outline: 0; list-style: none }
+li { display: flex; align-items: center; gap: 0.4rem; height: 2rem; margin: 0 }
+
+.text-title {
+  flex: 1;
+  min-width: 0;
+  padding: 0 0.3rem;
+  border-color: transparent;
+  background: none;
+  box-shadow: none;
+  font: 1rem var(--serif);
+  text-overflow: ellipsis;
+}
+
+input.text-title:hover { border-color: var(--input) }

@@ -1,0 +1,122 @@
+// The dialog in which texts are added, renamed, set aside and deleted.
+import icons { Icon }
+import uploads
+import widgets/dialog
+import ../labeling
+import ../library
+import ../samples
+import ./panel { Panel }
+
+// These outlast the dialog, so that a stray click outside it doesn't lose what was pasted.
+var title = ""
+var body = ""
+
+pub view TextsDialog(on.close) {
+  <Panel title="Texts" is_broad={true} on.close={on.close()}>
+    <div class="halves"><AddForm/><Shelf/></div>
+  </Panel>
+}
+
+view AddForm() {
+  var problems = List<Text>()
+
+  fn add_pasted() {
+    @problems = []
+    library.add(@title, @body) catch refusal { return @problems.push("That {refusal.reason()}.") }
+    (@title, @body) = ("", "")
+  }
+
+  action add_files(files: List<File>) {
+    queue if running
+
+    @problems = []
+    for file in files {
+      name = Files.name(file)
+      if await Files.read_text(file) is some(text) {
+        library.add(name.cut_last('.').0, text) catch refusal {
+          @problems.push("{name} {refusal.reason()}.")
+        }
+      } else {
+        @problems.push("{name} isn’t plain text in UTF-8. Open it, and paste its text here.")
+      }
+    }
+  }
+
+  <uploads.DropZone on.files={add_files(value)}>
+    <form on.submit={add_pasted()}>
+      <h3>"Add a text"</h3>
+      <label>"Title or author" <input autofocus value={edit @title}/></label>
+      <label>
+        "Its words"
+        <textarea placeholder="Paste here, or drop .txt files." value={edit @body}></textarea>
+      </label>
+      <p class="muted">
+        "A second look leaves out one text at a time, so to test for an author’s habit, put that author’s works together."
+        if not library.has_own_texts { " Adding your first text unticks the samples." }
+      </p>
+      for i, problem in @problems key i { <p class="danger" role="alert">{problem}</p> }
+      <div class="row">
+        <button class="primary" disabled={@body.is_blank()}>"Add text"</button>
+        <uploads.FileButton accept=".txt,text/plain" on.files={add_files(value)}>
+          "Open files"
+        </uploads.FileButton>
+      </div>
+    </form>
+  </uploads.DropZone>
+}
+
+view Shelf() {
+  live uses_samples = samples.ids.any(id => library.is_included(id))
+
+  <section>
+    <h3>
+      "{library.texts.size.with_noun("text", "texts")}, {library.word_count.with_noun("word", "words")}"
+    </h3>
+    <ul tabindex="-1">
+      for text in library.shelf key text.source.id {
+        <Entry id={text.source.id} name={text.source.title} length={text.words.size}/>
+      }
+    </ul>
+    <p class="muted">
+      "Only ticked texts are searched and counted. The others keep their labels. "
+      <button class="link" on.click={library.include(samples.ids, not @uses_samples)}>
+        if @uses_samples { "Untick the samples" } else { "Tick the samples" }
+      </button>
+    </p>
+  </section>
+}
+
+view Entry(id: Text, name: Text, length: Size) {
+  action delete() {
+    skip if running
+
+    detail = "Its senses and notes go with it. This can’t be undone, and it clears Undo’s history."
+    if await dialog.confirm("Delete “{name}”?", detail, accept: "Delete", is_destructive: true) {
+      labeling.forget_text(id)
+      library.remove(id)
+    }
+  }
+
+  <li>
+    <input
+      type="checkbox"
+      aria-label="Include {name}"
+      checked={library.is_included(id)}
+      on.change={library.include([id], checked)}
+    />
+    if samples.ids.has(id) {
+      <span class="text-title">{name} " " <small>"sample"</small></span>
+    } else {
+      <input
+        class="text-title"
+        aria-label="Title of {name}"
+        value={name}
+        on.change={library.rename(id, value)}
+      />
+      <button class="ghost icon small" aria-label="Delete {name}" on.click={delete()}>
+        <Icon name={icons.trash_2}/>
+      </button>
+    }
+    <small class="number">{length.with_commas()}</small>
+  </li>
+}
