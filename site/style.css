@@ -19,6 +19,8 @@
 .page { display: flex; flex-direction: column; height: 100dvh; max-width: 88rem; margin: 0 auto; outline: 0 }
 .page > main { display: flex; flex: 1; flex-direction: column; min-height: 0 }
 
+.toasts { --toasts-inset: auto 1rem 4.5rem auto }
+
 .notice { max-width: 30rem; margin: 16vh auto 0; padding: 0 1rem; text-align: center; overflow-wrap: anywhere }
 .notice h2 { margin-bottom: 0.5rem; font-size: 1.5rem; font-weight: 400 }
 .notice p { color: var(--muted-foreground) }

@@ -1,5 +1,6 @@
 import site
 import widgets/dialog
+import widgets/toasts
 import widgets/tooltips
 import ./labeling
 import ./views/concordance { Concordance }
@@ -19,6 +20,7 @@ view Page() {
     <main><Concordance/></main>
     <Footer/>
     <tooltips.Tooltips/>
+    <toasts.ToastList/>
     <dialog.ConfirmDialog/>
   </div>
 }

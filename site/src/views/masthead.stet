@@ -1,6 +1,7 @@
 import icons { Icon }
 import ../desk
 import ../outline
+import ./copy_menu { CopyMenu }
 import ./texts { TextsDialog }
 
 pub view Masthead() {
@@ -13,6 +14,7 @@ pub view Masthead() {
       <button on.click={@shows_texts = true}>
         <Icon name={icons.library}/>"Add or choose texts"
       </button>
+      <CopyMenu/>
     </div>
   </header>
   if @shows_texts { <TextsDialog on.close={@shows_texts = false}/> }

@@ -1,0 +1,64 @@
+// The results as tables of text, for a spreadsheet.
+import csv
+import ./rates { Rate }
+import ./rows { Row }
+import ./sections { Section }
+
+pub type Sheet = List<List<Text>>
+
+pub fn of_rows(shown: [Row]) -> Sheet {
+  var sheet: Sheet = [["Text", "Word number", "Before", "Word", "After", "Sense", "Note"]]
+  for row in shown {
+    line = row.line
+    sheet.push([
+      row.title,
+      "{row.hit.word + 1}",
+      line.before.trim(),
+      line.word,
+      line.after.trim(),
+      row.sense,
+      row.note,
+    ])
+  }
+
+  sheet
+}
+
+// Each rate comes with its hits and its words, so that a reader can check it. The last columns are
+// the strip's.
+pub fn of_headings(parts: [Section], titles: [Text]) -> Sheet {
+  names: List<Text> = [
+    "Group",
+    "Hits",
+    "Words",
+    "Per 1,000",
+    "Text left out",
+    "Hits without it",
+    "Words without it",
+    "Per 1,000 without it",
+    "Verdict",
+  ]
+  var sheet: Sheet = [names + titles.map(title => "Hits in {title}")]
+  for part in parts {
+    look = part.look
+    var cells: List<Text> = [part.group.label]
+    cells.append(cells_of(look.whole))
+    cells.push(titles[look.biggest])
+    cells.append(cells_of(look.without))
+    cells.push(look.verdict().label)
+    cells.append(look.spread.map(text => "{text.hits}"))
+    sheet.push(cells)
+  }
+
+  sheet
+}
+
+fn cells_of(rate: Rate) -> List<Text> { ["{rate.hits}", "{rate.words}", rate.figure()] }
+
+// Excel needs the byte order mark to read accents.
+pub fn to_csv(sheet: Sheet) -> Text {
+  var writer = csv.Writer.for_people(',')
+  for cells in sheet { writer.write_row(cells) }
+
+  "\u{feff}{writer.take_text()}"
+}
