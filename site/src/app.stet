@@ -6,6 +6,7 @@ import ./labeling
 import ./views/concordance { Concordance }
 import ./views/footer { Footer }
 import ./views/masthead { Masthead }
+import ./views/passage { PassageDialog }
 
 const config = site.Config { base: "./" }
 
@@ -19,6 +20,7 @@ view Page() {
     <Masthead/>
     <main><Concordance/></main>
     <Footer/>
+    <PassageDialog/>
     <tooltips.Tooltips/>
     <toasts.ToastList/>
     <dialog.ConfirmDialog/>

@@ -23,3 +23,14 @@ test "a search that finds nothing says why" {
   find_word(tab, " ")
   expect tab.is_visible("Type a word above") and keywords(tab) == []
 }
+
+test "pressing the word opens its passage" {
+  tab = open_tab("/")
+  find_word(tab, "terrier")
+  tab.click(css(".keyword"))
+  expect tab.texts(css("dialog h2")) == ["The Wexcombe Courier"]
+  expect tab.texts(css(".passage mark")) == ["terrier"]
+  expect tab.has_text(css(".passage"), "The finder will be rewarded, and warned.")
+  tab.press("escape")
+  expect tab.count(css(".passage")) == 0
+}

@@ -15,6 +15,7 @@ tr:is(:hover, :focus-within) { --row-background: var(--wash) }
 .before { justify-content: flex-end; mask-image: linear-gradient(to right, transparent, #000 3rem) }
 .after { mask-image: linear-gradient(to left, transparent, #000 3rem) }
 
-.keyword { padding: 0 0.3rem; color: var(--foreground); font: inherit; font-weight: 700 }
+.keyword:hover { text-decoration: underline }
+.keyword { min-height: 0; padding: 0 0.3rem; color: var(--foreground); font: inherit; font-weight: 700 }
 
 mark { padding: 0; background: none; color: var(--sorted) }

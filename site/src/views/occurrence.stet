@@ -3,6 +3,7 @@ import extra/data_table
 import ../desk
 import ../rows { Row }
 import ./label_fields { NoteField, SenseField }
+import ./passage
 
 pub view Occurrence(row: Row) {
   live listed = data_table.Row { id: row.id, label: row.place(), record: row }
@@ -23,7 +24,9 @@ view Line(row: Row) {
 
   <div class="line astride">
     <div class="before"><Side text={row.line.before} offset={min(@offset, 0)}/></div>
-    <b class="keyword">{row.line.word}</b>
+    <button class="plain keyword" data-tip="Read the passage" on.click={passage.open(row)}>
+      {row.line.word}
+    </button>
     <div class="after"><Side text={row.line.after} offset={max(@offset, 0)}/></div>
   </div>
 }

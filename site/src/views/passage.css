@@ -1,0 +1,8 @@
+.passage { color: var(--quiet-ink); font: 1.1rem/1.55 var(--serif); overflow-wrap: anywhere; white-space: pre-line }
+
+mark {
+  padding: 0 0.2rem;
+  background: color-mix(in srgb, var(--sorted) 16%, transparent);
+  color: var(--foreground);
+  font-weight: 700;
+}

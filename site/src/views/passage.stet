@@ -1,0 +1,31 @@
+// The wider passage round one occurrence, for when a line isn't enough to tell its sense.
+import ../corpus { Passage }
+import ../library
+import ../rows { Row }
+import ./panel { Panel }
+
+const reach = 90
+
+data Reading { title: Text, place: Text, passage: Passage }
+
+var reading: Reading? = none
+
+pub fn open(row: Row) {
+  text = library.texts[row.hit.text]
+  var passage = text.passage(row.hit.word, reach)
+  if row.hit.word > reach { passage.before = "… {passage.before}" }
+  if row.hit.word + reach + 1 < text.words.size { passage.after.add(" …") }
+  place = "Word {(row.hit.word + 1).with_commas()} of {text.words.size.with_commas()}"
+  @reading = Reading { title: row.title, place, passage }
+}
+
+pub view PassageDialog() {
+  if @reading is some(reading) {
+    <Panel title={reading.title} on.close={@reading = none}>
+      <p class="passage" dir="auto">
+        {reading.passage.before} <mark>{reading.passage.word}</mark> {reading.passage.after}
+      </p>
+      <small class="muted">{reading.place}</small>
+    </Panel>
+  }
+}
