@@ -7,6 +7,7 @@ import ./views/concordance { Concordance }
 import ./views/footer { Footer }
 import ./views/masthead { Masthead }
 import ./views/passage { PassageDialog }
+import ./views/workings { WorkingsDialog }
 
 const config = site.Config { base: "./" }
 
@@ -21,6 +22,7 @@ view Page() {
     <main><Concordance/></main>
     <Footer/>
     <PassageDialog/>
+    <WorkingsDialog/>
     <tooltips.Tooltips/>
     <toasts.ToastList/>
     <dialog.ConfirmDialog/>

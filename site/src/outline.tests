@@ -69,3 +69,14 @@ test "a group folds by itself, and a new search unfolds them all" {
   find_word(tab, "candle")
   expect keywords(tab).size == 5
 }
+
+test "the page names the groups that depend on one text, and shows the arithmetic" {
+  tab = open_tab("/")
+  expect tab.has_text(css(".summary"), "119 occurrences in 2,362 words, from 8 invented texts.")
+  expect tab.texts(css(".summary button")) == ["insight", "beacon"]
+  tab.click(css(".summary button", text: "insight"))
+  expect tab.has_text(css(".finding"), "Plain Discourses has 25 of the 30 hits.")
+  expect tab.texts(css(".sum")) == ["30 hits in 2,362 words", "5 hits in 2,016 words"]
+  expect tab.texts(css("dialog dd b")) == ["12.70", "2.48"]
+  expect tab.texts(css("dialog td"))[..4] == ["Plain Discourses", "25", "346", "72.25"]
+}

@@ -6,6 +6,7 @@ import ../outline
 import ./column_heads { ColumnHead }
 import ./heading { Heading }
 import ./occurrence { Occurrence }
+import ./summary { Summary }
 import ./toolbar { Toolbar }
 
 pub view Concordance() {
@@ -32,6 +33,7 @@ view Notice(title: Str, children: view()) {
 }
 
 view Lines() {
+  <Summary/>
   <Toolbar/>
   <data_table.Table
     table={desk.table}

@@ -38,5 +38,6 @@ cite { color: var(--left-out); font-style: normal }
 .without .gauge i { background: var(--left-out) }
 
 .verdict { justify-self: end; color: var(--muted-foreground); font: italic 1rem var(--serif) }
+.verdict { text-decoration: underline dotted var(--pencil); text-underline-offset: 0.25em }
 .verdict.leans, .verdict.one_text { color: var(--primary-text) }
 .verdict.one_text { font-weight: 700 }

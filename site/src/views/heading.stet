@@ -5,6 +5,7 @@ import ../library
 import ../outline
 import ../rates { Rate, SecondLook }
 import ../sections { Section }
+import ./workings
 
 pub view Heading(section: Section) {
   live group = section.group
@@ -40,7 +41,7 @@ pub view Heading(section: Section) {
         </div>
         <Strip look={@look}/>
         <Rates look={@look}/>
-        <Judgment look={@look}/>
+        <Judgment section={section}/>
       </div>
     </td>
   </tr>
@@ -94,6 +95,14 @@ view RateLine(rate: Rate, scale: F64, children: view(), ...div) {
   </div>
 }
 
-view Judgment(look: SecondLook) {
-  <span class="verdict {look.verdict().name}">{look.verdict().label}</span>
+view Judgment(section: Section) {
+  live verdict = section.look.verdict()
+
+  <button
+    class="plain verdict {@verdict.name}"
+    data-tip="Show the arithmetic"
+    on.click={workings.open(section)}
+  >
+    {@verdict.label}
+  </button>
 }

@@ -1,0 +1,33 @@
+// The sentence over the table, which names the groups that depend on one text.
+import ../desk
+import ../library
+import ../outline
+import ./workings
+
+const max_named = 3
+
+pub view Summary() {
+  live suspects = outline.parts.filter(part => part.look.verdict() is :leans | :one_text)
+  live kind = if library.is_all_samples { "invented text" } else { "text" }
+
+  <p class="summary">
+    "{desk.all_rows.size.with_noun("occurrence", "occurrences")} in "
+    "{library.word_count.with_noun("word", "words")}, "
+    "from {library.texts.size.with_noun(@kind, "{@kind}s")}."
+    if not @suspects.is_empty() {
+      " Worth a second look: "
+      for i, part in @suspects.first_items(max_named) key part.group.name {
+        if i > 0 { ", " }
+        <button
+          class="link"
+          aria-label="A second look at {part.group.label}"
+          on.click={workings.open(part)}
+        >
+          {part.group.label}
+        </button>
+      }
+      if @suspects.size > max_named { " and {@suspects.size - max_named} more" }
+      "."
+    }
+  </p>
+}
