@@ -34,3 +34,10 @@ test "pressing the word opens its passage" {
   tab.press("escape")
   expect tab.count(css(".passage")) == 0
 }
+
+test "the page explains how words are split, and splits a sentence on request" {
+  tab = open_tab("/")
+  tab.click("How it counts")
+  tab.type("Try a sentence", "Don’t half-close")
+  expect tab.texts(css("dialog li")) == ["don't", "half", "close"]
+}

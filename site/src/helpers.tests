@@ -46,7 +46,7 @@ pub fn give_senses(tab: BrowserTab, senses: [Str]) {
 
 // Adds texts, each as its title and its words.
 pub fn add_texts(tab: BrowserTab, texts: [(Str, Str)]) {
-  tab.click("Add or choose texts")
+  tab.click("Your texts")
   for (title, body) in texts {
     tab.type("Title or author", title)
     tab.type("Its words", body)

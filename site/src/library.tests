@@ -25,7 +25,7 @@ test "labels stay put while texts are set aside, renamed and deleted" {
   add_texts(tab, [("Ames", "light a"), ("Bell", "light b"), ("Cole", "light c")])
   tab.click("Group by nothing")
   give_senses(tab, ["a", "b", "c"])
-  tab.click("Add or choose texts")
+  tab.click("Your texts")
   tab.click("Include Bell")
   tab.type("Title of Cole", "Cowper")
   tab.click("Delete Ames")
@@ -41,7 +41,7 @@ test "labels stay put while texts are set aside, renamed and deleted" {
 test "a text with no words is refused, and stays in its form if that's closed" {
   tab = open_tab("/")
   add_texts(tab, [("Dots", "…")])
-  tab.click("Add or choose texts")
+  tab.click("Your texts")
   expect tab.value("Its words") == "…" and tab.is_visible("8 texts, 2,362 words")
   tab.click("Add text")
   expect tab.is_visible("That has no words in it.")
@@ -52,7 +52,7 @@ test "files are added by their names, but not twice, and not if they aren't text
   tab.add_file("emma.txt", "text/plain", "A light step".bytes)
   tab.add_file("copy.txt", "text/plain", "A light step\n".bytes)
   tab.add_file("scan.pdf", "application/pdf", [0x25, 0xc3, 0x28])
-  tab.click("Add or choose texts")
+  tab.click("Your texts")
   tab.drop_files(css(".drop-zone"), ["emma.txt", "copy.txt", "scan.pdf"])
   expect tab.is_checked("Include emma") and tab.is_visible("1 text, 3 words")
   expect tab.texts(css("form [role=alert]")) == [
@@ -64,7 +64,7 @@ test "files are added by their names, but not twice, and not if they aren't text
 test "with no texts ticked, the page says what to do" {
   tab = open_tab("/")
   filter_by(tab, "Text", "Plain Discourses")
-  tab.click("Add or choose texts")
+  tab.click("Your texts")
   tab.click("Untick the samples")
   tab.click("Close")
   expect tab.is_visible("No texts to search")

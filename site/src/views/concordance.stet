@@ -13,7 +13,7 @@ pub view Concordance() {
   match desk.problem {
     _ if library.is_loading => <Notice title="One moment">"Your texts are being opened."</Notice>
     _ if library.texts.is_empty() => <Notice title="No texts to search">
-      "Press “Add or choose texts” to paste your own, or to tick the samples."
+      "Press “Your texts” to paste your own, or to tick the samples."
     </Notice>
     some(:blank) => <Notice title="Type a word above">
       "Each place where it occurs will get a row."

@@ -2,21 +2,27 @@ import icons { Icon }
 import ../desk
 import ../outline
 import ./copy_menu { CopyMenu }
+import ./method { MethodDialog }
 import ./texts { TextsDialog }
 
 pub view Masthead() {
   var shows_texts = false
+  var shows_method = false
 
   <header>
     <h1>"Concordance " <em>"with a second look"</em></h1>
     <SearchForm/>
     <div class="actions">
       <button on.click={@shows_texts = true}>
-        <Icon name={icons.library}/>"Add or choose texts"
+        <Icon name={icons.library}/>"Your texts"
+      </button>
+      <button class="ghost" aria-label="How it counts" on.click={@shows_method = true}>
+        <Icon name={icons.info}/> <span class="wide-only">"How it counts"</span>
       </button>
       <CopyMenu/>
     </div>
   </header>
+  if @shows_method { <MethodDialog on.close={@shows_method = false}/> }
   if @shows_texts { <TextsDialog on.close={@shows_texts = false}/> }
 }
 

@@ -4,3 +4,9 @@
 
 header { display: flex; align-items: center; justify-content: space-between; gap: 1rem }
 h2 { margin: 0; font: 1.6rem var(--serif); overflow-wrap: anywhere }
+
+.broad :global(.halves) {
+  display: grid;
+  grid-template-columns: repeat(auto-fit, minmax(min(18rem, 100%), 1fr));
+  gap: 2rem 2.5rem;
+}

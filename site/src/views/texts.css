@@ -1,5 +1,3 @@
-.halves { display: grid; grid-template-columns: repeat(auto-fit, minmax(min(18rem, 100%), 1fr)); gap: 2rem 2.5rem }
-
 textarea { height: 10rem; field-sizing: fixed; font: 1rem/1.4 var(--serif) }
 p { margin: 0; font-size: 0.82rem }
 small { color: var(--muted-foreground); font: 0.75rem var(--font-sans) }
