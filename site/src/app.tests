@@ -41,3 +41,16 @@ test "the page explains how words are split, and splits a sentence on request" {
   tab.type("Try a sentence", "Don’t half-close")
   expect tab.texts(css("dialog li")) == ["don't", "half", "close"]
 }
+
+test "the word runs down the middle of the page, on a desk and on a phone" {
+  tab = open_tab("/")
+  find_word(tab, "candle*")
+  for width in [1280, 900, 390] {
+    tab.resize(width, 800)
+    expect not tab.overflows_horizontally(css("html"))
+      and not tab.overflows_horizontally(css("#lines"))
+    boxes = tab.bounding_boxes(css(".keyword"))
+    expect boxes.size == 6
+    expect boxes.all(box => (box.x + box.width / 2.0 - F64(width) / 2.0).abs() < 10.0)
+  }
+}

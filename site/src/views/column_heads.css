@@ -10,7 +10,7 @@ button:hover, button[aria-pressed="true"] { color: var(--foreground) }
   display: inline-flex;
   align-items: center;
   justify-content: center;
-  min-width: 2.1rem;
+  min-width: min(2.1rem, 7.5vw);
   height: 1.7rem;
   min-height: 0;
   padding: 0 0.35rem;

@@ -14,7 +14,7 @@ pub view CopyMenu() {
 
   <Menu class="ghost" aria-label="Copy out" disabled={outline.parts.is_empty()}>
     view label() {
-      <Icon name={icons.clipboard}/> <span class="wide-only">"Copy out"</span>
+      <Icon name={icons.clipboard}/> <span class="words">"Copy out"</span>
     }
     <MenuItem disabled={outline.visible.is_empty()} on.click={copy_out(row_sheet(), @rows)}>
       "Copy {@rows}"

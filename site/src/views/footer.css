@@ -16,3 +16,9 @@ form button { flex: none }
 .history { display: flex; grid-column: -2; align-items: center; justify-content: flex-end; gap: 0.25rem }
 .history button { flex: none }
 .news { overflow: hidden; text-overflow: ellipsis; white-space: nowrap }
+
+@media (width < 52rem) {
+  footer { grid-template-columns: auto minmax(0, 1fr); padding-bottom: 0.25rem }
+  form { grid-area: 1 / 1 / 2 / -1 }
+  form :global(input) { flex: 1; width: 0 }
+}

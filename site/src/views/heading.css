@@ -32,7 +32,7 @@ cite { color: var(--left-out); font-style: normal }
 .strip i { flex: 1; min-height: 2px; background: var(--pencil) }
 .strip .biggest { --pencil: var(--left-out) }
 
-.rates > div { display: grid; grid-template-columns: 5rem 3.2rem minmax(0, 1fr); align-items: center; gap: 0.45rem }
+.rates > div { display: grid; grid-template-columns: 5rem minmax(3.2rem, max-content) minmax(0, 1fr); align-items: center; gap: 0.45rem }
 .rates b { font-variant-numeric: tabular-nums; font-weight: 600; text-align: right }
 .gauge i { display: block; height: 0.35rem; border-radius: 1px; background: var(--pencil) }
 .without .gauge i { background: var(--left-out) }
@@ -41,3 +41,17 @@ cite { color: var(--left-out); font-style: normal }
 .verdict { text-decoration: underline dotted var(--pencil); text-underline-offset: 0.25em }
 .verdict.leans, .verdict.one_text { color: var(--primary-text) }
 .verdict.one_text { font-weight: 700 }
+
+@media (width < 70rem) {
+  .figures { grid-template-columns: minmax(0, 1fr) 6.5rem 19rem 8rem }
+  .spread small { display: none }
+}
+
+@media (width < 52rem) {
+  .figures { grid-template-columns: 5rem minmax(0, 1fr) auto; column-gap: 0.75rem }
+  .title { grid-area: 1 / 1 / 2 / 3 }
+  .verdict { grid-area: 1 / 3 }
+  .strip { width: 5rem }
+  .rates { grid-column: 2 / -1 }
+  .rates > div { grid-template-columns: 2rem minmax(2.8rem, max-content) minmax(0, 1fr) }
+}

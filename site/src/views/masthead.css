@@ -30,3 +30,9 @@ input {
 
 input:focus { border-color: var(--primary); box-shadow: 0 1px var(--primary) }
 input::placeholder { font-size: 1.1rem; font-style: italic }
+
+@media (width < 52rem) {
+  header { grid-template-columns: 1fr auto; gap: 0 0.5rem; padding-top: 0.6rem }
+  h1 { font-size: 1.05rem }
+  form { grid-area: 2 / 1 / 3 / -1 }
+}

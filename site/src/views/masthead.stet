@@ -17,7 +17,7 @@ pub view Masthead() {
         <Icon name={icons.library}/>"Your texts"
       </button>
       <button class="ghost" aria-label="How it counts" on.click={@shows_method = true}>
-        <Icon name={icons.info}/> <span class="wide-only">"How it counts"</span>
+        <Icon name={icons.info}/> <span class="words">"How it counts"</span>
       </button>
       <CopyMenu/>
     </div>

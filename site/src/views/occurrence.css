@@ -12,8 +12,9 @@ tr:is(:hover, :focus-within) { --row-background: var(--wash) }
 
 /* Each side keeps the end that's next to the word, and fades away at the other. */
 .before, .after { display: flex; overflow: hidden }
-.before { justify-content: flex-end; mask-image: linear-gradient(to right, transparent, #000 3rem) }
-.after { mask-image: linear-gradient(to left, transparent, #000 3rem) }
+.before { justify-content: flex-end }
+.before:dir(ltr), .after:dir(rtl) { mask-image: linear-gradient(to right, transparent, #000 3rem) }
+.after:dir(ltr), .before:dir(rtl) { mask-image: linear-gradient(to left, transparent, #000 3rem) }
 
 .keyword:hover { text-decoration: underline }
 .keyword { min-height: 0; padding: 0 0.3rem; color: var(--foreground); font: inherit; font-weight: 700 }

@@ -11,16 +11,22 @@ pub view Toolbar() {
       <data_table.Search table={desk.table} label="Filter rows"/>
       <data_table.Filter table={desk.table} field="sense_tag"/>
       <data_table.Filter table={desk.table} field="source_id"/>
-      if desk.is_filtered {
-        <button class="ghost" on.click={desk.clear_filters()}>"Show all"</button>
-      }
+      <button
+        class="ghost icon"
+        aria-label="Show all"
+        data-tip="Clear the filters"
+        disabled={not desk.is_filtered}
+        on.click={desk.clear_filters()}
+      >
+        <Icon name={icons.funnel_x}/>
+      </button>
     </div>
   </div>
 }
 
 view Groupings() {
   <div class="row">
-    <span class="muted">"Group by"</span>
+    <span class="muted wide-only">"Group by"</span>
     <div class="segmented" role="group" aria-label="Group by">
       for grouping in Grouping.all {
         <button
@@ -38,9 +44,9 @@ view Groupings() {
       on.click={if outline.is_all_folded { outline.unfold_all() } else { outline.fold_all() }}
     >
       if outline.is_all_folded {
-        <Icon name={icons.chevrons_up_down}/> "Unfold all"
+        <Icon name={icons.chevrons_up_down}/> <span class="words">"Unfold all"</span>
       } else {
-        <Icon name={icons.chevrons_down_up}/> "Headings only"
+        <Icon name={icons.chevrons_down_up}/> <span class="words">"Headings only"</span>
       }
     </button>
   </div>
