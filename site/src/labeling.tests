@@ -29,8 +29,8 @@ test "a row stays put until its note is written, and then joins its group" {
   expect tab.is_focused(note_in(1)) and tab.texts(css(".name")) == ["No sense yet"]
   tab.type(note_in(1), "a signal")
   tab.click(css("h1"))
-  expect tab.texts(css(".name")) == ["No sense yet", "bees wax"]
-  expect (tab.value(sense_in(5)), tab.value(note_in(5))) == ("bees wax", "a signal")
+  expect tab.texts(css(".name")) == ["bees wax", "No sense yet"]
+  expect (tab.value(sense_in(1)), tab.value(note_in(1))) == ("bees wax", "a signal")
 }
 
 test "Enter works down the unlabeled rows, though each one leaves the filter" {

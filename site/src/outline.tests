@@ -14,12 +14,12 @@ fn open_headings() -> BrowserTab {
 test "each sense has its count, its two rates and a verdict" {
   tab = open_headings()
   expect tab.texts(css(".name"))
-    == ["insight", "illumination", "No sense yet", "slight", "weight", "beacon", "ignite", "pale"]
-  expect tab.texts(css(".heading .count")) == ["30", "26", "19", "11", "10", "8", "8", "7"]
+    == ["insight", "illumination", "slight", "weight", "beacon", "ignite", "pale", "No sense yet"]
+  expect tab.texts(css(".heading .count")) == ["30", "26", "11", "10", "8", "8", "7", "19"]
   expect tab.texts(css(".whole b"))
-    == ["12.70", "11.01", "8.04", "4.66", "4.23", "3.39", "3.39", "2.96"]
+    == ["12.70", "11.01", "4.66", "4.23", "3.39", "3.39", "2.96", "8.04"]
   expect tab.texts(css(".without b"))
-    == ["2.48", "10.11", "7.18", "4.31", "3.85", "0.00", "2.90", "2.41"]
+    == ["2.48", "10.11", "4.31", "3.85", "0.00", "2.90", "2.41", "7.18"]
   expect tab.texts(css(".without cite"))[..3]
     == ["Plain Discourses", "A Marsh Journal", "The Wexcombe Courier"]
   expect tab.texts(css(".verdict"))[..2] == ["Mostly one text", "No text dominates"]

@@ -25,7 +25,8 @@ pub fn Grouping.name_of(self, row: Row) -> Text {
 }
 
 // `matching` has the positions of the rows that pass the filters, in the order that they're sorted
-// in, and `lengths` has the number of words in each text. The largest group comes first.
+// in, and `lengths` has the number of words in each text. The largest group comes first. The blank
+// one stays last, so that it doesn't jump about while its rows are being labeled.
 pub fn arrange(
   rows: [Row],
   matching: [Size],
@@ -58,7 +59,7 @@ pub fn arrange(
     sections.push(Section { group, look: rates.second_look(spreads[name]) })
   }
 
-  sections.sort_by(section => (-section.look.whole.hits, section.group.name[..]))
+  sections.sort_by(it => (it.group.name.is_empty(), -it.look.whole.hits, it.group.name[..]))
   sections
 }
 

@@ -7,7 +7,7 @@ fn by_word_before(matching: [Size]) -> List<Section> {
 
 test "the largest group comes first, and its rows keep their order" {
   sections = by_word_before([4, 3, 2, 1, 0])
-  expect sections.map(it => it.group.label) == ["red", "Start of a text", "a"]
+  expect sections.map(it => it.group.label) == ["red", "a", "Start of a text"]
   expect sections[0].group.positions == [4, 3, 1]
   expect sections[0].look.spread.map(it => it.hits) == [1, 0, 2]
   expect sections[0].look.whole == Rate { hits: 3, words: 13 }

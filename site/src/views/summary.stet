@@ -2,12 +2,19 @@
 import ../desk
 import ../library
 import ../outline
+import ../sections { Section }
 import ./workings
 
 const max_named = 3
 
+// Rows that are only waiting for a sense aren't a pattern.
+fn is_finding(part: Section) -> Bool {
+  outline.grouping != :sense or not part.group.name.is_empty()
+}
+
 pub view Summary() {
-  live suspects = outline.parts.filter(part => part.look.verdict() is :leans | :one_text)
+  live suspects =
+    outline.parts.filter(part => is_finding(part) and part.look.verdict() is :leans | :one_text)
   live kind = if library.is_all_samples { "invented text" } else { "text" }
 
   <p class="summary">
