@@ -54,3 +54,8 @@ test "the word runs down the middle of the page, on a desk and on a phone" {
     expect boxes.all(box => (box.x + box.width / 2.0 - F64(width) / 2.0).abs() < 10.0)
   }
 }
+
+test "the page survives random use" {
+  set_time_limit(120s)
+  open_tab("/").run_random_steps(60)
+}

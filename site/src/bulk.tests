@@ -81,3 +81,15 @@ test "rows that are only scrolled out of sight are labeled too" {
   tab.click("Label 119 visible rows")
   expect tab.is_visible("119 of 119 rows labeled")
 }
+
+test "a filter clears the ticks, so a ticked row that it hides isn't labeled" {
+  tab = open_candles()
+  tab.click(tick_in(1))
+  tab.click(tick_in(3))
+  filter_by(tab, "Text", "A Marsh Journal")
+  tab.type(field, "wax")
+  expect not tab.is_checked(tick_in(1))
+  tab.click("Label 2 visible rows")
+  tab.click("Show all")
+  expect senses_shown(tab) == ["wax", "wax", "", "", ""]
+}

@@ -44,6 +44,13 @@ pub live table = data_table.table(
 pub live is_filtered = @arrangement.is_filtered()
 pub live sorted_neighbor = Neighbor.from_name(@table.sort?.field else "")
 
+// A filter for a text that has gone would hide every row, and couldn't be unticked.
+task clear_filters_for_new_texts {
+  restart on @text_choices
+
+  clear_filters()
+}
+
 fn find(texts: Corpus, typed: Str) -> List<Row> {
   query = search.parse(typed) catch _ { return [] }
   search.find(texts, query).map(hit => rows.of_hit(texts, hit))

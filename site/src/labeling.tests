@@ -100,3 +100,18 @@ test "two tabs that label at the same time keep each other's work" {
   first.click("Undo")
   expect senses_shown(second) == ["a", "", "c", "", ""] and first.is_disabled("Undo")
 }
+
+test "a sense isn't lost when its row is scrolled away while it's being typed" {
+  tab = open_tab("/")
+  tab.type(sense_in(1), "idiom")
+  tab.scroll_by(css("#lines"), 0.0, 3000.0)
+  tab.click("Headings only")
+  expect tab.texts(css(".name")).has("idiom")
+}
+
+test "a sense with commas and colons can be filtered for" {
+  tab = open_candles()
+  give_senses(tab, ["#1: wax, 50%", "wax"])
+  filter_by(tab, "Sense", "#1: wax, 50%")
+  expect senses_shown(tab) == ["#1: wax, 50%"]
+}

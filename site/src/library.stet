@@ -8,8 +8,11 @@ import ./samples
 data OwnText { title: Text, body: Text, order: Int }
 OwnText is Json
 
+data SetAside { ids: List<Text> = [] }
+SetAside is Json
+
 live own = storage.records<OwnText>("texts", on.outside_change: index_own())
-live set_aside = storage.slot("set-aside", List<Text>())
+live set_aside = storage.slot("set-aside", SetAside {})
 
 live sample_texts: Corpus = samples.sources.map(source => corpus.index(source))
 var own_texts: Corpus = []
@@ -39,12 +42,12 @@ fn index_own() {
 
 pub fn title_at(position: Size) -> Text { @texts[position].source.title }
 
-pub fn is_included(id: Str) -> Bool { not @set_aside.value.has(id) }
+pub fn is_included(id: Str) -> Bool { not @set_aside.value.ids.has(id) }
 
 pub fn include(ids: [Text], is_wanted: Bool) {
   @set_aside.change(aside => {
-    aside.retain(id => not ids.has(id))
-    if not is_wanted { aside.extend(ids) }
+    aside.ids.retain(id => not ids.has(id))
+    if not is_wanted { aside.ids.extend(ids) }
   })
 }
 

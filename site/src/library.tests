@@ -69,3 +69,16 @@ test "with no texts ticked, the page says what to do" {
   tab.click("Close")
   expect tab.is_visible("No texts to search")
 }
+
+test "a filter for a text ends when that text is set aside" {
+  tab = open_tab("/")
+  filter_by(tab, "Text", "Plain Discourses")
+  tab.click("Your texts")
+  tab.click("Include Plain Discourses")
+  tab.click("Close")
+  expect tab.is_visible("Label 91 visible rows") and tab.is_disabled("Show all")
+
+  // The first rate is now what the second one was.
+  filter_by(tab, "Sense", "insight")
+  expect tab.texts(css(".whole b")) == ["2.48"]
+}

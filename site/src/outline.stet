@@ -5,6 +5,9 @@ import ./library
 import ./rows { Row }
 import ./sections { Grouping }
 
+// The id of the box in which the lines scroll.
+pub const box_id: HtmlName = "lines"
+
 pub var grouping = Grouping.sense
 var folded = Set<Text>()
 
@@ -28,7 +31,15 @@ pub fn group_by(chosen: Grouping) {
   was_overview = @is_all_folded
   @grouping = chosen
   if was_overview { fold_all() } else { unfold_all() }
+  scroll_to_top()
 }
+
+pub fn start_over() {
+  unfold_all()
+  scroll_to_top()
+}
+
+fn scroll_to_top() { Window.scroll(box_id, 0, 0) }
 
 pub fn toggle_fold(name: Str) {
   if @folded.has(name) { @folded.swap_remove(name) } else { @folded.add(name) }

@@ -80,3 +80,14 @@ test "the page names the groups that depend on one text, and shows the arithmeti
   expect tab.texts(css("dialog dd b")) == ["12.70", "2.48"]
   expect tab.texts(css("dialog td"))[..4] == ["Plain Discourses", "25", "346", "72.25"]
 }
+
+test "a new grouping or a new search starts from the top" {
+  tab = open_tab("/")
+  tab.scroll_by(css("#lines"), 0.0, 2500.0)
+  tab.click("Group by word before")
+  expect tab.texts(css(".name")).first() == "the"
+  tab.click("Group by nothing")
+  tab.scroll_by(css("#lines"), 0.0, 2500.0)
+  find_word(tab, "the")
+  expect tab.texts(css(".name")) == ["Every occurrence"]
+}

@@ -39,7 +39,7 @@ view Lines() {
     table={desk.table}
     label="Concordance"
     cards={false}
-    id="lines"
+    id={outline.box_id}
     class="concordance"
   >
     view header(index, column) { <ColumnHead index={index} column={column}/> }

@@ -92,7 +92,7 @@ fn step(row: Row, field: Field, distance: Int) {
   next = outline.row_from(row.id, distance)
   labeling.keep_draft()
   if next is some(target) {
-    Window.reveal_row("lines", target.id)
+    Window.reveal_row(outline.box_id, target.id)
     Window.focus(field.id_in(target))
   }
 }

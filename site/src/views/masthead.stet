@@ -31,7 +31,7 @@ view SearchForm() {
 
   fn find() {
     desk.look_up(@typed)
-    outline.unfold_all()
+    outline.start_over()
   }
 
   <form role="search" on.submit={find()}>
