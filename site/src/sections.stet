@@ -50,6 +50,8 @@ pub fn arrange(
     is_spread(section.look.spread, section.group.name, rows, grouping, lengths)
   }
 
+  claim every section in result { section.look == rates.second_look(section.look.spread) }
+
   names = rows.map(row => grouping.name_of(row))
   spreads = spread_by_name(rows, grouping, lengths)
   var sections = List<Section>()
