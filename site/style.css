@@ -17,12 +17,28 @@
   --wash: light-dark(#f2eee4, #26231f);
 }
 
-.page { display: flex; flex-direction: column; height: 100dvh; min-height: 34rem; max-width: 88rem; margin: 0 auto; outline: 0 }
+.page {
+  display: flex;
+  flex-direction: column;
+  height: 100dvh;
+  min-height: 34rem;
+  max-width: 88rem;
+  margin: 0 auto;
+  outline: 0;
+}
+
 .page > main { display: flex; flex: 1; flex-direction: column; min-height: 0 }
 
 .toasts { --toasts-inset: auto 1rem 4.5rem auto }
 
-.notice { max-width: 30rem; margin: 16vh auto 0; padding: 0 1rem; text-align: center; overflow-wrap: anywhere }
+.notice {
+  max-width: 30rem;
+  margin: 16vh auto 0;
+  padding: 0 1rem;
+  text-align: center;
+  overflow-wrap: anywhere;
+}
+
 .notice h2 { margin-bottom: 0.5rem; font-size: 1.5rem; font-weight: 400 }
 .notice p { color: var(--muted-foreground) }
 
@@ -43,8 +59,16 @@
 .concordance :is(th, td) { box-sizing: border-box; padding: 0 }
 .concordance td { height: 1.75rem; border: 0; box-shadow: none; vertical-align: middle }
 .concordance :is(th:first-child, .tick) { width: var(--tick-width); padding-left: 0.5rem }
-.concordance :is(:checked, :indeterminate) { border-color: var(--sorted); background-color: var(--sorted) }
-.concordance [type="checkbox"]:not(:checked, :indeterminate, :hover, :focus-visible) { opacity: 0.45 }
+
+.concordance :is(:checked, :indeterminate) {
+  border-color: var(--sorted);
+  background-color: var(--sorted);
+}
+
+.concordance [type="checkbox"]:not(:checked, :indeterminate, :hover, :focus-visible) {
+  opacity: 0.45;
+}
+
 .concordance th:nth-last-child(4) { width: var(--source-width) }
 .concordance th:nth-last-child(2) { width: var(--sense-width); padding-left: 0.4rem }
 .concordance th:nth-last-child(1) { width: var(--note-width); padding-left: 0.4rem }
@@ -56,7 +80,13 @@
 
 /* Where there's little room, a button shows only its icon. Screen readers still get its words. */
 @media (width < 70rem) {
-  .words { position: absolute; width: 1px; overflow: hidden; clip-path: inset(50%); white-space: nowrap }
+  .words {
+    position: absolute;
+    width: 1px;
+    overflow: hidden;
+    clip-path: inset(50%);
+    white-space: nowrap;
+  }
 }
 
 /* On a phone, a line has the whole width, and its text and labels go under it. */
@@ -67,7 +97,13 @@
   .concordance :is(thead tr, .heading, .heading td) { display: block; height: auto }
   .concordance th { display: none }
   .concordance th:nth-child(3) { display: block; width: auto; height: auto; padding: 0.2rem 0 }
-  .concordance .occurrence { display: grid; grid-template-columns: 2rem 1.3fr 1fr 1fr; padding-top: 0.35rem }
+
+  .concordance .occurrence {
+    display: grid;
+    grid-template-columns: 2rem 1.3fr 1fr 1fr;
+    padding-top: 0.35rem;
+  }
+
   .concordance .occurrence td { min-width: 0; align-content: center }
   .concordance .occurrence td:nth-child(3) { grid-area: 1 / 1 / 2 / -1 }
 }

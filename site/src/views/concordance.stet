@@ -19,10 +19,12 @@ pub view Concordance() {
       "Each place where it occurs will get a row."
     </Notice>
     some(:not_one_word(term)) => <Notice title="“{term}” isn’t one word">
-      "Spaces and hyphens split words. Find one of them, and then filter the rows by the other. To find several words at once, put commas between them."
+      "Spaces and hyphens split words. Find one of them, and then filter the rows by the other. To "
+      "find several words at once, put commas between them."
     </Notice>
     none if desk.all_rows.is_empty() => <Notice title="No “{desk.searched}” here">
-      "It isn’t among the {library.word_count.with_noun("word", "words")} of these texts. A star finds longer forms too, as in walk*."
+      "It isn’t among the {library.word_count.with_noun("word", "words")} of these texts. A star "
+      "finds longer forms too, as in walk*."
     </Notice>
     none => <Lines/>
   }

@@ -13,7 +13,14 @@ form { display: flex; flex-flow: row; align-items: center; gap: 0.375rem }
 form :global(input) { width: 13rem }
 form button { flex: none }
 
-.history { display: flex; grid-column: -2; align-items: center; justify-content: flex-end; gap: 0.25rem }
+.history {
+  display: flex;
+  grid-column: -2;
+  align-items: center;
+  justify-content: flex-end;
+  gap: 0.25rem;
+}
+
 .history button { flex: none }
 .news { overflow: hidden; text-overflow: ellipsis; white-space: nowrap }
 

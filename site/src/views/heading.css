@@ -23,16 +23,36 @@
 .name.blank { color: var(--quiet-ink); font-style: italic }
 .count { color: var(--muted-foreground); font: 1.35rem var(--serif) }
 
-small { overflow: hidden; color: var(--muted-foreground); font-size: 0.78rem; text-overflow: ellipsis }
+small {
+  overflow: hidden;
+  color: var(--muted-foreground);
+  font-size: 0.78rem;
+  text-overflow: ellipsis;
+}
+
 cite { color: var(--left-out); font-style: normal }
 
 .spread { display: flex; align-items: center; gap: 0.6rem }
 .strip { display: flex; flex: none; width: 6.5rem; height: 1.9rem }
-.strip span { display: flex; flex: 1; align-items: end; border-bottom: 1px solid var(--pencil); scale: 0.8 1 }
+
+.strip span {
+  display: flex;
+  flex: 1;
+  align-items: end;
+  border-bottom: 1px solid var(--pencil);
+  scale: 0.8 1;
+}
+
 .strip i { flex: 1; min-height: 2px; background: var(--pencil) }
 .strip .biggest { --pencil: var(--left-out) }
 
-.rates > div { display: grid; grid-template-columns: 5rem minmax(3.2rem, max-content) minmax(0, 1fr); align-items: center; gap: 0.45rem }
+.rates > div {
+  display: grid;
+  grid-template-columns: 5rem minmax(3.2rem, max-content) minmax(0, 1fr);
+  align-items: center;
+  gap: 0.45rem;
+}
+
 .rates b { font-variant-numeric: tabular-nums; font-weight: 600; text-align: right }
 .gauge i { display: block; height: 0.35rem; border-radius: 1px; background: var(--pencil) }
 .without .gauge i { background: var(--left-out) }

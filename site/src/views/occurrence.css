@@ -17,6 +17,13 @@ tr:is(:hover, :focus-within) { --row-background: var(--wash) }
 .after:dir(ltr), .before:dir(rtl) { mask-image: linear-gradient(to left, transparent, #000 3rem) }
 
 .keyword:hover { text-decoration: underline }
-.keyword { min-height: 0; padding: 0 0.3rem; color: var(--foreground); font: inherit; font-weight: 700 }
+
+.keyword {
+  min-height: 0;
+  padding: 0 0.3rem;
+  color: var(--foreground);
+  font: inherit;
+  font-weight: 700;
+}
 
 mark { padding: 0; background: none; color: var(--sorted) }

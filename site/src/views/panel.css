@@ -1,4 +1,10 @@
-.panel { width: min(42rem, 100vw - 1.5rem); max-width: none; padding: 1.25rem clamp(1rem, 3vw, 2rem) 1.75rem; background: var(--background) }
+.panel {
+  width: min(42rem, 100vw - 1.5rem);
+  max-width: none;
+  padding: 1.25rem clamp(1rem, 3vw, 2rem) 1.75rem;
+  background: var(--background);
+}
+
 .panel.broad { width: min(58rem, 100vw - 1.5rem) }
 .panel :global(h3) { margin: 0; font: italic 1.15rem var(--serif) }
 

@@ -1,4 +1,9 @@
-.passage { color: var(--quiet-ink); font: 1.1rem/1.55 var(--serif); overflow-wrap: anywhere; white-space: pre-line }
+.passage {
+  color: var(--quiet-ink);
+  font: 1.1rem/1.55 var(--serif);
+  overflow-wrap: anywhere;
+  white-space: pre-line;
+}
 
 mark {
   padding: 0 0.2rem;

@@ -2,7 +2,15 @@ textarea { height: 10rem; field-sizing: fixed; font: 1rem/1.4 var(--serif) }
 p { margin: 0; font-size: 0.82rem }
 small { color: var(--muted-foreground); font: 0.75rem var(--font-sans) }
 
-ul { max-height: 19rem; margin: 0.75rem 0; padding: 2px; overflow: auto; outline: 0; list-style: none }
+ul {
+  max-height: 19rem;
+  margin: 0.75rem 0;
+  padding: 2px;
+  overflow: auto;
+  outline: 0;
+  list-style: none;
+}
+
 li { display: flex; align-items: center; gap: 0.4rem; height: 2rem; margin: 0 }
 
 .text-title {

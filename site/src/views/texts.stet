@@ -51,7 +51,8 @@ view AddForm() {
         <textarea placeholder="Paste here, or drop .txt files." value={edit @body}></textarea>
       </label>
       <p class="muted">
-        "A second look leaves out one text at a time, so to test for an author’s habit, put that author’s works together."
+        "A second look leaves out one text at a time, so to test for an author’s habit, put that "
+        "author’s works together."
         if not library.has_own_texts { " Adding your first text unticks the samples." }
       </p>
       for i, problem in @problems key i { <p class="danger" role="alert">{problem}</p> }
@@ -70,7 +71,8 @@ view Shelf() {
 
   <section>
     <h3>
-      "{library.texts.size.with_noun("text", "texts")}, {library.word_count.with_noun("word", "words")}"
+      "{library.texts.size.with_noun("text", "texts")}, "
+      "{library.word_count.with_noun("word", "words")}"
     </h3>
     <ul tabindex="-1">
       for text in library.shelf key text.source.id {

@@ -44,7 +44,8 @@ pub view WorkingsDialog() {
     <Panel title="A second look at “{shown.label}”" on.close={@shown = none}>
       <p class="finding">
         <cite>{biggest}</cite>
-        " has {look.biggest_hits().with_commas()} of the {look.whole.hits.with_noun("hit", "hits")}. {meaning(look.verdict())}"
+        " has {look.biggest_hits().with_commas()} of the "
+        "{look.whole.hits.with_noun("hit", "hits")}. {meaning(look.verdict())}"
       </p>
       <dl>
         <Sum label="All texts" rate={look.whole}/>
