@@ -115,3 +115,10 @@ test "a sense with commas and colons can be filtered for" {
   filter_by(tab, "Sense", "#1: wax, 50%")
   expect senses_shown(tab) == ["#1: wax, 50%"]
 }
+
+test "a long sense is cut short in its heading, and leaves the strip clear" {
+  tab = open_candles()
+  give_senses(tab, ["a very long sense ".repeat(8)])
+  tab.click("Group by sense")
+  expect not tab.bounding_boxes(css(".name"))[0].overlaps(tab.bounding_boxes(css(".strip"))[0])
+}

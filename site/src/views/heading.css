@@ -16,7 +16,7 @@
 .heading:not(.folded) .figures { margin-bottom: 0.35rem }
 
 .title { display: flex; align-items: center; gap: 0.6rem }
-.fold { display: flex; align-items: center; gap: 0.3rem; width: auto; min-width: 0 }
+.fold { display: flex; flex: 0 1 auto; align-items: center; gap: 0.3rem; width: auto; min-width: 0 }
 .fold :global(svg) { flex: none; color: var(--muted-foreground); transition: rotate 0.15s }
 .folded .fold :global(svg) { rotate: -90deg }
 .name { overflow: hidden; font: 1.35rem var(--serif); text-overflow: ellipsis; white-space: nowrap }

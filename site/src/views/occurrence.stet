@@ -12,7 +12,7 @@ pub view Occurrence(row: Row) {
     <td class="tick">
       <data_table.RowCheckbox table={desk.table} row={@listed}/>
     </td>
-    <td class="source">{row.title}</td>
+    <td class="source" data-tip={row.place()}>{row.title}</td>
     <td><Line row={row}/></td>
     <td><SenseField row={row}/></td>
     <td><NoteField row={row}/></td>
