@@ -93,3 +93,16 @@ test "a filter clears the ticks, so a ticked row that it hides isn't labeled" {
   tab.click("Show all")
   expect senses_shown(tab) == ["wax", "wax", "", "", ""]
 }
+
+test "a run of ticks follows the rows to their new groups" {
+  tab = open_candles()
+  tab.click("Group by sense")
+  tab.click(tick_in(5))
+  tab.type(field, "a")
+  tab.press("enter")
+  tab.click(tick_in(1))
+  tab.key_down("shift")
+  tab.click(tick_in(3))
+  tab.key_up("shift")
+  expect tab.is_visible("Label 3 ticked rows")
+}
