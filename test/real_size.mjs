@@ -1,0 +1,136 @@
+#!/usr/bin/env node
+// Takes a thesis's worth of work through the built page and a reload: 60 texts, a million words and
+// a thousand labeled rows. What it expects is noted down as the texts are made up.
+import assert from "node:assert/strict";
+import { mkdtempSync, rmSync, writeFileSync } from "node:fs";
+import { tmpdir } from "node:os";
+import { join } from "node:path";
+import { withTab } from "./chromium.mjs";
+
+// Letters of two, three and four bytes would show up an offset that's counted in other units.
+const stems = ["reed", "café", "don’t", "свет", "λόγος", "水", "𐌰𐌱", "tide", "marsh", "eel"];
+const gaps = [" ", " ", " ", ", ", " ", ".\r\n", " ", "—", " "];
+
+// Each "lamp" has one of these before it, to filter by. The last kind is left without a sense.
+const kinds = ["oilfed", "gasfed", "arclit", "wicked", "candled", "unlit"];
+
+// Every 25th word is "the". The first text has a habit, which is 138 of the 200 oilfed lamps.
+function makeText(number) {
+  const title = `Text ${number}`;
+  const length = number === 0 ? 56_000 : 13_000 + 100 * number;
+  const words = Array.from({ length }, (_, at) =>
+    at % 25 === 0 ? "the" : stems[at % stems.length] + (((at + number) * 7919) % 2003),
+  );
+  const lamps = Array.from({ length: number === 0 ? 138 : 18 }, (_, nth) => {
+    const serial = (number - 1) * 18 + nth;
+    const kind = number === 0 || serial >= 1000 ? kinds[0] : kinds[1 + (serial % 5)];
+    const at = 400 * nth + 12;
+    words.splice(at - 1, 2, kind, "lamp");
+    return { title, wordNumber: at + 1, kind, sense: "", note: "" };
+  });
+  const body = words.map((word, at) => word + gaps[at % gaps.length]).join("");
+  return { title, length, lamps, body };
+}
+
+const texts = Array.from({ length: 60 }, (_, number) => makeText(number));
+const lamps = texts.flatMap((text) => text.lamps);
+const summary = (count) => `${count} occurrences in 1,000,000 words, from 60 texts.`;
+
+async function timed(name, step) {
+  const start = performance.now();
+  await step();
+  console.log(`${((performance.now() - start) / 1000).toFixed(1)} s to ${name}`);
+}
+
+async function find(tab, typed, count) {
+  await tab.type("Word to find", typed);
+  await tab.click("Find");
+  await tab.see(summary(count));
+}
+
+async function labelInBulk(tab, kind) {
+  await tab.type("Filter rows", kind);
+  await tab.type("Sense for many rows", `sense ${kinds.indexOf(kind)}`);
+  await tab.click("Label 200 visible rows");
+  await tab.click("Show all");
+  await tab.see("Label 1,200 visible rows");
+  for (const lamp of lamps) if (lamp.kind === kind) lamp.sense = `sense ${kinds.indexOf(kind)}`;
+}
+
+async function writeNote(tab, lamp, note) {
+  await tab.type(`Note for word ${lamp.wordNumber} of ${lamp.title}`, note);
+  lamp.note = note;
+}
+
+// Returns the cells below the header. No cell here has a quote or a line break of its own.
+async function download(tab, choice, name) {
+  await tab.click("Copy out");
+  await tab.click(choice);
+  const lines = (await tab.takeDownload(name)).trimEnd().split(/\r?\n/).slice(1);
+  const cell = /(?:"(.*?)"|(.*?)),/g;
+  return lines.map((line) => [...`${line},`.matchAll(cell)].map((it) => it[1] ?? it[2]));
+}
+
+async function checkRows(tab) {
+  const rows = await download(tab, "Download every row as CSV", "concordance.csv");
+  assert.deepEqual(
+    rows.map(([title, number, , word, , sense, note]) => [title, number, word, sense, note]),
+    lamps.map((lamp) => [lamp.title, `${lamp.wordNumber}`, "lamp", lamp.sense, lamp.note]),
+  );
+}
+
+async function checkHeadings(tab) {
+  await tab.click("Group by sense");
+  const headings = await download(tab, "Download 6 headings as CSV", "second-look.csv");
+  const senses = ["sense 0", "sense 1", "sense 2", "sense 3", "sense 4", ""];
+  const hitsOf = (sense) =>
+    texts.map((text) => text.lamps.filter((it) => it.sense === sense).length);
+  assert.deepEqual(headings.map((cells) => cells.slice(9).map(Number)), senses.map(hitsOf));
+  assert.deepEqual(headings.slice(0, 2).map((cells) => cells.slice(0, 9).join("|")), [
+    "sense 0|200|1000000|0.20|Text 0|62|944000|0.066|Mostly one text",
+    "sense 1|200|1000000|0.20|Text 1|196|986900|0.20|No text dominates",
+  ]);
+}
+
+async function work(tab, files) {
+  await timed("add the texts", async () => {
+    await tab.see("119 occurrences");
+    await tab.click("Your texts");
+    await tab.see("Add a text");
+    await tab.chooseFiles(files);
+    await tab.see("60 texts, 1,000,000 words");
+    await tab.click("Close");
+  });
+  await timed("find 1,200 rows", () => find(tab, "lamp", "1,200"));
+  await timed("label 1,000 of them", async () => {
+    await tab.click("Group by nothing");
+    for (const lamp of lamps.slice(0, 5)) await writeNote(tab, lamp, `near ${lamp.wordNumber}`);
+    for (const kind of kinds.slice(0, 5)) await labelInBulk(tab, kind);
+    await tab.see("1,000 of 1,200 rows labeled");
+  });
+  await timed("find 41,200 rows", () => find(tab, "the, LA*P", "41,200"));
+  await timed("label them all, and undo that", async () => {
+    await tab.type("Sense for many rows", "slip");
+    await tab.click("Label 41,200 visible rows");
+    await tab.see("41,200 of 41,200 rows labeled");
+    await tab.click("Undo");
+    await tab.see("1,000 of 41,200 rows labeled");
+  });
+  await find(tab, "lamp", "1,200");
+  await checkRows(tab);
+  await timed("reopen", async () => {
+    await tab.reload();
+    await tab.see(summary("1,200"));
+  });
+  await checkRows(tab);
+  await checkHeadings(tab);
+}
+
+const folder = mkdtempSync(join(tmpdir(), "concordance-"));
+try {
+  const files = texts.map((text) => join(folder, `${text.title}.txt`));
+  texts.forEach((text, number) => writeFileSync(files[number], text.body));
+  await withTab(process.env.SITE, folder, (tab) => work(tab, files));
+} finally {
+  rmSync(folder, { recursive: true, force: true, maxRetries: 10 });
+}
