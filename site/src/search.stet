@@ -30,12 +30,13 @@ pub fn problem_with(typed: Str) -> QueryProblem? {
 fn parse_pattern(term: Str) -> List<Text> fails QueryProblem {
   // With a letter for each star, the term is split just as a text would be.
   [word] = words.split(term.replace("*", "x")) else fail QueryProblem.not_one_word(term)
-  words.between(term, word.start, word.end).split('*').list().map(words.form_of)
+  pieces = words.between(term, word.start, word.end).split('*').list()
+  pieces.map(piece => words.key_of(words.form_of(piece)))
 }
 
-fn fits(form: Str, pieces: [Text]) -> Bool {
-  if pieces.size == 1 { return form == pieces[0] }
-  var rest = form.strip_prefix(pieces[0]) else return false
+fn fits(key: Str, pieces: [Text]) -> Bool {
+  if pieces.size == 1 { return key == pieces[0] }
+  var rest = key.strip_prefix(pieces[0]) else return false
   for piece in pieces[1..pieces.size - 1] {
     if not piece.is_empty() { rest = rest.cut_text(piece).1 else return false }
   }
@@ -43,12 +44,12 @@ fn fits(form: Str, pieces: [Text]) -> Bool {
   rest.ends_with(pieces[pieces.size - 1])
 }
 
-pub fn Query.matches(self, form: Str) -> Bool { @patterns.any(pieces => fits(form, pieces)) }
+pub fn Query.matches(self, key: Str) -> Bool { @patterns.any(pieces => fits(key, pieces)) }
 
 spec fn is_hit(texts: Corpus, query: Query, hit: Hit) -> Bool {
   hit.text < texts.size
     and hit.word < texts[hit.text].words.size
-    and query.matches(texts[hit.text].words[hit.word].form)
+    and query.matches(texts[hit.text].words[hit.word].key)
 }
 
 pub fn find(texts: Corpus, query: Query) -> List<Hit> {
@@ -62,7 +63,7 @@ pub fn find(texts: Corpus, query: Query) -> List<Hit> {
   var hits = List<Hit>()
   for text, indexed in texts {
     for word, found in indexed.words {
-      if query.matches(found.form) { hits.push(Hit { text, word }) }
+      if query.matches(found.key) { hits.push(Hit { text, word }) }
     }
   }
 

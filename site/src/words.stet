@@ -3,8 +3,9 @@ import unicode
 
 const soft_hyphen = "\u{ad}"
 
-// `start` and `end` are byte offsets in the text. Words with the same `form` are the same word.
-pub data Word { start: Size, end: Size, form: Text }
+// `start` and `end` are byte offsets in the text. Words with the same `form` are the same word, and
+// `key` is what a search compares.
+pub data Word { start: Size, end: Size, form: Text, key: Text }
 
 // These hold a word together when there's a letter on each side: the two apostrophes, the soft
 // hyphen that comes with text from a PDF, and the invisible joiners of Persian and Hindi.
@@ -21,10 +22,17 @@ pub fn has_any(text: Str) -> Bool {
   false
 }
 
-// The spelling by which a word is searched, sorted and grouped. Accents count, and case doesn't.
+// The spelling by which a word is sorted and grouped. Accents count, and case doesn't.
 pub fn form_of(spelling: Str) -> Text {
-  unicode.lower(unicode.nfkc(spelling.replace("’", "'").replace(soft_hyphen, "")))
+  plain = unicode.nfkc(spelling.replace("’", "'").replace(soft_hyphen, ""))
+
+  // İ would keep its dot as an accent, and some accents join only a small letter, as in ῶ.
+  unicode.nfc(unicode.lower(plain.replace("İ", "i")))
 }
+
+// The letters by which a form is searched for. Capitals don't tell ς from σ, or ß from ss, and the
+// Σ that ends a search may be in the middle of a word.
+pub fn key_of(form: Str) -> Text { unicode.fold_simple(form).replace("ß", "ss") }
 
 // Returns the text between two offsets, each of which is the edge of a word or of the text.
 pub fn between(text: Str, start: Int, end: Int) -> Str {
@@ -44,5 +52,8 @@ pub fn split(text: Str) -> List<Word> {
     }
   }
 
-  spans.map(((start, end)) => Word { start, end, form: form_of(between(text, start, end)) })
+  spans.map(((start, end)) => {
+    form = form_of(between(text, start, end))
+    Word { start, end, form, key: key_of(form) }
+  })
 }

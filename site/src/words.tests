@@ -20,6 +20,10 @@ test "other alphabets are split too" {
   expect forms("می\u{200c}روم").size == 1
 }
 
+test "a capital with a dot or an accent is the same word as its small letter" {
+  expect forms("İçin ΤΩ\u{342}Ν") == ["için", "τ\u{1ff6}ν"]
+}
+
 test "the marks of typesetting don't hide a word" {
   expect forms("day\u{ad}light ﬁre") == ["daylight", "fire"]
 }

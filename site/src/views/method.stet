@@ -36,6 +36,10 @@ view Splitting() {
       "star for any letters, as in " <i>"light*"</i> ". The filter finds parts of words too, in a "
       "row’s sense, its note and the {rows.reach} words on each side."
     </p>
+    <p>
+      "A search takes ς for σ and ß for ss, as capitals do. It takes I for the capital of i, so in "
+      "Turkish give both spellings, as in " <i>"ışık, Işık"</i> "."
+    </p>
   </section>
 }
 
