@@ -2,6 +2,8 @@
 import ./corpus { Corpus }
 import ./words
 
+part proofs/search
+
 // A word matches if it fits any of the patterns. Each is kept as the pieces between its stars, so
 // "light*" is ["light", ""].
 pub data Query { patterns: List<List<Text>> }
@@ -34,22 +36,61 @@ fn parse_pattern(term: Str) -> List<Text> fails QueryProblem {
   pieces.map(piece => words.key_of(words.form_of(piece)))
 }
 
+// Whether there's any way to lay the pieces along `rest`, in order and without overlapping, so that
+// the last one ends it.
+spec fn can_lay(rest: [u8], pieces: [Text]) -> Bool {
+  decreases pieces.size
+
+  piece = pieces.first() else return false
+  if pieces.size == 1 { return rest.ends_with(piece) }
+  any at in 0..rest.size + 1 {
+    appears_at(rest, piece, at) and can_lay(rest[at + piece.size..], pieces[1..])
+  }
+}
+
+spec fn is_fit(key: Str, pieces: [Text]) -> Bool {
+  first = pieces.first() else return false
+  if pieces.size == 1 { return key == first }
+  key.starts_with(first) and can_lay(key.bytes[first.size..], pieces[1..])
+}
+
+pub proof fn a_star_finds_every_start_and_end(key: Str, typed: Text) {
+  claim is_fit(key, [typed, ""]) == key.starts_with(typed)
+  claim is_fit(key, ["", typed]) == key.ends_with(typed)
+}
+
 fn fits(key: Str, pieces: [Text]) -> Bool {
+  claim result == is_fit(key, pieces)
+
   if pieces.size == 1 { return key == pieces[0] }
   var rest = key.strip_prefix(pieces[0]) else return false
-  for piece in pieces[1..pieces.size - 1] {
-    if not piece.is_empty() { rest = rest.cut_text(piece).1 else return false }
+  for at in 1..pieces.size - 1 {
+    invariant is_fit(key, pieces) == can_lay(rest, pieces[at..])
+
+    proof the_first_place_is_best(rest, pieces[at..])
+    prove pieces[at..][1..] == pieces[at + 1..]
+    if not pieces[at].is_empty() { rest = rest.cut_text(pieces[at]).1 else return false }
   }
 
   rest.ends_with(pieces[pieces.size - 1])
 }
 
-pub fn Query.matches(self, key: Str) -> Bool { @patterns.any(pieces => fits(key, pieces)) }
+spec fn is_match(query: Query, key: Str) -> Bool {
+  opaque
+
+  any pieces in query.patterns { is_fit(key, pieces) }
+}
+
+pub fn Query.matches(self, key: Str) -> Bool {
+  claim result == is_match(self, key)
+
+  @patterns.any(pieces => fits(key, pieces))
+}
 
 spec fn is_hit(texts: Corpus, query: Query, hit: Hit) -> Bool {
   hit.text < texts.size
     and hit.word < texts[hit.text].words.size
-    and query.matches(texts[hit.text].words[hit.word].key)
+    and is_match(query, texts[hit.text].words[hit.word].key)
 }
 
 pub fn find(texts: Corpus, query: Query) -> List<Hit> {
