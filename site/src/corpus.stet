@@ -22,11 +22,29 @@ pub fn Refusal.reason(self) -> Text {
   }
 }
 
+// A copy has the same words in the same order, whatever its line breaks, punctuation and case.
+spec fn is_copy(a: Indexed, b: Indexed) -> Bool {
+  a.words.size == b.words.size and every at, word in a.words { word.key == b.words[at].key }
+}
+
+fn have_same_words(a: Indexed, b: Indexed) -> Bool {
+  claim result == is_copy(a, b)
+
+  if a.words.size != b.words.size { return false }
+  for at, word in a.words {
+    if word.key != b.words[at].key { return false }
+  }
+
+  true
+}
+
 // A text that was added twice would vouch for its own habits when one copy was left out.
-pub fn check_new(texts: Corpus, body: Str) fails Refusal {
-  if not words.has_any(body) { fail Refusal.no_words }
+pub fn check_new(texts: Corpus, added: Indexed) fails Refusal {
+  claim fails == (added.words.is_empty() or any text in texts { is_copy(text, added) })
+
+  if added.words.is_empty() { fail Refusal.no_words }
   for text in texts {
-    if text.source.body.trim() == body.trim() { fail Refusal.repeats(text.source.title) }
+    if have_same_words(text, added) { fail Refusal.repeats(text.source.title) }
   }
 }
 

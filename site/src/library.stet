@@ -53,12 +53,13 @@ pub fn include(ids: [Text], is_wanted: Bool) {
 
 // The first real text sets the samples aside, so that invented words don't get into real rates.
 pub fn add(title: Str, body: Str) fails corpus.Refusal {
-  corpus.check_new(@shelf, body)
-  if not @has_own_texts { include(samples.ids, false) }
   order = (@own.all.map((_, text) => text.order).max() else 0) + 1
   name: Text = if title.is_blank() { "Text {order}" } else { title.trim() }
-  @own.set(page.uuid(), OwnText { title: name, body, order })
-  index_own()
+  added = corpus.index(Source { id: page.uuid(), title: name, body })
+  corpus.check_new(@shelf, added)
+  if not @has_own_texts { include(samples.ids, false) }
+  @own.set(added.source.id, OwnText { title: name, body, order })
+  @own_texts.push(added)
 }
 
 pub fn rename(id: Str, title: Str) {

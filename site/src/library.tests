@@ -82,3 +82,14 @@ test "a filter for a text ends when that text is set aside" {
   filter_by(tab, "Sense", "insight")
   expect tab.texts(css(".whole b")) == ["2.48"]
 }
+
+test "a file with Windows line endings is a copy of what was pasted before a reload" {
+  tab = open_tab("/")
+  add_texts(tab, [("Emma", "A light step\non the stair")])
+  tab.reload()
+  tab.add_file("copy.txt", "text/plain", "A light step\r\non the stair\r\n".bytes)
+  tab.click("Your texts")
+  tab.drop_files(css(".drop-zone"), ["copy.txt"])
+  expect tab.texts(css("form [role=alert]")) == ["copy.txt is already here, as “Emma”."]
+  expect tab.is_visible("1 text, 6 words")
+}

@@ -14,14 +14,6 @@ fn is_joiner(c: Char) -> Bool { c is '\'' | '’' | '\u{ad}' | '\u{200c}' | '\u{
 // A combining mark, such as an accent, can go on with a word but can't begin one.
 fn can_begin_word(c: Char) -> Bool { unicode.is_word_char(c) and unicode.mark_category(c) is none }
 
-pub fn has_any(text: Str) -> Bool {
-  for c in text.chars {
-    if can_begin_word(c) { return true }
-  }
-
-  false
-}
-
 // The spelling by which a word is sorted and grouped. Accents count, and case doesn't.
 pub fn form_of(spelling: Str) -> Text {
   plain = unicode.nfkc(spelling.replace("’", "'").replace(soft_hyphen, ""))
