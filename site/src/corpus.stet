@@ -48,6 +48,25 @@ pub fn check_new(texts: Corpus, added: Indexed) fails Refusal {
   }
 }
 
+// Returns the positions of a text and of a later copy of it. A copy can get past `check_new`: it
+// may have been saved by an earlier version of the page, or added before the original had loaded.
+pub fn find_copy(texts: Corpus) -> (Size, Size)? {
+  claim match result {
+    some((first, later)) => first < later < texts.size and is_copy(texts[first], texts[later])
+    none => every later in 0..texts.size {
+      every first in 0..later { not is_copy(texts[first], texts[later]) }
+    }
+  }
+
+  for later in 0..texts.size {
+    for first in 0..later {
+      if have_same_words(texts[first], texts[later]) { return (first, later) }
+    }
+  }
+
+  none
+}
+
 pub fn index(take source: Source) -> Frozen<Indexed> {
   found = words.split(source.body)
   Frozen.of(Indexed { source, words: found })

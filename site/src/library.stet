@@ -22,6 +22,7 @@ pub live shelf: Corpus = @own_texts + @sample_texts
 pub live texts: Corpus = @shelf.filter(text => is_included(text.source.id))
 pub live lengths: List<Size> = @texts.map(text => text.words.size)
 pub live word_count = @lengths.sum()
+pub live copied_text = corpus.find_copy(@texts)
 pub live is_all_samples = @texts.all(text => samples.ids.has(text.source.id))
 pub live has_own_texts = not @own_texts.is_empty()
 

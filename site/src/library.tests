@@ -93,3 +93,16 @@ test "a file with Windows line endings is a copy of what was pasted before a rel
   expect tab.texts(css("form [role=alert]")) == ["copy.txt is already here, as “Emma”."]
   expect tab.is_visible("1 text, 6 words")
 }
+
+test "a copy that's already saved is pointed out, until it's set aside" {
+  tab = open_tab("/")
+  tab.store_file("texts/a", `{"title":"Emma","body":"A light\nstep","order":1}`.bytes)
+  tab.store_file("texts/b", `{"title":"Copy","body":"A light\r\nstep","order":2}`.bytes)
+  tab.reload()
+  expect tab.texts(css(".summary [role=alert]"))
+    == ["“Copy” repeats “Emma”, so untick one of them in “Your texts”."]
+  tab.click("Your texts")
+  tab.click("Include Copy")
+  tab.click("Close")
+  expect tab.texts(css(".summary [role=alert]")) == []
+}

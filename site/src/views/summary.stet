@@ -36,5 +36,12 @@ pub view Summary() {
       if @suspects.size > max_named { " and {@suspects.size - max_named} more" }
       "."
     }
+    if library.copied_text is some((first, later)) {
+      " "
+      <span class="danger" role="alert">
+        "“{library.title_at(later)}” repeats “{library.title_at(first)}”, so untick one of them in "
+        "“Your texts”."
+      </span>
+    }
   </p>
 }
