@@ -118,6 +118,7 @@ async function work(tab, files) {
   });
   await find(tab, "lamp", "1,200");
   await checkRows(tab);
+  await writeNote(tab, lamps[6], "typed just before the reload");
   await timed("reopen", async () => {
     await tab.reload();
     await tab.see(summary("1,200"));

@@ -1,4 +1,5 @@
 // The labels as they stand, and the one that's being typed. They're saved in the browser.
+import browser
 import json { Json }
 import storage
 import widgets/shortcuts
@@ -24,9 +25,19 @@ pub var notebook = Notebook(@saved.value.labels)
 pub var draft: Draft? = none
 pub var news = ""
 
+// The draft's label as it was last saved, which may be a few keys behind.
+var saved_draft: Label? = none
+
 // This forgets the history, since an undo would take back another tab's work as well.
 fn start_from_saved() {
-  @notebook = Notebook(@saved.value.labels)
+  var all: Labels = @saved.value.labels
+
+  // Our own draft comes back with the other tab's labels, and Escape still has to take it back.
+  if @draft is some(typed) and labels.label_of(all, typed.occurrence) == @saved_draft {
+    labels.put(edit all, typed.occurrence, @notebook.get(typed.occurrence))
+  }
+
+  @notebook = Notebook(all)
   @news = ""
 }
 
@@ -34,6 +45,7 @@ fn start_from_saved() {
 fn save() {
   var all: Labels = @notebook.labels()
   if @draft is some(typed) { labels.put(edit all, typed.occurrence, typed.label.tidied()) }
+  @saved_draft = @draft?.label.tidied()
   if all != @saved.value.labels { @saved.set(Saved { labels: all }) }
 }
 
@@ -42,6 +54,14 @@ action save_after_pause() {
 
   await sleep(400ms)
   save()
+}
+
+// A reload doesn't wait for the pause, and a hidden tab may never run again.
+task save_on_leaving {
+  run while @draft is not none
+
+  window.on_pagehide(_ => save())
+  document.on_visibilitychange(_ => save())
 }
 
 pub fn shown_label(occurrence: Str) -> Label {

@@ -76,6 +76,36 @@ test "Escape takes back what was being typed, and a reload doesn't" {
   expect (tab.value(sense_in(1)), tab.value(note_in(2))) == ("", "half a thou")
 }
 
+test "what's typed just before a reload is kept, with no pause" {
+  tab = open_candles()
+  field = each(sense_in(2), note_in(2))
+  tab.type(field, "wax")
+  tab.reload()
+  tab.click("Group by nothing")
+  expect tab.value(field) == "wax"
+}
+
+// A phone may end a hidden tab without a word.
+test "what's typed just before the tab is closed or hidden is kept" {
+  tab = open_candles()
+  tab.type(sense_in(2), "wax")
+  if each(true, false) { tab.close() } else { tab.hide() }
+  expect senses_shown(open_candles()) == ["", "wax", "", "", ""]
+}
+
+test "Escape takes back typing that was saved, even after another tab's edit" {
+  (first, second) = (open_candles(), open_candles())
+  give_senses(first, ["wax"])
+  first.type(sense_in(1), "oops")
+  wait(1s)
+  second.type(sense_in(3), "c")
+  if each(false, true) { first.press("y") }
+  second.press("enter")
+  first.press("escape")
+  expect senses_shown(first) == ["wax", "", "c", "", ""]
+  expect senses_shown(second) == ["wax", "", "c", "", ""]
+}
+
 test "undo and redo work from the keys and the buttons" {
   tab = open_candles()
   expect tab.is_disabled("Undo")
