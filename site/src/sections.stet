@@ -3,6 +3,8 @@ import extra/data_table/showing { Group }
 import ./rates { Rate, SecondLook }
 import ./rows { Row }
 
+part proofs/sections
+
 // `blank` heads the rows that have nothing to be grouped by.
 pub table Grouping | label: Str    | blank: Str {
   nothing          | "Nothing"     | "Every occurrence"
@@ -46,6 +48,12 @@ pub fn arrange(
       and section.group.is_folded == folded.has(name)
   }
 
+  // No heading comes twice, and so no row is drawn twice.
+  claim result.all_distinct(section => section.group.name)
+  claim if matching.all_distinct(it => it) {
+    showing.open_rows(result.map(section => section.group)).all_distinct(it => it)
+  }
+
   claim every section in result {
     is_spread(section.look.spread, section.group.name, rows, grouping, lengths)
   }
@@ -62,6 +70,8 @@ pub fn arrange(
   }
 
   sections.sort_by(it => (it.group.name.is_empty(), -it.look.whole.hits, it.group.name[..]))
+  prove sections.all_distinct(section => section.group.name)
+  proof no_row_is_in_two_groups(sections.map(section => section.group), matching, names)
   sections
 }
 
