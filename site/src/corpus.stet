@@ -5,7 +5,8 @@ import ./words { Word }
 // good by that id and its offset, whatever is searched for and whichever other texts there are.
 pub data Source { id: Text, title: Text, body: Text }
 
-pub data Indexed { source: Source, words: List<Word> }
+pub type Indexed { pub readonly source: Source, pub readonly words: List<Word> }
+  claim words.are_in_order(@words)
 
 // Texts can be long, so they're shared and not copied.
 pub type Corpus = List<Frozen<Indexed>>

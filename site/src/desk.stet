@@ -53,7 +53,7 @@ task clear_filters_for_new_texts {
 
 fn find(texts: Corpus, typed: Str) -> List<Row> {
   query = search.parse(typed) catch _ { return [] }
-  search.find(texts, query).map(hit => rows.of_hit(texts, hit))
+  rows.find(texts, query)
 }
 
 fn sense_options(tags: [Text]) -> List<FilterOption> {

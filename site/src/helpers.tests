@@ -6,7 +6,7 @@ import ./search
 // The rows that a search for "light" finds in these texts.
 pub fn rows_in(bodies: [Str]) -> List<Row> {
   texts = bodies.map(body => corpus.index(Source { id: body, title: "", body }))
-  search.find(texts, search.parse("light")).map(hit => rows.of_hit(texts, hit))
+  rows.find(texts, search.parse("light"))
 }
 
 pub fn find_word(tab: BrowserTab, typed: Str) {

@@ -2,7 +2,7 @@
 import fields
 import ./corpus { Corpus, Indexed, Passage }
 import ./labels { Labels }
-import ./search { Hit }
+import ./search { Hit, Query }
 import ./words
 
 // The number of words that a row has on each side.
@@ -45,7 +45,16 @@ pub Row is fields.Fields
 
 pub fn Row.place(self) -> Text { "word {@hit.word + 1} of {@title}" }
 
-pub fn of_hit(texts: Corpus, hit: Hit) -> Row {
+pub fn find(texts: Corpus, query: Query) -> List<Row> {
+  claim result.map(row => row.hit) == search.find(texts, query)
+
+  // No two rows share a label, or count as one in a bulk label.
+  claim if texts.all_distinct(text => text.source.id) { result.all_distinct(row => row.id) }
+
+  search.find(texts, query).map(hit => of_hit(texts, hit))
+}
+
+fn of_hit(texts: Corpus, hit: Hit) -> Row {
   require hit.text < texts.size and hit.word < texts[hit.text].words.size
 
   // A row's id comes from its place in its text, and from nothing about the search.

@@ -101,6 +101,8 @@ pub fn find(texts: Corpus, query: Query) -> List<Hit> {
     (result[i - 1].text, result[i - 1].word) < (result[i].text, result[i].word)
   }
 
+  claim result.all_distinct(hit => hit)
+
   var hits = List<Hit>()
   for text, indexed in texts {
     for word, found in indexed.words {

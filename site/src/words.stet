@@ -31,7 +31,15 @@ pub fn between(text: Str, start: Int, end: Int) -> Str {
   text.slice(start, end) else panic("a word's edge is inside a character")
 }
 
+pub spec fn are_in_order(found: [Word]) -> Bool {
+  every later in 0..found.size {
+    every earlier in 0..later { found[earlier].start < found[later].start }
+  }
+}
+
 pub fn split(text: Str) -> List<Word> {
+  claim are_in_order(result)
+
   var spans = List<(Size, Size)>()
   var is_in_word = false, follows_joiner = false
   for (at, c) in unicode.char_indices(text) {
