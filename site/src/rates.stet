@@ -77,18 +77,55 @@ pub fn SecondLook.texts_with_hits(self) -> Int { @spread.count(text => text.hits
 pub fn Rate.per_thousand(self) -> F64? {
   claim (result is none) == (@words == 0)
 
+  // At this rate, those words give back those hits.
+  claim if result is some(rate) and @hits <= 1_000_000_000 {
+    (rate * F64(@words) / 1000.0 - F64(@hits)).abs() <= 0.001
+  }
+
   if @words == 0 { return none }
   F64(@hits) * 1000.0 / F64(@words)
 }
 
-// A small rate gets more than two decimals, so that a rare word never seems to be absent.
-pub fn Rate.figure(self) -> Text {
-  rate = @per_thousand() else return "—"
-  var decimals = 2, digits = rate * 100.0
-  while 0.0 < digits < 10.0 {
+// A number as it's written. 12.70 has 1270 for its digits, and two decimals.
+data Rounded { digits: Int, decimals: Size }
+
+// A small rate gets more than two decimals, so that a rare word never seems to be absent. This uses
+// whole numbers, since a float would round some halves up and others down.
+fn Rate.rounded(self) -> Rounded {
+  require @words > 0
+  spec scaled_hits = 1000 * @hits * 10.power(result.decimals)
+
+  // It's the hits per 1,000 words, to within half of its last digit. A half goes up.
+  claim -@words < 2 * (result.digits * @words - scaled_hits) <= @words
+  claim if @hits == 0 { result.digits == 0 } else { result.digits >= 10 }
+  claim result.decimals == 2 or (result.decimals > 2 and 0 < scaled_hits < 100 * @words)
+
+  var decimals: Size = 2, scaled = i128(@hits) * 1000 * 100
+  while 0 < scaled < 10 * @words {
+    invariant scaled == 1000 * @hits * 10.power(decimals)
+    invariant decimals == 2 or (decimals > 2 and 0 < scaled < 100 * @words)
+
     decimals += 1
-    digits *= 10.0
+    scaled *= 10
   }
 
-  rate.to_fixed(decimals)
+  Rounded { digits: Int((2 * scaled + @words) / (2 * @words)), decimals }
+}
+
+// The rate as it's shown and copied out.
+pub fn Rate.figure(self) -> Text {
+  claim if @words == 0 { result == "—" }
+  claim if @words > 0 { is_written_as(@rounded(), result) }
+
+  if @words == 0 { return "—" }
+  number = @rounded()
+  digits = number.digits.zero_pad(number.decimals + 1)
+  "{digits.first_bytes(digits.size - number.decimals)}.{digits.last_bytes(number.decimals)}"
+}
+
+spec fn is_written_as(number: Rounded, text: [u8]) -> Bool {
+  point = text.size - number.decimals - 1
+  point > 0
+    and text[point] == '.'
+    and parsed_int(text[..point] + text[point + 1..]) == some(number.digits)
 }
