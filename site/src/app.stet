@@ -3,6 +3,7 @@ import widgets/dialog
 import widgets/toasts
 import widgets/tooltips
 import ./labeling
+import ./library
 import ./views/concordance { Concordance }
 import ./views/footer { Footer }
 import ./views/masthead { Masthead }
@@ -10,6 +11,10 @@ import ./views/passage { PassageDialog }
 import ./views/workings { WorkingsDialog }
 
 const config = site.Config { base: "./" }
+
+// Deleting a text can't be undone, so no handler does it unasked.
+claim before library.remove(_) { dialog.confirm returned true }
+claim before labeling.forget_text(_) { dialog.confirm returned true }
 
 view Page() {
   <div

@@ -3,7 +3,6 @@ import browser
 import json { Json }
 import storage
 import widgets/shortcuts
-import ./corpus
 import ./labels { Label, Labels, Notebook }
 import ./samples
 
@@ -103,7 +102,7 @@ pub fn set_senses(occurrences: [Text], typed: Str) {
 
 // The history goes too, since it has steps in rows that no longer exist.
 pub fn forget_text(source_id: Str) {
-  @notebook = Notebook(@notebook.labels().filter((id, _) => corpus.source_id_of(id) != source_id))
+  @notebook = Notebook(labels.without_text(@notebook.labels(), source_id))
   @news = ""
   save()
 }

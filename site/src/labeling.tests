@@ -21,6 +21,25 @@ test "labels stay with their occurrences through sorts, groups, searches and a r
   expect tab.is_visible("5 of 7 rows labeled")
 }
 
+// This is what's in people's browsers, so it has to go on meaning the same.
+test "labels that an earlier version saved are still on their words" {
+  tab = open_tab("/")
+  text = `{"title":"Own","body":"\ufeffÉ\r\n“Candle” 水 'candle","order":1}`
+  entries = [
+    `"10@own":{"sense":"quoted","note":""}`,
+    `"25@own":{"sense":"last","note":""}`,
+    `"1405@sample-1-marsh.txt":{"sense":"saved","note":"thrift"}`,
+    `"723@sample-6-letters.txt":{"sense":"chapel","note":""}`,
+  ]
+  tab.store_file("texts/own", text.bytes)
+  tab.store(:unsent, "labels", `{"labels":{` + entries.join(",") + `}}`)
+  tab.reload()
+  find_word(tab, "candle")
+  tab.click("Group by nothing")
+  expect senses_shown(tab) == ["quoted", "last", "", "saved", "", "", "chapel"]
+  expect tab.value(note_in(4)) == "thrift"
+}
+
 test "a row stays put until its note is written, and then joins its group" {
   tab = open_candles()
   tab.click("Group by sense")

@@ -2,6 +2,7 @@
 import json { Json }
 import unicode
 import extra/undo
+import ./corpus
 
 pub data Label { sense: Text = "", note: Text = "" }
 pub Label is Json
@@ -28,6 +29,18 @@ pub fn label_of(labels: Labels, occurrence: Str) -> Label { labels.get(occurrenc
 
 pub fn put(edit labels: Labels, occurrence: Str, take label: Label) {
   if label == Label {} { labels.swap_remove(occurrence) } else { labels[occurrence] = label }
+}
+
+// Deleting a text takes its own labels with it, and no others.
+pub fn without_text(labels: Labels, source_id: Str) -> Labels {
+  claim every other: Text {
+    every start: Size {
+      id = corpus.occurrence_id(other, start)
+      label_of(result, id) == if other == source_id { Label {} } else { label_of(labels, id) }
+    }
+  }
+
+  labels.filter((id, _) => corpus.source_id_of(id) != source_id)
 }
 
 pub fn Notebook.new(take labels: Labels) -> Notebook {
@@ -80,11 +93,27 @@ pub fn Notebook.undo(edit self) { @history.undo(edit @current) }
 
 pub fn Notebook.redo(edit self) { @history.redo(edit @current) }
 
-// Nothing calls this. It states the rule about Undo, which takes two calls.
+// Nothing calls these three. They state the rules about Undo, each of which takes two calls.
 pub fn label_and_undo(edit notebook: Notebook, occurrences: [Text], sense: Str, change: Str) {
   require occurrences.any(id => notebook.get(id).sense != sense)
   claim identical(notebook.labels(), old notebook.labels())
 
   notebook.set_senses(occurrences, sense, change)
   notebook.undo()
+}
+
+pub fn edit_and_undo(edit notebook: Notebook, occurrence: Str, label: Label, change: Str) {
+  require notebook.get(occurrence) != label
+  claim identical(notebook.labels(), old notebook.labels())
+
+  notebook.set(occurrence, label, change)
+  notebook.undo()
+}
+
+pub fn undo_and_redo(edit notebook: Notebook) {
+  require notebook.can_undo()
+  claim identical(notebook.labels(), old notebook.labels())
+
+  notebook.undo()
+  notebook.redo()
 }

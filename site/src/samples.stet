@@ -1,7 +1,8 @@
 // Eight invented texts, in which most uses of "light" are already labeled. A file's first line is
 // its title, and a label follows its word, as in "light[weight]" or "light[weight|a note]".
 //
-// People's saved labels point into these texts, so rename a file if you change its words.
+// People's saved labels point into these texts by file name and offset, so a test pins both. A
+// title or a mark can change, but other words need a new file.
 import ./corpus { Source }
 import ./labels { Label, Labels }
 
