@@ -17,7 +17,8 @@ pub fn find_word(tab: BrowserTab, typed: Str) {
 pub fn keywords(tab: BrowserTab) -> List<Text> { tab.texts(css(".keyword")) }
 
 pub fn filter_by(tab: BrowserTab, column: Str, choice: Str) {
-  tab.click("Filter by {column}")
+  // The button's name goes on with a count once something is chosen.
+  tab.click(css("button[aria-label^='Filter by {column}']"))
   tab.click(choice)
   tab.press("escape")
 }

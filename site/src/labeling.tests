@@ -95,6 +95,18 @@ test "Escape takes back what was being typed, and a reload doesn't" {
   expect (tab.value(sense_in(1)), tab.value(note_in(2))) == ("", "half a thou")
 }
 
+test "Escape closes a tooltip or the suggestions first, and then takes the typing back" {
+  tab = open_candles()
+  tab.type(note_in(2), "odd")
+  give_senses(tab, ["waxwork"])
+  tab.type(sense_in(2), "wax")
+  if each(false, true) { tab.press("tab") }
+  tab.press("escape")
+  expect tab.value(sense_in(2)) == "wax"
+  tab.press("escape")
+  expect (tab.value(sense_in(2)), tab.value(note_in(2))) == ("", "odd")
+}
+
 test "what's typed just before a reload is kept, with no pause" {
   tab = open_candles()
   field = each(sense_in(2), note_in(2))

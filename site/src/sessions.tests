@@ -1,0 +1,246 @@
+// Drawn sessions of work, in which the page has to agree with a plain model after every step.
+import csv
+import random { Rng }
+import test_tabs { BrowserTab, css, open_tab }
+import ./helpers { add_texts, filter_by, find_word }
+import ./model { Filters, Mark, Model, places }
+
+with test_tabs
+
+type Ending = enter | click_away | escape | reload
+
+// An Int picks one of the rows, groups or texts that are there at the time.
+type Step =
+  | write(Int, sense: Text, has_note: Bool, Ending)
+  | label_many(sense: Text)
+  | undo(times: Int)
+  | redo(times: Int)
+  | tick(Int)
+  | sort(Text)
+  | group(Text)
+  | fold(Int)
+  | filter(Filtering)
+  | search(Text)
+  | toggle_text(Int)
+
+type Filtering = by_sense(Int) | by_text(Int) | by_note | show_all
+
+fn one_of(edit rng: Rng, choices: [Str]) -> Text { choices[rng.below(choices.size)] }
+
+// Edits are common and reloads are rare, so that there's a history to undo.
+fn draw_step(edit rng: Rng) -> Step {
+  number = rng.below(840)
+  sense = one_of(edit rng, ["", "river", "money", "tilt"])
+  match rng.below(40) {
+    0..=4 => :write(number, sense, rng.chance(0.5), :enter)
+    5..=7 => :write(number, sense, rng.chance(0.5), :click_away)
+    8 => :write(number, sense, rng.chance(0.5), :escape)
+    9 => :write(number, sense, rng.chance(0.5), :reload)
+    10..=15 => :label_many(sense)
+    16..=19 => :undo(1 + number % 3)
+    20..=22 => :redo(1 + number % 3)
+    23..=25 => :tick(number)
+    26..=27 => :sort(one_of(edit rng, ["the word before", "the word after", "sense", "note"]))
+    28..=29 => :group(one_of(edit rng, ["nothing", "sense", "word before", "word after"]))
+    30..=31 => :fold(number)
+    32 => :filter(:by_sense(number))
+    33 => :filter(:by_text(number))
+    34 => :filter(:by_note)
+    35 => :filter(:show_all)
+    36..=37 => :search(one_of(edit rng, ["bank*", "bank*", "bank", "banks"]))
+    else => :toggle_text(number)
+  }
+}
+
+fn pick<T: Copy>(choices: [T], number: Int) -> T? {
+  if choices.is_empty() { none } else { choices[number % choices.size] }
+}
+
+fn toggle<T: Key + Copy>(edit chosen: Set<T>, item: T) {
+  from item
+
+  if chosen.has(item) { chosen.swap_remove(item) } else { chosen.add(item) }
+}
+
+fn name_of(row: Int) -> Text { "word {places[row].number} of {places[row].title}" }
+
+fn bulk_button(state: Model) -> Text {
+  kind = if state.ticked.is_empty() { "visible" } else { "ticked" }
+  "Label {state.targets().size.with_noun("{kind} row", "{kind} rows")}"
+}
+
+fn write(tab: BrowserTab, edit state: Model, row: Int, mark: Mark, ending: Ending) {
+  tab.type("Sense for {name_of(row)}", mark.sense)
+  tab.type("Note for {name_of(row)}", mark.note)
+
+  // `type` empties a field without a key, which would leave the old note's tooltip to take Escape.
+  if mark.note.is_empty() { tab.press("backspace") }
+  var marks = state.marks()
+  marks[row] = mark
+  if ending != :escape { state.change(marks) }
+  match ending {
+    :enter => tab.press("enter")
+    :click_away => tab.click(css("h1"))
+    :escape => tab.press("escape")
+    :reload => {
+      tab.reload()
+      state.reload()
+    }
+  }
+}
+
+fn label_many(tab: BrowserTab, edit state: Model, sense: Str) {
+  if state.targets().is_empty() or (sense.is_empty() and state.ticked.is_empty()) { return }
+  tab.type("Sense for many rows", sense)
+  tab.click(if sense.is_empty() { "Clear their senses" } else { bulk_button(state) })
+  var marks = state.marks()
+  for row in state.targets() { marks[row].sense = sense }
+  state.change(marks)
+  state.ticked.clear()
+}
+
+fn filter(tab: BrowserTab, edit state: Model, filtering: Filtering) {
+  var filters = copy state.filters
+  match filtering {
+    :by_sense(number) => {
+      sense = state.marks()[pick(state.found(), number) else return].sense
+      filter_by(tab, "Sense", if sense.is_empty() { "No sense yet" } else { sense })
+      toggle(edit filters.senses, sense)
+    }
+    :by_text(number) => {
+      title: Text = places[pick(state.found(), number) else return].title
+      filter_by(tab, "Text", title)
+      toggle(edit filters.titles, title)
+    }
+    :by_note => {
+      filters.note = if filters.note.is_empty() { "odd" } else { "" }
+      tab.type("Filter rows", filters.note)
+    }
+    :show_all => {
+      if filters != Filters {} { tab.click("Show all") }
+      filters = Filters {}
+    }
+  }
+
+  state.set_filters(filters)
+}
+
+fn take_step(tab: BrowserTab, edit state: Model, step: Step) {
+  match step {
+    :write(number, sense, has_note, ending) => {
+      row = pick(state.visible(), number) else return
+      mark = Mark { sense: sense, note: if has_note { "odd" } else { "" } }
+      write(tab, edit state, row, mark, ending)
+    }
+    :label_many(sense) => label_many(tab, edit state, sense)
+    :undo(times) => for _ in 0..min(times, state.at) {
+      tab.click("Undo")
+      state.at -= 1
+    }
+    :redo(times) => for _ in 0..min(times, state.versions.size - 1 - state.at) {
+      tab.click("Redo")
+      state.at += 1
+    }
+    :tick(number) => {
+      row = pick(state.visible(), number) else return
+      tab.click("Select {name_of(row)}")
+      toggle(edit state.ticked, row)
+    }
+    :sort(sorting) => tab.click("Sort by {sorting}")
+    :group(grouping) => {
+      tab.click("Group by {grouping}")
+      had_only_headings = state.visible().is_empty() and not state.groups().is_empty()
+      state.grouping = grouping
+      state.folded.clear()
+      if had_only_headings {
+        state.folded = Set.of(state.found().map(row => state.group_of(row)))
+      }
+    }
+    :fold(number) => {
+      group = pick(state.groups(), number) else return
+      tab.click("Rows of {group}")
+      toggle(edit state.folded, group)
+    }
+    :filter(filtering) => filter(tab, edit state, filtering)
+    :search(search) => {
+      find_word(tab, search)
+      state = Model { ..state, search, filters: Filters {}, folded: Set(), ticked: Set() }
+    }
+    :toggle_text(number) => {
+      // The last text always stays, and moves up as the others go.
+      title: Text = model.texts[number % 2].0
+      tab.click("Your texts")
+      tab.click("Include {title}")
+      tab.click("Close")
+      toggle(edit state.aside, title)
+      state.set_filters(Filters {})
+    }
+  }
+}
+
+// Each drawn row's two fields, as `screen` writes them, from the row's name on.
+fn drawn_rows(tab: BrowserTab) -> List<Text> {
+  screen = tab.screen()
+  screen.lines().filter_map(line => "word {try line.cut_text("<Sense for word ").1}")
+}
+
+fn check(tab: BrowserTab, state: Model) {
+  marks = state.marks()
+  expected = state.visible().map(row => {
+    "{name_of(row)}: \"{marks[row].sense}\"> <Note for {name_of(row)}: \"{marks[row].note}\">"
+  })
+
+  expect drawn_rows(tab).sorted() == expected.sorted()
+  expect tab.texts(css("footer .primary")) == [bulk_button(state)]
+  expect tab.is_enabled("Undo") == (state.at > 0)
+  expect tab.is_enabled("Redo") == (state.at < state.versions.size - 1)
+  groups = tab.texts(css(".name"))
+  expect groups.sorted() == state.groups().sorted()
+  expect tab.texts(css(".heading .count, .rates b")) == groups.flat_map(it => state.figures(it))
+}
+
+fn check_copy(tab: BrowserTab, state: Model) {
+  if state.visible().is_empty() { return }
+  tab.click("Copy out")
+  tab.click("Copy {state.visible().size.with_noun("visible row", "visible rows")}")
+  copied = csv.rows(tab.copied() else "", '\t')[1..].map(cells => {
+    name = "word {cells[1]} of {cells[0]}"
+    "{name}: \"{cells[5]}\"> <Note for {name}: \"{cells[6]}\">"
+  })
+
+  expect copied == drawn_rows(tab)
+}
+
+fn take_steps(tab: BrowserTab, edit state: Model, steps: [Step]) {
+  for step in steps {
+    take_step(tab, edit state, step)
+    state.drop_stray_ticks()
+    check(tab, state)
+  }
+}
+
+fn play(steps: [Step]) {
+  tab = open_tab("/")
+  add_texts(tab, model.texts)
+  var state = Model {}
+  find_word(tab, state.search)
+  take_steps(tab, edit state, steps)
+  check_copy(tab, state)
+
+  // Bring back every hidden row, and go through the whole history in both directions.
+  var closing: List<Step> = [:search("bank*")]
+  for number in 0..2 {
+    if state.aside.has(model.texts[number].0) { closing.push(:toggle_text(number)) }
+  }
+
+  closing.grow_by(state.at, :undo(1))
+  closing.grow_by(state.versions.size - 1, :redo(1))
+  take_steps(tab, edit state, closing)
+}
+
+// A session takes some seconds in Chromium, so there's a fixed number of them.
+test "labels, counts and rates agree with the model through a drawn session" {
+  set_time_limit(5m)
+  var rng = random.new(each(0..8))
+  play(List.filled_by(70, _ => draw_step(edit rng)))
+}
