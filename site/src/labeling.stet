@@ -40,6 +40,10 @@ fn start_from_saved() {
   @news = ""
 }
 
+// A tab that was frozen, or left by Back, hasn't heard of other tabs' edits. Each change begins
+// with this, or it would save over them.
+fn catch_up() { @saved.read_again() }
+
 // The draft is saved too, in case the tab is closed in the middle of a note.
 fn save() {
   var all: Labels = @notebook.labels()
@@ -48,19 +52,24 @@ fn save() {
   if all != @saved.value.labels { @saved.set(Saved { labels: all }) }
 }
 
+fn save_draft() {
+  catch_up()
+  save()
+}
+
 action save_after_pause() {
   restart if running
 
   await sleep(400ms)
-  save()
+  save_draft()
 }
 
 // A reload doesn't wait for the pause, and a hidden tab may never run again.
 task save_on_leaving {
   run while @draft is not none
 
-  window.on_pagehide(_ => save())
-  document.on_visibilitychange(_ => save())
+  window.on_pagehide(_ => save_draft())
+  document.on_visibilitychange(_ => save_draft())
 }
 
 pub fn shown_label(occurrence: Str) -> Label {
@@ -79,6 +88,7 @@ pub fn move_to(occurrence: Str) {
 }
 
 pub fn keep_draft() {
+  catch_up()
   typed = replace(edit @draft, none) else return
   @notebook.set(typed.occurrence, typed.label.tidied(), "edited 1 row")
   @news = ""
@@ -86,6 +96,7 @@ pub fn keep_draft() {
 }
 
 pub fn drop_draft() {
+  catch_up()
   @draft = none
   save()
 }
@@ -102,6 +113,7 @@ pub fn set_senses(occurrences: [Text], typed: Str) {
 
 // The history goes too, since it has steps in rows that no longer exist.
 pub fn forget_text(source_id: Str) {
+  catch_up()
   @notebook = Notebook(labels.without_text(@notebook.labels(), source_id))
   @news = ""
   save()

@@ -1,4 +1,4 @@
-import test_tabs { css, open_tab, wait }
+import test_tabs { css, open_tab, role, wait }
 import ./helpers {
   filter_by, find_word, give_senses, note_in, open_candles, sense_in, senses_shown,
 }
@@ -160,6 +160,33 @@ test "two tabs that label at the same time keep each other's work" {
   expect senses_shown(first) == ["a", "b", "c", "", ""]
   first.click("Undo")
   expect senses_shown(second) == ["a", "", "c", "", ""] and first.is_disabled("Undo")
+}
+
+test "a tab that slept through another's edit doesn't save over it" {
+  tab = open_candles()
+  tab.type(sense_in(1), "a")
+  other = `{"labels":{"723@sample-6-letters.txt":{"sense":"chapel","note":""}}}`
+  tab.store(:unsent, "labels", other, is_heard: false)
+  ending = each("enter", "escape", "pause", "reload")
+  match ending {
+    "pause" => wait(1s)
+    "reload" => tab.reload()
+    else => tab.press(ending)
+  }
+
+  own = if ending == "escape" { "" } else { "a" }
+  expect senses_shown(open_candles()) == [own, "", "", "", "chapel"]
+}
+
+test "a label that can't be saved is reported, and is saved with the next one" {
+  tab = open_candles()
+  tab.set_storage_full(true)
+  give_senses(tab, ["a"])
+  expect tab.has_text(role(:alert), "couldn't be saved")
+  tab.set_storage_full(false)
+  tab.type(sense_in(2), "b")
+  tab.press("enter")
+  expect senses_shown(open_candles()) == ["a", "b", "", "", ""]
 }
 
 test "a sense isn't lost when its row is scrolled away while it's being typed" {

@@ -106,3 +106,18 @@ test "a copy that's already saved is pointed out, until it's set aside" {
   tab.click("Close")
   expect tab.texts(css(".summary [role=alert]")) == []
 }
+
+test "deleting a text ends the history, and another tab keeps the other texts' labels" {
+  first = open_tab("/")
+  add_texts(first, [("Ames", "light a"), ("Bell", "light b")])
+  first.click("Group by nothing")
+  give_senses(first, ["a", "b"])
+  second = open_tab("/")
+  expect first.is_enabled("Undo") and senses_shown(second) == ["a", "b"]
+  first.click("Your texts")
+  first.click("Delete Ames")
+  first.click("Delete")
+  first.click("Close")
+  expect first.is_disabled("Undo")
+  expect second.texts(css(".source")) == ["Bell"] and senses_shown(second) == ["b"]
+}

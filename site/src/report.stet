@@ -6,7 +6,15 @@ import ./sections { Section }
 
 pub type Sheet = List<List<Text>>
 
+spec fn is_line_of(cells: [Text], row: Row) -> Bool {
+  [title, number, _, word, _, sense, note] = cells else return false
+  title == row.title and parsed_int(number) == row.hit.word + 1 and word == row.line.word and sense == row.sense and note == row.note
+}
+
 pub fn of_rows(shown: [Row]) -> Sheet {
+  // Below the header there's one line for each row, in order, with its own place and label.
+  claim result.size == shown.size + 1 and every at, row in shown { is_line_of(result[at + 1], row) }
+
   var sheet: Sheet = [["Text", "Word number", "Before", "Word", "After", "Sense", "Note"]]
   for row in shown {
     line = row.line
