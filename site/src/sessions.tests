@@ -47,9 +47,22 @@ fn draw_step(edit rng: Rng) -> Step {
     33 => :filter(:by_text(number))
     34 => :filter(:by_note)
     35 => :filter(:show_all)
-    36..=37 => :search(one_of(edit rng, ["bank*", "bank*", "bank", "banks"]))
+    36..=37 => :search(one_of(edit rng, ["bank*", "bank", "banks"]))
     else => :toggle_text(number)
   }
+}
+
+// Left to chance, a session spends most of its time with few rows, all in one group. So each round
+// of it starts by bringing the rows back, and every other one by folding some away.
+fn draw_session(edit rng: Rng) -> List<Step> {
+  var steps = List<Step>()
+  for round in 0..6 {
+    steps.push(:search("bank*"))
+    if round % 2 == 1 { steps.extend([:group("word before"), :fold(rng.below(6))]) }
+    for _ in 0..10 { steps.push(draw_step(edit rng)) }
+  }
+
+  steps
 }
 
 fn pick<T: Copy>(choices: [T], number: Int) -> T? {
@@ -199,6 +212,15 @@ fn check(tab: BrowserTab, state: Model) {
   expect tab.texts(css(".heading .count, .rates b")) == groups.flat_map(it => state.figures(it))
 }
 
+// Reloads are rare, so this makes sure that every other step is saved too.
+fn check_saved(tab: BrowserTab, state: Model) {
+  saved = tab.stored(:unsent, "labels") else ""
+  for typed in ["river", "money", "tilt", "odd"] {
+    expect saved.count("\"{typed}\"")
+      == state.marks().count(it => it.sense == typed or it.note == typed)
+  }
+}
+
 fn check_copy(tab: BrowserTab, state: Model) {
   if state.visible().is_empty() { return }
   tab.click("Copy out")
@@ -216,6 +238,7 @@ fn take_steps(tab: BrowserTab, edit state: Model, steps: [Step]) {
     take_step(tab, edit state, step)
     state.drop_stray_ticks()
     check(tab, state)
+    check_saved(tab, state)
   }
 }
 
@@ -238,9 +261,26 @@ fn play(steps: [Step]) {
   take_steps(tab, edit state, closing)
 }
 
+test "a mix of edits, some with rows folded or filtered away, is undone and redone exactly" {
+  play([
+    :write(2, "money", true, :enter),
+    :group("word before"),
+    :fold(1),
+    :label_many("river"),
+    :write(0, "tilt", false, :click_away),
+    :filter(:by_text(7)),
+    :label_many("money"),
+    :undo(2),
+    :toggle_text(0),
+    :redo(1),
+    :tick(0),
+    :label_many(""),
+  ])
+}
+
 // A session takes some seconds in Chromium, so there's a fixed number of them.
 test "labels, counts and rates agree with the model through a drawn session" {
   set_time_limit(5m)
   var rng = random.new(each(0..8))
-  play(List.filled_by(70, _ => draw_step(edit rng)))
+  play(draw_session(edit rng))
 }
