@@ -47,6 +47,10 @@ pub fn Row.place(self) -> Text { "word {@hit.word + 1} of {@title}" }
 
 pub fn find(texts: Corpus, query: Query) -> List<Row> {
   claim result.map(row => row.hit) == search.find(texts, query)
+  claim every row in result {
+    hit = row.hit
+    hit.text < texts.size and hit.word < texts[hit.text].words.size and row == of_hit(texts, hit)
+  }
 
   // No two rows share a label, or count as one in a bulk label.
   claim if texts.all_distinct(text => text.source.id) { result.all_distinct(row => row.id) }
