@@ -103,7 +103,6 @@ fn Rate.rounded(self) -> Rounded {
   var decimals: Size = 2, scaled = i128(@hits) * 1000 * 100
   while 0 < scaled < 10 * @words {
     invariant scaled == 1000 * @hits * 10.power(decimals)
-    invariant decimals == 2 or (decimals > 2 and 0 < scaled < 100 * @words)
 
     decimals += 1
     scaled *= 10

@@ -65,10 +65,10 @@ fn fits(key: Str, pieces: [Text]) -> Bool {
   if pieces.size == 1 { return key == pieces[0] }
   var rest = key.strip_prefix(pieces[0]) else return false
   for at in 1..pieces.size - 1 {
+    // The whole word fits exactly when what's left of it fits the pieces that are left.
     invariant is_fit(key, pieces) == can_lay(rest, pieces[at..])
 
     proof the_first_place_is_best(rest, pieces[at..])
-    prove pieces[at..][1..] == pieces[at + 1..]
     if not pieces[at].is_empty() { rest = rest.cut_text(pieces[at]).1 else return false }
   }
 

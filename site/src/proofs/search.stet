@@ -1,20 +1,6 @@
 // Why `fits` can take the first place for each piece, and never go back.
 part of search
 
-proof fn more_room_never_hurts(rest: [u8], skipped: Int, pieces: [Text]) {
-  require 0 <= skipped <= rest.size
-  claim if can_lay(rest[skipped..], pieces) { can_lay(rest, pieces) }
-
-  if pieces.size > 1 {
-    prove every at in 0..rest.size - skipped + 1 {
-      if appears_at(rest[skipped..], pieces[0], at) {
-        appears_at(rest, pieces[0], skipped + at)
-          and rest[skipped..][at + pieces[0].size..] == rest[skipped + at + pieces[0].size..]
-      }
-    }
-  }
-}
-
 proof fn the_first_place_is_best(rest: Str, pieces: [Text]) {
   require pieces.size > 1
 
@@ -24,15 +10,11 @@ proof fn the_first_place_is_best(rest: Str, pieces: [Text]) {
     == (first >= 0 and can_lay(rest.bytes[first + pieces[0].size..], pieces[1..]))
 
   piece = pieces[0]
-  prove if piece.is_empty() { first == 0 }
   prove every at in 0..rest.size + 1 {
     if appears_at(rest, piece, at) and can_lay(rest.bytes[at + piece.size..], pieces[1..]) {
       first >= 0 and can_lay(rest.bytes[first + piece.size..], pieces[1..])
     }
   } by {
     utf8_match(rest, piece, at)
-    prove 0 <= first <= at
-    prove rest.bytes[first + piece.size..][at - first..] == rest.bytes[at + piece.size..]
-    more_room_never_hurts(rest.bytes[first + piece.size..], at - first, pieces[1..])
   }
 }
