@@ -8,7 +8,11 @@ pub type Sheet = List<List<Text>>
 
 spec fn is_line_of(cells: [Text], row: Row) -> Bool {
   [title, number, _, word, _, sense, note] = cells else return false
-  title == row.title and parsed_int(number) == row.hit.word + 1 and word == row.line.word and sense == row.sense and note == row.note
+  title == row.title
+    and parsed_int(number) == row.hit.word + 1
+    and word == row.line.word
+    and sense == row.sense
+    and note == row.note
 }
 
 pub fn of_rows(shown: [Row]) -> Sheet {

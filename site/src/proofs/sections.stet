@@ -13,5 +13,7 @@ proof fn no_row_is_in_two_groups(groups: [Group], matching: [Size], names: [Text
 
   claim if matching.all_distinct(it => it) { showing.open_rows(groups).all_distinct(it => it) }
 
-  if groups.size > 0 { no_row_is_in_two_groups(groups[..groups.size - 1], matching, names) }
+  if groups.size > 0 {
+    no_row_is_in_two_groups(groups[..groups.size - 1], matching, names)
+  }
 }
