@@ -38,7 +38,7 @@ view Splitting() {
     </p>
     <p>
       "A search takes ς for σ and ß for ss, as capitals do. It takes I for the capital of i, so in "
-      "Turkish give both spellings, as in " <i>"ışık, Işık"</i> "."
+      "Turkish give each spelling, as in " <i>"ışık, Işık, IŞIK"</i> "."
     </p>
   </section>
 }
