@@ -1,4 +1,5 @@
 // Nothing that's typed is lost, whatever other tabs and the browser's storage do.
+import random
 import test_tabs { wait }
 import ./helpers { give_senses, note_in, open_candles, sense_in, senses_shown }
 
@@ -24,4 +25,33 @@ test "a tab whose save failed keeps what another tab has saved since" {
   first.type(sense_in(2), "b")
   first.press("enter")
   expect senses_shown(open_candles()) == ["a", "b", "c", "", ""]
+}
+
+// Two tabs take turns in four fields. A tab may be left in mid-row, and its save may fail.
+test "each field ends with what was last typed in it, in either tab" {
+  set_time_limit(3m)
+  var rng = random.new(each(0..4))
+  tabs = [open_candles(), open_candles()]
+  fields = [sense_in(1), note_in(1), sense_in(2), note_in(2)]
+  var typed: List<Text> = List.filled(fields.size, "")
+
+  // The other tab can't know of a change that isn't saved, so it stays out of those fields.
+  var unsaved = [Set<Int>(), Set<Int>()]
+  for step in 0..12 {
+    (who, field, is_full) = (rng.below(2), rng.below(fields.size), rng.chance(0.25))
+    if unsaved[1 - who].has(field) { continue }
+    tab = tabs[who]
+    typed[field] = "w{step.zero_pad(2)}"
+    tab.set_storage_full(is_full)
+    tab.type(fields[field], typed[field])
+    if rng.chance(0.5) { tab.press("enter") } else { wait(1s) }
+    tab.set_storage_full(false)
+    if is_full { unsaved[who].add(field) } else { unsaved[who].clear() }
+    saved = tab.stored(:unsent, "labels") else ""
+    for at, target in fields {
+      if unsaved[1 - who].has(at) { continue }
+      expect tab.value(target) == typed[at]
+      expect unsaved[who].has(at) or saved.contains(typed[at])
+    }
+  }
 }
