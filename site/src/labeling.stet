@@ -17,39 +17,53 @@ live saved = storage.slot(
   "labels",
   Saved { labels: samples.first_labels },
   area: :unsent,
-  on.outside_change: start_from_saved(),
+  on.outside_change: take_in_saved(),
 )
 
 pub var notebook = Notebook(@saved.value.labels)
 pub var draft: Draft? = none
 pub var news = ""
 
-// The draft's label as it was last saved, which may be a few keys behind.
-var saved_draft: Label? = none
+// What the browser had when this tab last read or wrote it. Any difference is another tab's work.
+var last_stored: Labels = @saved.value.labels
 
-// This forgets the history, since an undo would take back another tab's work as well.
-fn start_from_saved() {
-  var all: Labels = @saved.value.labels
+// This forgets the history, since an undo would take back the other tab's work as well.
+fn take_in(stored: Labels) {
+  if stored == @last_stored { return }
+  if edit @draft is some(typed) {
+    before = labels.label_of(@last_stored, typed.occurrence)
+    theirs = labels.label_of(stored, typed.occurrence)
 
-  // Our own draft comes back with the other tab's labels, and Escape still has to take it back.
-  if @draft is some(typed) and labels.label_of(all, typed.occurrence) == @saved_draft {
-    labels.put(edit all, typed.occurrence, @notebook.get(typed.occurrence))
+    // Only typing that hasn't been saved yet can be newer than theirs.
+    if theirs != before {
+      typed.label = theirs.with_changes(before, typed.label.tidied())
+    }
   }
 
-  @notebook = Notebook(all)
+  @notebook = Notebook(labels.with_changes(@notebook.labels(), @last_stored, stored))
+  @last_stored = stored
   @news = ""
 }
 
+fn take_in_saved() { take_in(@saved.value.labels) }
+
 // A tab that was frozen, or left by Back, hasn't heard of other tabs' edits. Each change begins
 // with this, or it would save over them.
-fn catch_up() { @saved.read_again() }
+fn catch_up() {
+  if not @saved.has_failed { return @saved.read_again() }
+
+  // After a failed save, the slot no longer takes other tabs' values.
+  text = Storage.get(:unsent, "labels") else return
+  if json.try_decode<Saved>(text) is some(stored) { take_in(stored.labels) }
+}
 
 // The draft is saved too, in case the tab is closed in the middle of a note.
 fn save() {
   var all: Labels = @notebook.labels()
   if @draft is some(typed) { labels.put(edit all, typed.occurrence, typed.label.tidied()) }
-  @saved_draft = @draft?.label.tidied()
-  if all != @saved.value.labels { @saved.set(Saved { labels: all }) }
+  if all == @saved.value.labels { return }
+  @saved.set(Saved { labels: all })
+  if not @saved.has_failed { @last_stored = all }
 }
 
 fn save_draft() {

@@ -14,6 +14,26 @@ pub fn Label.tidied(self) -> Label {
   Label { sense: tidy_sense(@sense), note: unicode.trim(@note) }
 }
 
+// Takes each field that someone else has changed from `before` to `after`, and keeps the other.
+pub fn Label.with_changes(self, before: Label, after: Label) -> Label {
+  claim if after == before { result == self }
+  claim if self == before { result == after }
+
+  // A sense from one side and a note from the other are both kept.
+  claim if @note == before.note and after.sense == before.sense {
+    result == Label { sense: @sense, note: after.note }
+  }
+
+  claim if @sense == before.sense and after.note == before.note {
+    result == Label { sense: after.sense, note: @note }
+  }
+
+  Label {
+    sense: if after.sense == before.sense { @sense } else { after.sense },
+    note: if after.note == before.note { @note } else { after.note },
+  }
+}
+
 // The keys are occurrences' ids. Nothing here knows of rows, so no sort or search can move a label.
 pub type Labels = Map<Text, Label>
 
@@ -29,6 +49,27 @@ pub fn label_of(labels: Labels, occurrence: Str) -> Label { labels.get(occurrenc
 
 pub fn put(edit labels: Labels, occurrence: Str, take label: Label) {
   if label == Label {} { labels.swap_remove(occurrence) } else { labels[occurrence] = label }
+}
+
+pub fn with_changes(ours: Labels, before: Labels, after: Labels) -> Labels {
+  claim every id: Text {
+    label_of(result, id)
+      == label_of(ours, id).with_changes(label_of(before, id), label_of(after, id))
+  }
+
+  var both = copy ours
+  ids = before.keys() + after.keys()
+  for at, id in ids {
+    invariant every other: Text {
+      own = label_of(ours, other)
+      changed = own.with_changes(label_of(before, other), label_of(after, other))
+      label_of(both, other) == if ids[..at].has(other) { changed } else { own }
+    }
+
+    put(edit both, id, label_of(ours, id).with_changes(label_of(before, id), label_of(after, id)))
+  }
+
+  both
 }
 
 // Deleting a text takes its own labels with it, and no others.
