@@ -55,3 +55,12 @@ test "each field ends with what was last typed in it, in either tab" {
     }
   }
 }
+
+test "a label that couldn't be saved is saved on leaving, once there's room" {
+  tab = open_candles()
+  tab.set_storage_full(true)
+  give_senses(tab, ["a"])
+  tab.set_storage_full(false)
+  tab.reload()
+  expect senses_shown(tab) == ["a", "", "", "", ""]
+}
