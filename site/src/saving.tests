@@ -1,7 +1,7 @@
 // Nothing that's typed is lost, whatever other tabs and the browser's storage do.
 import random
-import test_tabs { wait }
-import ./helpers { give_senses, note_in, open_candles, sense_in, senses_shown }
+import test_tabs { open_tab, wait }
+import ./helpers { add_texts, give_senses, note_in, open_candles, sense_in, senses_shown }
 
 with test_tabs
 
@@ -63,4 +63,31 @@ test "a label that couldn't be saved is saved on leaving, once there's room" {
   tab.set_storage_full(false)
   tab.reload()
   expect senses_shown(tab) == ["a", "", "", "", ""]
+}
+
+// `button` finishes the work, and without one it's left in its field.
+table Work  | field: Str                 | button: Str? {
+  sense     | "Sense for word 1 of Ames" | none
+  note      | "Note for word 1 of Ames"  | "Group by nothing"
+  bulk      | "Sense for many rows"      | "Label 1 visible row"
+  pasting   | "Its words"                | none
+  text      | "Its words"                | "Add text"
+  retitling | "Title of Ames"            | none
+  title     | "Title of Ames"            | "Close"
+}
+
+test "the browser asks before a reload exactly when it would lose work" {
+  set_time_limit(3m)
+  (work, is_full) = (Work.all[each(0..Work.all.size)], each(false, true))
+  tab = open_tab("/")
+  add_texts(tab, [("Ames", "light")])
+  if work is not :sense | :note | :bulk { tab.click("Your texts") }
+  tab.set_storage_full(is_full)
+  tab.type(work.field, "light zest")
+  if work.button is some(button) { tab.click(button) }
+  wait(1s)
+  tab.reload()
+  is_kept = tab.screen().contains("zest")
+  expect tab.browser_messages().has("Leave site?") == not is_kept
+  expect is_kept == (not is_full and work is not :pasting | :retitling)
 }
