@@ -1,6 +1,7 @@
 // The labels as they stand, and the one that's being typed. They're saved in the browser.
 import browser
 import json { Json }
+import router
 import storage
 import widgets/shortcuts
 import ./labels { Label, Labels, Notebook }
@@ -61,12 +62,12 @@ fn catch_up() {
 fn save() {
   var all: Labels = @notebook.labels()
   if @draft is some(typed) { labels.put(edit all, typed.occurrence, typed.label.tidied()) }
-  if all == @saved.value.labels { return }
+  if all == @saved.value.labels and not @saved.has_failed { return }
   @saved.set(Saved { labels: all })
   if not @saved.has_failed { @last_stored = all }
 }
 
-fn save_draft() {
+fn save_now() {
   catch_up()
   save()
 }
@@ -75,15 +76,21 @@ action save_after_pause() {
   restart if running
 
   await sleep(400ms)
-  save_draft()
+  save_now()
 }
 
 // A reload doesn't wait for the pause, and a hidden tab may never run again.
 task save_on_leaving {
-  run while @draft is not none
+  run while @draft is not none or @saved.has_failed
 
-  window.on_pagehide(_ => save_draft())
-  document.on_visibilitychange(_ => save_draft())
+  window.on_pagehide(_ => save_now())
+  document.on_visibilitychange(_ => save_now())
+}
+
+task ask_while_unsaved {
+  run while @saved.has_failed
+
+  await router.ask_before_leaving("Leave, and lose the labels that couldn’t be saved?")
 }
 
 pub fn shown_label(occurrence: Str) -> Label {

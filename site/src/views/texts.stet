@@ -1,5 +1,6 @@
 // The dialog in which texts are added, renamed, set aside and deleted.
 import icons { Icon }
+import router
 import uploads
 import widgets/dialog
 import ../labeling
@@ -10,6 +11,12 @@ import ./panel { Panel }
 // These outlast the dialog, so that a stray click outside it doesn't lose what was pasted.
 var title = ""
 var body = ""
+
+task ask_while_pasted {
+  run while not @body.is_blank()
+
+  await router.ask_before_leaving("Leave, and lose the text that you haven’t added?")
+}
 
 pub view TextsDialog(on.close) {
   <Panel title="Texts" is_broad={true} on.close={on.close()}>
@@ -89,6 +96,14 @@ view Shelf() {
 }
 
 view Entry(id: Text, name: Text, length: Size) {
+  var new_title: Text? = none
+
+  task ask_while_retitling {
+    run while @new_title is not none
+
+    await router.ask_before_leaving("Leave, and lose the title that you’re typing?")
+  }
+
   action delete() {
     skip if running
 
@@ -112,8 +127,12 @@ view Entry(id: Text, name: Text, length: Size) {
       <input
         class="text-title"
         aria-label="Title of {name}"
-        value={name}
-        on.change={library.rename(id, value)}
+        value={@new_title else name}
+        on.input={@new_title = if value == name { none } else { value }}
+        on.change={
+          library.rename(id, value)
+          @new_title = none
+        }
       />
       <button class="ghost icon small" aria-label="Delete {name}" on.click={delete()}>
         <Icon name={icons.trash_2}/>
