@@ -106,3 +106,13 @@ test "a run of ticks follows the rows to their new groups" {
   tab.key_up("shift")
   expect tab.is_visible("Label 3 ticked rows")
 }
+
+test "an undo after a bulk label that changed nothing leaves earlier work alone" {
+  tab = open_candles()
+  give_senses(tab, ["a"])
+  tab.click(tick_in(2))
+  tab.click("Clear their senses")
+  tab.click("Undo")
+  expect senses_shown(tab) == ["a", "", "", "", ""]
+  expect tab.is_visible("Undone: cleared 1 row")
+}
