@@ -136,7 +136,6 @@ pub fn Notebook.redo(edit self) { @history.redo(edit @current) }
 
 // Nothing calls these three. They state the rules about Undo, each of which takes two calls.
 pub fn label_and_undo(edit notebook: Notebook, occurrences: [Text], sense: Str, change: Str) {
-  require occurrences.any(id => notebook.get(id).sense != sense)
   claim identical(notebook.labels(), old notebook.labels())
 
   notebook.set_senses(occurrences, sense, change)
