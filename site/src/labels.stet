@@ -112,8 +112,7 @@ pub fn Notebook.set_senses(edit self, occurrences: [Text], sense: Str, change: S
     @get(id) == if occurrences.has(id) { Label { ..old @get(id), sense } } else { old @get(id) }
   }
 
-  // Doing it a second time adds no step, or one Undo would seem to do nothing.
-  if occurrences.all(id => @get(id).sense == sense) { return }
+  // It's a step even if they all have that sense, or its Undo would take back the edit before it.
   @begin(change)
   for id in occurrences {
     label = Label { ..@get(id), sense }

@@ -23,12 +23,12 @@ test "one undo gives each row its own sense back, and redo labels them again" {
   expect notebook.last_change() == "three lamps"
 }
 
-test "what changes nothing isn't a step" {
+test "a row that's left as it was isn't a step, but every bulk label is" {
   var notebook = mixed()
-  notebook.set_senses(["b"], "pale", "")
-  notebook.set_senses([], "lamp", "")
   notebook.set("c", Label {}, "")
   expect not notebook.can_undo()
+  notebook.set_senses(["b"], "pale", "")
+  expect notebook.can_undo()
 }
 
 test "a label that's emptied takes no room" {
@@ -77,7 +77,7 @@ test "Undo and Redo go through exactly the versions that there have been" (edits
       }
     }
 
-    if step is not :undo | :redo and next != versions[at] {
+    if step is :many(..) or (step is :one(..) and next != versions[at]) {
       at += 1
       versions = versions[..at] + [next]
     }

@@ -40,7 +40,6 @@ pub data Model {
 pub fn Model.marks(self) -> List<Mark> { @versions[@at] }
 
 pub fn Model.change(edit self, marks: List<Mark>) {
-  if marks == @marks() { return }
   @at += 1
   @versions = @versions[..@at] + [marks]
 }

@@ -90,7 +90,7 @@ fn write(tab: BrowserTab, edit state: Model, row: Int, mark: Mark, ending: Endin
   if mark.note.is_empty() { tab.press("backspace") }
   var marks = state.marks()
   marks[row] = mark
-  if ending != :escape { state.change(marks) }
+  if ending != :escape and marks != state.marks() { state.change(marks) }
   match ending {
     :enter => tab.press("enter")
     :click_away => tab.click(css("h1"))
