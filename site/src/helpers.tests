@@ -56,3 +56,11 @@ pub fn add_texts(tab: BrowserTab, texts: [(Str, Str)]) {
 
   tab.click("Close")
 }
+
+// A real press takes a moment, in which the page is drawn again.
+pub fn press_slowly(tab: BrowserTab, target: Str) {
+  tab.point_at(target, 8.0, 8.0)
+  tab.pointer_down()
+  test_tabs.wait(100ms)
+  tab.pointer_up()
+}

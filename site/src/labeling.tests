@@ -1,6 +1,6 @@
 import test_tabs { css, open_tab, role, wait }
 import ./helpers {
-  filter_by, find_word, give_senses, note_in, open_candles, sense_in, senses_shown,
+  filter_by, find_word, give_senses, note_in, open_candles, press_slowly, sense_in, senses_shown,
 }
 
 with test_tabs
@@ -50,6 +50,15 @@ test "a row stays put until its note is written, and then joins its group" {
   tab.click(css("h1"))
   expect tab.texts(css(".name")) == ["bees wax", "No sense yet"]
   expect (tab.value(sense_in(1)), tab.value(note_in(1))) == ("bees wax", "a signal")
+}
+
+test "a row can be ticked straight after typing a sense that moves the rows" {
+  tab = open_candles()
+  tab.click("Group by sense")
+  tab.type(sense_in(5), "wax")
+  press_slowly(tab, "Select word 273 of The Frugal Kitchen")
+  expect tab.is_checked("Select word 273 of The Frugal Kitchen")
+  expect tab.texts(css(".name")) == ["wax", "No sense yet"]
 }
 
 test "Enter works down the unlabeled rows, though each one leaves the filter" {
