@@ -61,6 +61,27 @@ test "a row can be ticked straight after typing a sense that moves the rows" {
   expect tab.texts(css(".name")) == ["wax", "No sense yet"]
 }
 
+test "a press does the same whether or not the typing before it was finished" {
+  set_time_limit(2m)
+  target: Text = each(
+    css("tr:has([aria-label^='Select word 273']) .keyword"),
+    css("tr:has(.blank) .verdict"),
+    css("tr:has(.blank) .fold"),
+    css("tr:has(.blank) [type=checkbox]"),
+    role(:button, "Headings only"),
+  )
+
+  (finished, hurried) = (open_tab("/"), open_tab("/", browser: "another"))
+  for tab in [finished, hurried] {
+    find_word(tab, "candle")
+    tab.type(sense_in(5), "wax")
+    if tab == finished { tab.press("enter") }
+    press_slowly(tab, target)
+  }
+
+  expect hurried.screen() == finished.screen()
+}
+
 test "Enter works down the unlabeled rows, though each one leaves the filter" {
   tab = open_candles()
   filter_by(tab, "Sense", "No sense yet")
