@@ -20,7 +20,8 @@ view Page() {
   <div
     class="page"
     tabindex="-1"
-    on.focusin={labeling.keep_draft()}
+    on.mousedown={labeling.hold_rows_still()}
+    on.focusin={labeling.move_to(none)}
     on.keydown={if not event.in_text_field { labeling.hear_undo_keys(event) }}
   >
     <Masthead/>

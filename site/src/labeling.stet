@@ -25,6 +25,9 @@ pub var notebook = Notebook(@saved.value.labels)
 pub var draft: Draft? = none
 pub var news = ""
 
+// The occurrence whose sense or note has the focus.
+var focused: Text? = none
+
 // What the browser had when this tab last read or wrote it. Any difference is another tab's work.
 var last_stored: Labels = @saved.value.labels
 
@@ -99,13 +102,28 @@ pub fn shown_label(occurrence: Str) -> Label {
 }
 
 pub fn write_draft(occurrence: Str, label: Label) {
-  move_to(occurrence)
+  @focused = occurrence
+  keep_draft_if_left()
   @draft = Draft { occurrence, label }
   save_after_pause()
 }
 
-pub fn move_to(occurrence: Str) {
-  if @draft?.occurrence != occurrence { keep_draft() }
+pub fn move_to(occurrence: Text?) {
+  @focused = occurrence
+  if not hold_rows_still.running { keep_draft_if_left() }
+}
+
+// A press moves the focus as it begins. If the rows moved then, it would end on something else.
+pub action hold_rows_still() {
+  restart if running
+
+  await Window.wait_for(["mouseup", "dragend", "contextmenu"])
+  keep_draft_if_left()
+}
+
+fn keep_draft_if_left() {
+  catch_up()
+  if @draft?.occurrence != @focused { keep_draft() }
 }
 
 pub fn keep_draft() {
