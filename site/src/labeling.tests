@@ -82,6 +82,19 @@ test "a press does the same whether or not the typing before it was finished" {
   expect hurried.screen() == finished.screen()
 }
 
+test "a row's own passage opens straight after a sense that sends it out of sight" {
+  tab = open_tab("/")
+  tab.type(sense_in(1), "pale")
+  if each(true, false) {
+    press_slowly(tab, css("tr:nth-child(1 of .occurrence) .keyword"))
+  } else {
+    tab.press("shift+tab")
+    tab.press("enter")
+  }
+
+  expect tab.is_visible("Word 177 of 285")
+}
+
 test "Enter works down the unlabeled rows, though each one leaves the filter" {
   tab = open_candles()
   filter_by(tab, "Sense", "No sense yet")
