@@ -25,7 +25,7 @@ pub var notebook = Notebook(@saved.value.labels)
 pub var draft: Draft? = none
 pub var news = ""
 
-// The occurrence whose sense or note has the focus.
+// The occurrence whose row has the focus.
 var focused: Text? = none
 
 // What the browser had when this tab last read or wrote it. Any difference is another tab's work.

@@ -41,7 +41,6 @@ pub view SenseField(row: Row) {
       @list.start_over()
     }
     on.keydown={hear(event)}
-    on.focusin={enter(event, row)}
     on.blur={@list.close()}
   />
   <combobox.Listbox list={@list} popup_label="Senses in use">
@@ -62,15 +61,7 @@ pub view NoteField(row: Row) {
     value={@label.note}
     on.input={labeling.write_draft(row.id, Label { ..@label, note: value })}
     on.keydown={press(event, row, :note)}
-    on.focusin={enter(event, row)}
   />
-}
-
-// The page keeps the draft whenever it hears the focus move, so it mustn't hear a move within a
-// row.
-fn enter(event: BasicEvent, row: Row) {
-  event.stop_propagation()
-  labeling.move_to(row.id)
 }
 
 fn press(event: KeyEvent, row: Row, field: Field) {

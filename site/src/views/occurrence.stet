@@ -1,6 +1,7 @@
 // One row of the concordance.
 import extra/data_table
 import ../desk
+import ../labeling
 import ../rows { Row }
 import ./label_fields { NoteField, SenseField }
 import ./passage
@@ -8,7 +9,7 @@ import ./passage
 pub view Occurrence(row: Row) {
   live listed = data_table.Row { id: row.id, label: row.place(), record: row }
 
-  <tr class="occurrence" class.ticked={desk.table.selected.has(row.id)}>
+  <tr class="occurrence" class.ticked={desk.table.selected.has(row.id)} on.focusin={enter(event, row)}>
     <td class="tick">
       <data_table.RowCheckbox table={desk.table} row={@listed}/>
     </td>
@@ -17,6 +18,13 @@ pub view Occurrence(row: Row) {
     <td><SenseField row={row}/></td>
     <td><NoteField row={row}/></td>
   </tr>
+}
+
+// The page keeps the draft whenever it hears the focus move, so it mustn't hear a move within a
+// row.
+fn enter(event: BasicEvent, row: Row) {
+  event.stop_propagation()
+  labeling.move_to(row.id)
 }
 
 view Line(row: Row) {
