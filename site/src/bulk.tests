@@ -1,5 +1,7 @@
 import test_tabs { css, open_tab }
-import ./helpers { filter_by, give_senses, note_in, open_candles, senses_shown }
+import ./helpers {
+  filter_by, give_senses, note_in, open_candles, press_slowly, sense_in, senses_shown,
+}
 
 with test_tabs
 
@@ -115,4 +117,15 @@ test "an undo after a bulk label that changed nothing leaves earlier work alone"
   tab.click("Undo")
   expect senses_shown(tab) == ["a", "", "", "", ""]
   expect tab.is_visible("Undone: cleared 1 row")
+}
+
+test "a button for one ticked row doesn't label the others when that row leaves the filter" {
+  tab = open_candles()
+  filter_by(tab, "Sense", "No sense yet")
+  tab.click(tick_in(2))
+  tab.type(field, "wax")
+  tab.type(sense_in(2), "b")
+  press_slowly(tab, "Label 1 ticked row")
+  tab.click("Show all")
+  expect senses_shown(tab) == ["", "wax", "", "", ""]
 }
