@@ -129,3 +129,24 @@ test "a button for one ticked row doesn't label the others when that row leaves 
   tab.click("Show all")
   expect senses_shown(tab) == ["", "wax", "", "", ""]
 }
+
+test "each bulk button changes the rows that it stood for when it was pressed" {
+  set_time_limit(2m)
+  (ticks, sense) = each((0, "wax"), (2, "wax"), (1, ""), (2, ""))
+  tab = open_candles()
+  give_senses(tab, ["a", "a", "a", "a"])
+  filter_by(tab, "Sense", "a")
+  for row in 0..ticks { tab.click(tick_in(row + 1)) }
+
+  tab.type(field, sense)
+  tab.type(sense_in(1), "b")
+  press_slowly(tab, if sense.is_empty() { "Clear their senses" } else { css("footer .primary") })
+  tab.click("Show all")
+  changed = if ticks == 0 { 4 } else { ticks }
+  for row, shown in senses_shown(tab) {
+    expect shown == if row < changed { sense } else if row < 4 { "a" } else { "" }
+  }
+
+  tab.click("Undo")
+  expect senses_shown(tab) == ["b", "a", "a", "a", ""]
+}
