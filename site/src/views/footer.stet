@@ -53,6 +53,12 @@ view BulkForm() {
     @sense = ""
   }
 
+  // If a button took the focus from a row that's being typed in, that row could leave the filter,
+  // and the button would stand for other rows by the time it was let go.
+  fn leave_focus(event: PointerEvent) {
+    if labeling.draft is not none { event.prevent_default() }
+  }
+
   <form on.submit={give(copy @sense)}>
     <combobox.Combobox
       aria-label="Sense for many rows"
@@ -66,7 +72,7 @@ view BulkForm() {
     >
       view row(option) { {option} }
     </combobox.Combobox>
-    <button class="primary" disabled={labels.tidy_sense(@sense).is_empty() or @targets.is_empty()}>
+    <button class="primary" disabled={labels.tidy_sense(@sense).is_empty() or @targets.is_empty()} on.mousedown={leave_focus(event)}>
       "Label {@which}"
     </button>
     // This needs ticks, or the second half of a double click would clear every visible row.
@@ -76,6 +82,7 @@ view BulkForm() {
       aria-label="Clear their senses"
       data-tip="Clear the ticked rows’ senses"
       disabled={not @is_ticking or @targets.is_empty()}
+      on.mousedown={leave_focus(event)}
       on.click={give("")}
     >
       <Icon name={icons.eraser}/>
