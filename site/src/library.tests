@@ -121,3 +121,16 @@ test "deleting a text ends the history, and another tab keeps the other texts' l
   expect first.is_disabled("Undo")
   expect second.texts(css(".source")) == ["Bell"] and senses_shown(second) == ["b"]
 }
+
+test "a rate without Ames has no text called Ames in it" {
+  tab = open_tab("/")
+  add_texts(tab, [("Ames", "light a"), ("Ames", "light light b")])
+  expect tab.texts(css(".source")) == ["Ames", "Ames (2)", "Ames (2)"]
+  expect tab.texts(css(".without")) == ["500.00 without Ames (2)"]
+
+  // A title stays the same whichever texts are ticked.
+  tab.click("Your texts")
+  tab.click("Include Ames")
+  tab.click("Close")
+  expect tab.texts(css(".source")) == ["Ames (2)", "Ames (2)"]
+}
