@@ -26,6 +26,9 @@ pub live copied_text = corpus.find_copy(@texts)
 pub live is_all_samples = @texts.all(text => samples.ids.has(text.source.id))
 pub live has_own_texts = not @own_texts.is_empty()
 
+// A heading, a filter and a row that's copied out all name a text by its title alone.
+tested claim Set.of(@shelf.map(text => text.source.title)).size == @shelf.size
+
 task index_once_loaded {
   run while not @own.is_loading
 
