@@ -68,6 +68,20 @@ pub fn find_copy(texts: Corpus) -> (Size, Size)? {
   none
 }
 
+// A title that's taken gets a number, as in "Ames (2)".
+pub fn free_title(wanted: Str, taken: [Text]) -> Text {
+  claim not taken.has(result)
+  claim taken.has(wanted) or result == wanted
+
+  var title: Text = wanted, number = 1
+  while taken.has(title) {
+    number += 1
+    title = "{wanted} ({number})"
+  }
+
+  title
+}
+
 pub fn index(take source: Source) -> Frozen<Indexed> {
   found = words.split(source.body)
   Frozen.of(Indexed { source, words: found })

@@ -38,13 +38,23 @@ task index_once_loaded {
 // Splitting a novel takes a moment, so a text that hasn't changed isn't split again.
 fn index_own() {
   ids = @own.all.keys().sorted_by(id => @own.all[id].order)
+
+  // Two tabs, or an earlier version of the page, may have saved the same title twice.
+  var titles = samples.sources.map(source => source.title)
   @own_texts = ids.map(id => {
-    source = Source { id, title: @own.all[id].title, body: @own.all[id].body }
+    title = corpus.free_title(@own.all[id].title, titles)
+    titles.push(title)
+    source = Source { id, title, body: @own.all[id].body }
     @own_texts.first_where(text => text.source == source) else corpus.index(source)
   })
 }
 
 pub fn title_at(position: Size) -> Text { @texts[position].source.title }
+
+fn title_for(id: Str, typed: Str) -> Text {
+  others = @shelf.filter(text => text.source.id != id)
+  corpus.free_title(typed.trim(), others.map(text => text.source.title))
+}
 
 pub fn is_included(id: Str) -> Bool { not @set_aside.value.ids.has(id) }
 
@@ -58,17 +68,19 @@ pub fn include(ids: [Text], is_wanted: Bool) {
 // The first real text sets the samples aside, so that invented words don't get into real rates.
 pub fn add(title: Str, body: Str) fails corpus.Refusal {
   order = (@own.all.map((_, text) => text.order).max() else 0) + 1
-  name: Text = if title.is_blank() { "Text {order}" } else { title.trim() }
-  added = corpus.index(Source { id: page.uuid(), title: name, body })
+  id = page.uuid()
+  name = title_for(id, if title.is_blank() { "Text {order}" } else { title })
+  added = corpus.index(Source { id, title: name, body })
   corpus.check_new(@shelf, added)
   if not @has_own_texts { include(samples.ids, false) }
-  @own.set(added.source.id, OwnText { title: name, body, order })
+  @own.set(id, OwnText { title: name, body, order })
   @own_texts.push(added)
 }
 
 pub fn rename(id: Str, title: Str) {
   if title.is_blank() { return }
-  @own.change(id, text => text.title = title.trim())
+  name = title_for(id, title)
+  @own.change(id, text => text.title = name)
   index_own()
 }
 
