@@ -151,3 +151,22 @@ test "titles differ, whether they were saved alike, renamed alike or are a sampl
   tab.click("Close")
   expect tab.texts(css(".source"))[3..] == ["Bell (2)", "Bell"]
 }
+
+test "a saved text that can't be read isn't left out in silence" {
+  tab = open_tab("/")
+  add_texts(tab, [("Ames", "light a")])
+  tab.store_file("texts/b", `{"title":"Bell","bo`.bytes)
+  tab.reload()
+  expect tab.texts(css("main [role=alert]"))
+    == ["Some of your saved texts couldn’t be read, so they aren’t counted. Try reloading."]
+}
+
+test "samples that come back after a failed save are called invented" {
+  tab = open_tab("/")
+  tab.set_storage_full(true)
+  add_texts(tab, [("Ames", "light a")])
+  tab.set_storage_full(false)
+  add_texts(tab, [("Bell", "light b")])
+  tab.reload()
+  expect tab.has_text(css(".summary"), "from 10 texts, 8 of them invented.")
+}
