@@ -1,7 +1,9 @@
 // Nothing that's typed is lost, whatever other tabs and the browser's storage do.
 import random
-import test_tabs { open_tab, wait }
-import ./helpers { add_texts, give_senses, note_in, open_candles, sense_in, senses_shown }
+import test_tabs { css, open_tab, wait }
+import ./helpers {
+  add_texts, find_word, give_senses, note_in, open_candles, sense_in, senses_shown,
+}
 
 with test_tabs
 
@@ -90,4 +92,21 @@ test "the browser asks before a reload exactly when it would lose work" {
   is_kept = tab.screen().contains("zest")
   expect tab.browser_messages().has("Leave site?") == not is_kept
   expect is_kept == (not is_full and work is not :pasting | :retitling)
+}
+
+test "saved work that can't be read is reported, with or without rows, and isn't erased" {
+  (kind, word) = (each("texts", "labels"), each("light", "zebra"))
+  damaged = `{"labels":{"0@a":{"sen`
+  tab = open_tab("/")
+  find_word(tab, word)
+  expect tab.count(css("main [role=alert]")) == 0
+  if kind == "texts" {
+    tab.store_file("texts/a", damaged.bytes)
+  } else {
+    tab.store(:unsent, "labels", damaged)
+  }
+
+  tab.reload()
+  expect tab.has_text(css("main [role=alert]"), "saved {kind} couldn’t be read")
+  expect (tab.stored_file("texts/a")?.text() else tab.stored(:unsent, "labels") else "") == damaged
 }
