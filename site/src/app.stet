@@ -4,6 +4,7 @@ import widgets/toasts
 import widgets/tooltips
 import ./labeling
 import ./library
+import ./views/cautions { Cautions }
 import ./views/concordance { Concordance }
 import ./views/footer { Footer }
 import ./views/masthead { Masthead }
@@ -25,7 +26,7 @@ view Page() {
     on.keydown={if not event.in_text_field { labeling.hear_undo_keys(event) }}
   >
     <Masthead/>
-    <main><Concordance/></main>
+    <main><Cautions/><Concordance/></main>
     <Footer/>
     <PassageDialog/>
     <WorkingsDialog/>

@@ -21,6 +21,8 @@ live saved = storage.slot(
   on.outside_change: take_in_saved(),
 )
 
+pub live is_unreadable = @saved.is_unreadable
+
 pub var notebook = Notebook(@saved.value.labels)
 pub var draft: Draft? = none
 pub var news = ""

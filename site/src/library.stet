@@ -18,12 +18,13 @@ live sample_texts: Corpus = samples.sources.map(source => corpus.index(source))
 var own_texts: Corpus = []
 
 pub live is_loading = @own.is_loading
+pub live is_incomplete = @own.is_unavailable or not @own.unreadable.is_empty()
 pub live shelf: Corpus = @own_texts + @sample_texts
 pub live texts: Corpus = @shelf.filter(text => is_included(text.source.id))
 pub live lengths: List<Size> = @texts.map(text => text.words.size)
 pub live word_count = @lengths.sum()
 pub live copied_text = corpus.find_copy(@texts)
-pub live is_all_samples = @texts.all(text => samples.ids.has(text.source.id))
+pub live sample_count = @texts.count(text => samples.ids.has(text.source.id))
 pub live has_own_texts = not @own_texts.is_empty()
 
 // A heading, a filter and a row that's copied out all name a text by its title alone.

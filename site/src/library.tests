@@ -99,12 +99,12 @@ test "a copy that's already saved is pointed out, until it's set aside" {
   tab.store_file("texts/a", `{"title":"Emma","body":"A light\nstep","order":1}`.bytes)
   tab.store_file("texts/b", `{"title":"Copy","body":"A light\r\nstep","order":2}`.bytes)
   tab.reload()
-  expect tab.texts(css(".summary [role=alert]"))
+  expect tab.texts(css("main [role=alert]"))
     == ["“Copy” repeats “Emma”, so untick one of them in “Your texts”."]
   tab.click("Your texts")
   tab.click("Include Copy")
   tab.click("Close")
-  expect tab.texts(css(".summary [role=alert]")) == []
+  expect tab.texts(css("main [role=alert]")) == []
 }
 
 test "deleting a text ends the history, and another tab keeps the other texts' labels" {

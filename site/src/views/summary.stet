@@ -12,15 +12,20 @@ fn is_finding(part: Section) -> Bool {
   outline.grouping != :sense or not part.group.name.is_empty()
 }
 
+fn describe_texts(count: Int, invented: Int) -> Text {
+  if invented == count { return count.with_noun("invented text", "invented texts") }
+  if invented == 0 { return count.with_noun("text", "texts") }
+  "{count.with_commas()} texts, {invented} of them invented"
+}
+
 pub view Summary() {
   live suspects =
     outline.parts.filter(part => is_finding(part) and part.look.verdict() is :leans | :one_text)
-  live kind = if library.is_all_samples { "invented text" } else { "text" }
 
   <p class="summary">
     "{desk.all_rows.size.with_noun("occurrence", "occurrences")} in "
     "{library.word_count.with_noun("word", "words")}, "
-    "from {library.texts.size.with_noun(@kind, "{@kind}s")}."
+    "from {describe_texts(library.texts.size, library.sample_count)}."
     if not @suspects.is_empty() {
       " Worth a second look: "
       for i, part in @suspects.first_items(max_named) key part.group.name {
@@ -35,13 +40,6 @@ pub view Summary() {
       }
       if @suspects.size > max_named { " and {@suspects.size - max_named} more" }
       "."
-    }
-    if library.copied_text is some((first, later)) {
-      " "
-      <span class="danger" role="alert">
-        "“{library.title_at(later)}” repeats “{library.title_at(first)}”, so untick one of them in "
-        "“Your texts”."
-      </span>
     }
   </p>
 }

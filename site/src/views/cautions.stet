@@ -1,0 +1,24 @@
+// Reasons not to trust the figures, which show whether or not there are any rows.
+import ../labeling
+import ../library
+
+pub view Cautions() {
+  if library.is_incomplete {
+    <Caution>
+      "Some of your saved texts couldn’t be read, so they aren’t counted. Try reloading."
+    </Caution>
+  }
+  if labeling.is_unreadable {
+    <Caution>"Your saved labels couldn’t be read. Try reloading before you add any."</Caution>
+  }
+  if library.copied_text is some((first, later)) {
+    <Caution>
+      "“{library.title_at(later)}” repeats “{library.title_at(first)}”, so untick one of them in "
+      "“Your texts”."
+    </Caution>
+  }
+}
+
+view Caution(children: view()) {
+  <p class="caution danger" role="alert">children()</p>
+}
