@@ -170,3 +170,14 @@ test "samples that come back after a failed save are called invented" {
   tab.reload()
   expect tab.has_text(css(".summary"), "from 10 texts, 8 of them invented.")
 }
+
+test "a copy with a word added is pointed out, since it vouches for its original" {
+  tab = open_tab("/")
+  body = "so it was a light a light a light"
+  add_texts(tab, [("Ames", body), ("Reprint", "Preface {body}")])
+  expect tab.texts(css(".verdict")) == ["No text dominates"]
+  expect tab.texts(css("main [role=alert]")) == [
+    "“Reprint” repeats 3 of the 3 lines from “Ames”. If they’re one work, untick one of them in "
+      + "“Your texts”.",
+  ]
+}
