@@ -1,5 +1,6 @@
 import test_tabs { css, open_tab }
 import ./helpers { add_texts, filter_by, find_word, give_senses, senses_shown }
+import ./samples
 
 with test_tabs
 
@@ -180,4 +181,24 @@ test "a copy with a word added is pointed out, since it vouches for its original
     "“Reprint” repeats 3 of the 3 lines from “Ames”. If they’re one work, untick one of them in "
       + "“Your texts”.",
   ]
+}
+
+test "a text that's there again is pointed out, in an edition, an extract or an anthology" {
+  (journal, sermon) = (samples.sources[0].body, samples.sources[2].body)
+  body: Text = each(
+    sermon.replace("scholar", "schollar").upper_ascii(),
+    sermon.first_bytes(600),
+    "{journal} {sermon} {journal}",
+  )
+
+  tab = open_tab("/")
+  tab.add_file("Again.txt", "text/plain", body.bytes)
+  tab.click("Your texts")
+  tab.drop_files(css(".drop-zone"), ["Again.txt"])
+  expect tab.count(css("main [role=alert]")) == 0
+  tab.click("Include Plain Discourses")
+  tab.click("Close")
+  for title in ["“Again”", "“Plain Discourses”"] {
+    expect tab.has_text(css("main [role=alert]"), title)
+  }
 }
