@@ -5,6 +5,7 @@ import extra/data_table { Column, FilterOption, Sort, column }
 import ./corpus { Corpus }
 import ./labeling
 import ./library
+import ./repeats
 import ./rows { Neighbor, Row }
 import ./samples
 import ./search
@@ -16,6 +17,7 @@ var arrangement = data_table.Query {}
 
 pub live problem = search.problem_with(@searched)
 live found = find(library.texts, @searched)
+pub live repeated_text = repeats.find(@found)
 pub live all_rows = rows.labeled(@found, labeling.notebook.labels())
 
 live senses =

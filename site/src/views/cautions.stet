@@ -1,4 +1,5 @@
 // Reasons not to trust the figures, which show whether or not there are any rows.
+import ../desk
 import ../labeling
 import ../library
 
@@ -15,6 +16,12 @@ pub view Cautions() {
     <Caution>
       "“{library.title_at(later)}” repeats “{library.title_at(first)}”, so untick one of them in "
       "“Your texts”."
+    </Caution>
+  } else if desk.repeated_text is some(repeat) {
+    <Caution>
+      "“{library.title_at(repeat.other)}” repeats {repeat.repeated.with_commas()} of the "
+      "{repeat.lines.with_commas()} lines from “{library.title_at(repeat.text)}”. If they’re one "
+      "work, untick one of them in “Your texts”."
     </Caution>
   }
 }
