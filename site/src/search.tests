@@ -40,6 +40,12 @@ test "ß is found by its capitals, and İ by its small letter" {
   expect hits_of("ist*", ["İSTANBUL"]) == [(0, 0)]
 }
 
+test "a Turkish word with ı is found in capitals, and by them" {
+  expect hits_of(each("ışık", "Işık", "IŞIK", "ış*"), ["ışık Işık IŞIK İŞİ"])
+    == [(0, 0), (0, 1), (0, 2)]
+  expect hits_of("kır", ["kir KİR KI\u{307}R KIR"]) == [(0, 3)]
+}
+
 test "accents still count beside a star, and so does the dot on an i" {
   expect hits_of("cafe*, kır*, *ᾳ", ["cafés cafes kir kır χώρᾳ χώραι"]) == [(0, 1), (0, 3), (0, 4)]
 }
