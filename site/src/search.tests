@@ -61,6 +61,15 @@ test "every letter that has another case is found by it, wherever the star is" {
   }
 }
 
+test "every small letter finds its capital, and is found by it" {
+  for code in 0..0x20000 {
+    small = Char.of(code) else continue
+    capital = unicode.upper_char(small)
+    if capital == small or not unicode.is_letter(small) { continue }
+    for typed in [small, capital] { expect hits_of("{typed}", ["{small} {capital}"]).size == 2 }
+  }
+}
+
 // Each letter has three spellings. There are few letters, so that drawn words often match.
 table Letter | spellings: Str {
   sigma      | "σ Σ ς"
