@@ -1,6 +1,6 @@
 // Reading what's typed in the search box, and finding every occurrence of it.
 import ./corpus { Corpus }
-import ./words
+import ./words { Word }
 
 part proofs/search
 
@@ -17,7 +17,7 @@ pub data Hit { text: Size, word: Size }
 pub fn parse(typed: Str) -> Query fails QueryProblem {
   var patterns = List<List<Text>>()
   for part in typed.split(',') {
-    if not part.is_blank() { patterns.push(parse_pattern(part.trim())) }
+    if not part.is_blank() { patterns.append(parse_term(part.trim())) }
   }
 
   if patterns.is_empty() { fail QueryProblem.blank }
@@ -29,11 +29,14 @@ pub fn problem_with(typed: Str) -> QueryProblem? {
   none
 }
 
-fn parse_pattern(term: Str) -> List<Text> fails QueryProblem {
+// Returns a pattern for each way that the term can be read.
+fn parse_term(term: Str) -> List<List<Text>> fails QueryProblem {
   // With a letter for each star, the term is split just as a text would be.
   [word] = words.split(term.replace("*", "x")) else fail QueryProblem.not_one_word(term)
   pieces = words.between(term, word.start, word.end).split('*').list()
-  pieces.map(piece => words.key_of(words.form_of(piece)))
+  usual = pieces.map(piece => words.key_of(words.form_of(piece)))
+  turkish = pieces.map(piece => words.turkish_key_of(piece))
+  if turkish == usual { [usual] } else { [usual, turkish] }
 }
 
 // Whether there's any way to lay the pieces along `rest`, in order and without overlapping, so that
@@ -87,10 +90,14 @@ pub fn Query.matches(self, key: Str) -> Bool {
   @patterns.any(pieces => fits(key, pieces))
 }
 
+spec fn is_found(query: Query, word: Word) -> Bool {
+  is_match(query, word.key) or (word.turkish_key is some(key) and is_match(query, key))
+}
+
 spec fn is_hit(texts: Corpus, query: Query, hit: Hit) -> Bool {
   hit.text < texts.size
     and hit.word < texts[hit.text].words.size
-    and is_match(query, texts[hit.text].words[hit.word].key)
+    and is_found(query, texts[hit.text].words[hit.word])
 }
 
 pub fn find(texts: Corpus, query: Query) -> List<Hit> {
@@ -106,7 +113,9 @@ pub fn find(texts: Corpus, query: Query) -> List<Hit> {
   var hits = List<Hit>()
   for text, indexed in texts {
     for word, found in indexed.words {
-      if query.matches(found.key) { hits.push(Hit { text, word }) }
+      if query.matches(found.key) or (found.turkish_key is some(key) and query.matches(key)) {
+        hits.push(Hit { text, word })
+      }
     }
   }
 

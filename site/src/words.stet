@@ -4,8 +4,8 @@ import unicode
 const soft_hyphen = "\u{ad}"
 
 // `start` and `end` are byte offsets in the text. Words with the same `form` are the same word, and
-// `key` is what a search compares.
-pub data Word { start: Size, end: Size, form: Text, key: Text }
+// a search can find a word by either of its keys.
+pub data Word { start: Size, end: Size, form: Text, key: Text, turkish_key: Text? }
 
 // These hold a word together when there's a letter on each side: the two apostrophes, the soft
 // hyphen that comes with text from a PDF, and the invisible joiners of Persian and Hindi.
@@ -25,6 +25,12 @@ pub fn form_of(spelling: Str) -> Text {
 // The letters by which a form is searched for. Capitals don't tell ς from σ, or ß from ss, and the
 // Σ that ends a search may be in the middle of a word.
 pub fn key_of(form: Str) -> Text { unicode.fold_simple(form).replace("ß", "ss") }
+
+// In Turkish, I is the capital of ı and not of i. Nothing says which language a text is in, so a
+// search tries both readings.
+pub fn turkish_key_of(spelling: Str) -> Text {
+  key_of(form_of(unicode.nfkc(spelling).replace("I", "ı")))
+}
 
 // Returns the text between two offsets, each of which is the edge of a word or of the text.
 pub fn between(text: Str, start: Int, end: Int) -> Str {
@@ -53,7 +59,9 @@ pub fn split(text: Str) -> List<Word> {
   }
 
   spans.map(((start, end)) => {
-    form = form_of(between(text, start, end))
-    Word { start, end, form, key: key_of(form) }
+    spelling = between(text, start, end)
+    form = form_of(spelling)
+    turkish_key: Text? = if spelling.has('I') { turkish_key_of(spelling) } else { none }
+    Word { start, end, form, key: key_of(form), turkish_key }
   })
 }

@@ -37,8 +37,8 @@ view Splitting() {
       "row’s sense, its note and the {rows.reach} words on each side."
     </p>
     <p>
-      "A search takes ς for σ and ß for ss, as capitals do. It takes I for the capital of i, so in "
-      "Turkish give each spelling, as in " <i>"ışık, Işık, IŞIK"</i> "."
+      "A search takes ς for σ and ß for ss, as capitals do. It takes I for the capital of both i "
+      "and the Turkish ı, though sorts and headings take it for i."
     </p>
   </section>
 }
