@@ -125,6 +125,14 @@ async function work(tab, files) {
   });
   await checkRows(tab);
   await checkHeadings(tab);
+  await timed("refuse a row for every word, and reopen", async () => {
+    await tab.type("Word to find", "*");
+    await tab.click("Find");
+    await tab.reload();
+    await tab.see("1,000,000 occurrences");
+    assert.match(await tab.run(() => document.body.innerText), /Too many to list/);
+  });
+  await find(tab, "lamp", "1,200");
 }
 
 const folder = mkdtempSync(join(tmpdir(), "concordance-"));
