@@ -8,6 +8,9 @@ import ./words
 // The number of words that a row has on each side.
 pub const reach = 10
 
+// A row takes about 2 KB, and a tab crashes at a few gigabytes.
+pub const max_rows = 250_000
+
 // The table can't filter for a blank, so it filters by a sense with this mark in front.
 pub const tag_mark = "#"
 
@@ -46,6 +49,7 @@ pub Row is fields.Fields
 pub fn Row.place(self) -> Text { "word {@hit.word + 1} of {@title}" }
 
 pub fn find(texts: Corpus, query: Query) -> List<Row> {
+  claim result.size <= max_rows
   claim result.map(row => row.hit) == search.find(texts, query)
   claim every row in result {
     hit = row.hit
