@@ -10,6 +10,9 @@ import ./rows { Neighbor, Row }
 import ./samples
 import ./search
 
+// `unlisted` counts the hits of a search that has too many to give them rows.
+data Found { rows: List<Row> = [], unlisted: Size = 0 }
+
 live last_search = storage.slot<Text>("search", samples.word)
 
 pub var searched = @last_search.value
@@ -17,8 +20,9 @@ var arrangement = data_table.Query {}
 
 pub live problem = search.problem_with(@searched)
 live found = find(library.texts, @searched)
-pub live repeated_text = repeats.find(@found)
-pub live all_rows = rows.labeled(@found, labeling.notebook.labels())
+pub live unlisted = @found.unlisted
+pub live repeated_text = repeats.find(@found.rows)
+pub live all_rows = rows.labeled(@found.rows, labeling.notebook.labels())
 
 live senses =
   Set.of(@all_rows.map(row => row.sense)).keys().filter(it => not it.is_empty()).sorted()
@@ -53,9 +57,10 @@ task clear_filters_for_new_texts {
   clear_filters()
 }
 
-fn find(texts: Corpus, typed: Str) -> List<Row> {
-  query = search.parse(typed) catch _ { return [] }
-  rows.find(texts, query)
+fn find(texts: Corpus, typed: Str) -> Found {
+  query = search.parse(typed) catch _ { return Found {} }
+  listed = rows.find(texts, query) catch too_many { return Found { unlisted: too_many.hits } }
+  Found { rows: listed }
 }
 
 fn sense_options(tags: [Text]) -> List<FilterOption> {

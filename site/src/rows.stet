@@ -48,18 +48,25 @@ pub Row is fields.Fields
 
 pub fn Row.place(self) -> Text { "word {@hit.word + 1} of {@title}" }
 
-pub fn find(texts: Corpus, query: Query) -> List<Row> {
-  claim result.size <= max_rows
-  claim result.map(row => row.hit) == search.find(texts, query)
-  claim every row in result {
+pub data TooMany { hits: Size }
+
+pub fn find(texts: Corpus, query: Query) -> List<Row> fails TooMany {
+  claim fails == (search.find(texts, query).size > max_rows)
+  claim fails or result.size <= max_rows
+  claim fails or result.map(row => row.hit) == search.find(texts, query)
+  claim fails or every row in result {
     hit = row.hit
     hit.text < texts.size and hit.word < texts[hit.text].words.size and row == of_hit(texts, hit)
   }
 
   // No two rows share a label, or count as one in a bulk label.
-  claim if texts.all_distinct(text => text.source.id) { result.all_distinct(row => row.id) }
+  claim if succeeds and texts.all_distinct(text => text.source.id) {
+    result.all_distinct(row => row.id)
+  }
 
-  search.find(texts, query).map(hit => of_hit(texts, hit))
+  hits = search.find(texts, query)
+  if hits.size > max_rows { fail TooMany { hits: hits.size } }
+  hits.map(hit => of_hit(texts, hit))
 }
 
 fn of_hit(texts: Corpus, hit: Hit) -> Row {

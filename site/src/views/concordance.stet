@@ -3,6 +3,7 @@ import extra/data_table
 import ../desk
 import ../library
 import ../outline
+import ../rows
 import ./column_heads { ColumnHead }
 import ./heading { Heading }
 import ./occurrence { Occurrence }
@@ -21,6 +22,10 @@ pub view Concordance() {
     some(:not_one_word(term)) => <Notice title="“{term}” isn’t one word">
       "Spaces and hyphens split words. Find one of them, and then filter the rows by the other. To "
       "find several words at once, put commas between them."
+    </Notice>
+    none if desk.unlisted > 0 => <Notice title="Too many to list">
+      "“{desk.searched}” has {desk.unlisted.with_commas()} occurrences, and the table holds "
+      "{rows.max_rows.with_commas()}. Narrow the search, or untick some texts."
     </Notice>
     none if desk.all_rows.is_empty() => <Notice title="No “{desk.searched}” here">
       "It isn’t among the {library.word_count.with_noun("word", "words")} of these texts. A star "
