@@ -1,5 +1,5 @@
 import test_tabs { css, open_tab }
-import ./helpers { keywords, find_word }
+import ./helpers { add_texts, keywords, find_word }
 
 with test_tabs
 
@@ -53,6 +53,12 @@ test "the word runs down the middle of the page, on a desk and on a phone" {
     expect boxes.size == 6
     expect boxes.all(box => (box.x + box.width / 2.0 - F64(width) / 2.0).abs() < 10.0)
   }
+}
+
+test "an English line that starts with a Hebrew word reads from the left" {
+  tab = open_tab("/")
+  add_texts(tab, [("Gloss", "אור means light in the first chapter")])
+  expect tab.bounding_box(css(".before")).x < tab.bounding_box(css(".after")).x
 }
 
 test "the page survives random use" {
