@@ -61,6 +61,33 @@ test "an English line that starts with a Hebrew word reads from the left" {
   expect tab.bounding_box(css(".before")).x < tab.bounding_box(css(".after")).x
 }
 
+test "each line and passage runs the way of most of its letters, with its word in the middle" {
+  tab = open_tab("/")
+  add_texts(tab, [
+    ("Hebrew", "ויאמר אלהים יהי אור ויהי ערב"),
+    ("Arabic", "Q 24 الله نور السماوات والأرض"),
+    ("English", "and there was light upon the waters"),
+    ("Gloss", "אור is the word in the first chapter"),
+  ])
+
+  find_word(tab, "אור, نور, light")
+  directions = ["rtl", "rtl", "ltr", "ltr"]
+  for width in [390, 1280] {
+    tab.resize(width, 800)
+    (before, boxes) = (tab.bounding_boxes(css(".before")), tab.bounding_boxes(css(".keyword")))
+    for row, direction in directions {
+      expect (boxes[row].x + boxes[row].width / 2.0 - F64(width) / 2.0).abs() < 10.0
+      expect (before[row].x > boxes[row].x) == (direction == "rtl")
+    }
+  }
+
+  for row, direction in directions {
+    tab.click(css("tr:nth-child({row + 1} of .occurrence) .keyword"))
+    expect tab.count(css(".passage:dir({direction})")) == 1
+    tab.click("Close")
+  }
+}
+
 test "the page survives random use" {
   set_time_limit(120s)
   open_tab("/").run_random_steps(60)
