@@ -74,9 +74,10 @@
 .concordance th:nth-last-child(1) { width: var(--note-width); padding-left: 0.4rem }
 
 /* Three things, of which the second is on the page's center line. The columns to the right of them
-   are wider than those to the left, so the first gets the difference. */
+   are wider than those to the left, so the left one gets the difference. */
 .astride { display: grid; grid-template-columns: var(--lean) minmax(0, 1fr) auto minmax(0, 1fr) }
-.astride > :first-child { grid-column: span 2 }
+.astride:dir(rtl) { grid-template-columns: minmax(0, 1fr) auto minmax(0, 1fr) var(--lean) }
+.astride:dir(ltr) > :first-child, .astride:dir(rtl) > :last-child { grid-column: span 2 }
 
 /* Where there's little room, a button shows only its icon. Screen readers still get its words. */
 @media (width < 70rem) {

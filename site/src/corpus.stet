@@ -1,4 +1,5 @@
 // The texts that are searched, and how one occurrence of a word is named.
+import unicode
 import ./words { Word }
 
 // A text's `body` never changes and its `id` is never used again. So an occurrence is named for
@@ -13,6 +14,17 @@ pub type Corpus = List<Frozen<Indexed>>
 
 // A word as it's written, with what comes before and after it.
 pub data Passage { before: Text, word: Text, after: Text }
+
+// A browser would go by the first letter, which may belong to a quotation.
+pub fn Passage.direction(self) -> Literal {
+  letters = "{@before}{@word}{@after}".char_list().filter(unicode.is_letter)
+  if 2 * letters.count(is_right_to_left) > letters.size { "rtl" } else { "ltr" }
+}
+
+// Unicode keeps these blocks for Hebrew, Arabic and the other scripts that run from the right.
+fn is_right_to_left(c: Char) -> Bool {
+  Int(c) is 0x590..=0x8ff | 0xfb1d..=0xfdff | 0xfe70..=0xfeff | 0x10800..=0x10fff | 0x1e800..=0x1efff
+}
 
 pub type Refusal = no_words | repeats(title: Text)
 

@@ -30,7 +30,7 @@ fn enter(event: BasicEvent, row: Row) {
 view Line(row: Row) {
   live offset = desk.sorted_neighbor?.offset else 0
 
-  <div class="line astride" dir="auto">
+  <div class="line astride" dir={row.line.direction()}>
     <div class="before"><Side text={row.line.before} offset={min(@offset, 0)}/></div>
     <button class="plain keyword" data-tip="Read the passage" on.click={passage.open(row)}>
       {row.line.word}

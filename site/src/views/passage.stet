@@ -22,7 +22,7 @@ pub fn open(row: Row) {
 pub view PassageDialog() {
   if @reading is some(reading) {
     <Panel title={reading.title} on.close={@reading = none}>
-      <p class="passage" dir="auto">
+      <p class="passage" dir={reading.passage.direction()}>
         {reading.passage.before} <mark>{reading.passage.word}</mark> {reading.passage.after}
       </p>
       <small class="muted">{reading.place}</small>
