@@ -35,6 +35,17 @@ test "pressing the word opens its passage" {
   expect tab.count(css(".passage")) == 0
 }
 
+test "a passage of short lines opens with its word in sight" {
+  tab = open_tab("/")
+  verses = "a b c\n\n".repeat(30)
+  tab.add_file("Ode.txt", "text/plain", "{verses}light\n{verses}".bytes)
+  tab.click("Your texts")
+  tab.drop_files(css(".drop-zone"), ["Ode.txt"])
+  tab.click("Close")
+  tab.click(css(".keyword"))
+  expect tab.bounding_box(css(".passage mark")).overlaps(tab.bounding_box(css("dialog[open]")))
+}
+
 test "the page explains how words are split, and splits a sentence on request" {
   tab = open_tab("/")
   tab.click("How it counts")
