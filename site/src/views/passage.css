@@ -10,4 +10,5 @@ mark {
   background: color-mix(in srgb, var(--sorted) 16%, transparent);
   color: var(--foreground);
   font-weight: 700;
+  scroll-margin: 6rem;
 }

@@ -5,6 +5,7 @@ import ../rows { Row }
 import ./panel { Panel }
 
 const reach = 90
+const word_id: HtmlName = "passage-word"
 
 data Reading { title: Text, place: Text, passage: Passage }
 
@@ -17,13 +18,16 @@ pub fn open(row: Row) {
   if row.hit.word + reach + 1 < text.words.size { passage.after.add(" …") }
   place = "Word {(row.hit.word + 1).with_commas()} of {text.words.size.with_commas()}"
   @reading = Reading { title: row.title, place, passage }
+  Window.scroll_into_view(word_id)
 }
 
 pub view PassageDialog() {
   if @reading is some(reading) {
     <Panel title={reading.title} on.close={@reading = none}>
       <p class="passage" dir={reading.passage.direction()}>
-        {reading.passage.before} <mark>{reading.passage.word}</mark> {reading.passage.after}
+        {reading.passage.before}
+        <mark id={word_id}>{reading.passage.word}</mark>
+        {reading.passage.after}
       </p>
       <small class="muted">{reading.place}</small>
     </Panel>
