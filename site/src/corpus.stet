@@ -23,7 +23,8 @@ pub fn Passage.direction(self) -> Literal {
 
 // Unicode keeps these blocks for Hebrew, Arabic and the other scripts that run from the right.
 fn is_right_to_left(c: Char) -> Bool {
-  Int(c) is 0x590..=0x8ff | 0xfb1d..=0xfdff | 0xfe70..=0xfeff | 0x10800..=0x10fff | 0x1e800..=0x1efff
+  Int(c) is 0x590..=0x8ff | 0xfb1d..=0xfdff | 0xfe70..=0xfeff | 0x10800..=0x10fff
+    | 0x1e800..=0x1efff
 }
 
 pub type Refusal = no_words | repeats(title: Text)

@@ -72,7 +72,11 @@ view BulkForm() {
     >
       view row(option) { {option} }
     </combobox.Combobox>
-    <button class="primary" disabled={labels.tidy_sense(@sense).is_empty() or @targets.is_empty()} on.mousedown={leave_focus(event)}>
+    <button
+      class="primary"
+      disabled={labels.tidy_sense(@sense).is_empty() or @targets.is_empty()}
+      on.mousedown={leave_focus(event)}
+    >
       "Label {@which}"
     </button>
     // This needs ticks, or the second half of a double click would clear every visible row.

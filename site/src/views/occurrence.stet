@@ -9,7 +9,11 @@ import ./passage
 pub view Occurrence(row: Row) {
   live listed = data_table.Row { id: row.id, label: row.place(), record: row }
 
-  <tr class="occurrence" class.ticked={desk.table.selected.has(row.id)} on.focusin={enter(event, row)}>
+  <tr
+    class="occurrence"
+    class.ticked={desk.table.selected.has(row.id)}
+    on.focusin={enter(event, row)}
+  >
     <td class="tick">
       <data_table.RowCheckbox table={desk.table} row={@listed}/>
     </td>
