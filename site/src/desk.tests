@@ -1,3 +1,5 @@
+import csv
+import random
 import test_tabs { css, open_tab }
 import ./helpers { filter_by, keywords, find_word }
 
@@ -44,4 +46,36 @@ test "the rows that have no sense can be filtered for" {
   tab = open_tab("/")
   filter_by(tab, "Sense", "No sense yet")
   expect keywords(tab).size == 19
+}
+
+test "drawn rows sort by each neighbor, then by the others on its side, and then as written" {
+  set_time_limit(2m)
+  var rng = random.new(1)
+  spellings: List<Text> = ["ash", "Ash", "birch", "BIRCH", "cedar"]
+  written: List<Text> =
+    List.filled_by(123, at => if at % 4 == 3 { "light" } else { spellings[rng.below(5)] })
+  tab = open_tab("/")
+  tab.add_file("Wood.txt", "text/plain", written.join(" ").bytes)
+  tab.click("Your texts")
+  tab.drop_files(css(".drop-zone"), ["Wood.txt"])
+  tab.click("Close")
+  sorts: List<(Text, List<Int>)> = [
+    ("third word before", [-3, -1, -2]),
+    ("second word before", [-2, -1, -3]),
+    ("word before", [-1, -2, -3]),
+    ("word itself", [1, 2, 3]),
+    ("word after", [1, 2, 3]),
+    ("second word after", [2, 1, 3]),
+    ("third word after", [3, 1, 2]),
+  ]
+  for (name, offsets) in sorts {
+    tab.click("Sort by the {name}")
+    tab.click("Copy out")
+    tab.click("Copy 30 visible rows")
+    expected = List
+      .filled_by(30, row => 4 * row + 3)
+      .sorted_by(at => offsets.map(offset => written[at + offset].lower_ascii()))
+    expect csv.rows(tab.copied() else "", '\t')[1..].map(cells => cells[1])
+      == expected.map(at => "{at + 1}")
+  }
 }

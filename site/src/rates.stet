@@ -60,6 +60,10 @@ pub fn verdict(whole: Rate, without: Rate) -> Verdict {
   claim (result is :one_text)
     == (is_judged and 2 * without.hits * whole.words < whole.hits * without.words)
 
+  // Nobody is told that no text dominates when one does, or when there's too little to go on.
+  claim (result is :shared) == (is_judged and not has_majority)
+  claim (result is :nothing_to_compare) == (without.words == 0)
+
   if without.words == 0 { return :nothing_to_compare }
   if whole.hits < min_hits_to_judge { return :too_few }
   if 2 * without.hits >= whole.hits { return :shared }

@@ -77,6 +77,15 @@ fn of_hit(texts: Corpus, hit: Hit) -> Row {
     == corpus.occurrence_id(texts[hit.text].source.id, texts[hit.text].words[hit.word].start)
   claim result.hit == hit
 
+  // The words that a row is grouped by are next to it, in its own text.
+  spec own = texts[hit.text].words
+  claim if hit.word > 0 { result.left1 == own[hit.word - 1].form } else { result.left1 == "" }
+  claim if hit.word + 1 < own.size {
+    result.right1 == own[hit.word + 1].form
+  } else {
+    result.right1 == ""
+  }
+
   text = texts[hit.text]
   line = text.passage(hit.word, reach)
   Row {
