@@ -29,10 +29,23 @@ test "a tab whose save failed keeps what another tab has saved since" {
   expect senses_shown(open_candles()) == ["a", "b", "c", "", ""]
 }
 
+test "typing on in a sense keeps a note that the tab hadn't heard of" {
+  (first, second) = (open_candles(), open_candles())
+  first.set_storage_full(true)
+  first.type(sense_in(1), "wa")
+  wait(1s)
+  first.set_storage_full(false)
+  second.type(note_in(1), "a signal")
+  second.press("enter")
+  first.press("x")
+  first.press("enter")
+  expect (second.value(sense_in(1)), second.value(note_in(1))) == ("wax", "a signal")
+}
+
 // Two tabs take turns in four fields. A tab may be left in mid-row, and its save may fail.
 test "each field ends with what was last typed in it, in either tab" {
   set_time_limit(3m)
-  var rng = random.new(each(0..4))
+  var rng = random.new(each(0, 1, 2, 3, 10))
   tabs = [open_candles(), open_candles()]
   fields = [sense_in(1), note_in(1), sense_in(2), note_in(2)]
   var typed: List<Text> = List.filled(fields.size, "")
