@@ -104,9 +104,12 @@ pub fn shown_label(occurrence: Str) -> Label {
 }
 
 pub fn write_draft(occurrence: Str, label: Label) {
+  drawn = shown_label(occurrence)
   @focused = occurrence
   keep_draft_if_left()
-  @draft = Draft { occurrence, label }
+
+  // Catching up may have changed the field that isn't being typed in.
+  @draft = Draft { occurrence, label: shown_label(occurrence).with_changes(drawn, label) }
   save_after_pause()
 }
 
