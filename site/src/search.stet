@@ -78,26 +78,26 @@ fn fits(key: Str, pieces: [Text]) -> Bool {
   rest.ends_with(pieces[pieces.size - 1])
 }
 
-spec fn is_match(query: Query, key: Str) -> Bool {
+spec fn is_match(query: Query, word: Word) -> Bool {
   opaque
 
-  any pieces in query.patterns { is_fit(key, pieces) }
+  any pieces in query.patterns {
+    is_fit(word.key, pieces) or (word.turkish_key is some(key) and is_fit(key, pieces))
+  }
 }
 
-pub fn Query.matches(self, key: Str) -> Bool {
-  claim result == is_match(self, key)
+pub fn Query.matches(self, word: Word) -> Bool {
+  claim result == is_match(self, word)
 
-  @patterns.any(pieces => fits(key, pieces))
-}
-
-spec fn is_found(query: Query, word: Word) -> Bool {
-  is_match(query, word.key) or (word.turkish_key is some(key) and is_match(query, key))
+  @patterns.any(pieces => {
+    fits(word.key, pieces) or (word.turkish_key is some(key) and fits(key, pieces))
+  })
 }
 
 spec fn is_hit(texts: Corpus, query: Query, hit: Hit) -> Bool {
   hit.text < texts.size
     and hit.word < texts[hit.text].words.size
-    and is_found(query, texts[hit.text].words[hit.word])
+    and is_match(query, texts[hit.text].words[hit.word])
 }
 
 pub fn find(texts: Corpus, query: Query) -> List<Hit> {
@@ -113,9 +113,7 @@ pub fn find(texts: Corpus, query: Query) -> List<Hit> {
   var hits = List<Hit>()
   for text, indexed in texts {
     for word, found in indexed.words {
-      if query.matches(found.key) or (found.turkish_key is some(key) and query.matches(key)) {
-        hits.push(Hit { text, word })
-      }
+      if query.matches(found) { hits.push(Hit { text, word }) }
     }
   }
 
