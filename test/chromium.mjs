@@ -100,6 +100,18 @@ class Tab {
     return this.load("Page.reload");
   }
 
+  // `code` runs before the page's own script, and only in this load.
+  async reloadAfter(code, ...values) {
+    const source = `(${code})(...${JSON.stringify(values)})`;
+    const script = await this.send("Page.addScriptToEvaluateOnNewDocument", { source });
+    await this.reload();
+    await this.send("Page.removeScriptToEvaluateOnNewDocument", script);
+  }
+
+  texts(selector) {
+    return this.run((it) => [...document.querySelectorAll(it)].map((e) => e.innerText), selector);
+  }
+
   see(text) {
     return until(`“${text}”`, () => this.run((it) => document.body.innerText.includes(it), text));
   }
