@@ -23,7 +23,10 @@ view Page() {
     tabindex="-1"
     on.mousedown={labeling.hold_rows_still()}
     on.focusin={labeling.move_to(none)}
-    on.keydown={if not event.in_text_field { labeling.hear_undo_keys(event) }}
+    on.keydown={
+      footer.hear_bulk_key(event)
+      if not event.in_text_field { labeling.hear_undo_keys(event) }
+    }
   >
     <Masthead/>
     <main><Cautions/><Concordance/></main>

@@ -150,3 +150,48 @@ test "each bulk button changes the rows that it stood for when it was pressed" {
   tab.click("Undo")
   expect senses_shown(tab) == ["b", "a", "a", "a", ""]
 }
+
+test "the key at the bar goes there from a note, and keeps the note and the ticks" {
+  tab = open_tab("/")
+  tab.click("Group by nothing")
+  before = senses_shown(tab)
+  expect tab.texts(css("footer kbd:not(:has(kbd))")) == ["Ctrl", "B"]
+  tab.click(tick_in(1))
+  tab.click(tick_in(2))
+  tab.type(note_in(1), "early")
+  tab.press("ctrl+b")
+  expect tab.is_focused(field) and tab.is_visible("Label 2 ticked rows")
+  tab.type(field, "dawn")
+  tab.press("enter")
+  after = senses_shown(tab)
+  expect after[..2] == ["dawn", "dawn"] and after[2..] == before[2..]
+  expect (tab.stored(:unsent, "labels") else "").count("dawn") == 2
+  expect tab.value(note_in(1)) == "early"
+}
+
+test "the key does what a click does, even if the typed row then leaves the filter" {
+  (keyed, clicked) = (open_tab("/"), open_tab("/", browser: "another"))
+  for tab in [keyed, clicked] {
+    filter_by(tab, "Sense", "No sense yet")
+    tab.click(tick_in(1))
+    tab.click(tick_in(2))
+
+    // This opens the suggestions too.
+    tab.type(sense_in(1), "ins")
+    if tab == keyed { tab.press("ctrl+b") } else { tab.click(field) }
+    expect tab.is_focused(field) and tab.is_visible("Label 1 ticked row")
+  }
+
+  // A click also opens the field's suggestions.
+  clicked.press("escape")
+  expect keyed.screen() == clicked.screen()
+}
+
+test "the key works from every kind of control in the table" {
+  tab = open_candles()
+  word = css("tr:nth-child(1 of .occurrence) .keyword")
+  for start in [tick_in(1), word, sense_in(1), css(".fold"), css(".verdict"), "Sort by sense"] {
+    tab.press_in(start, "ctrl+b")
+    expect tab.is_focused(field)
+  }
+}

@@ -11,7 +11,7 @@ p { margin: 0; font-size: 0.82rem }
 
 form { display: flex; flex-flow: row; align-items: center; gap: 0.375rem }
 form :global(input) { width: 13rem }
-form button { flex: none }
+form button, .bulk-key { flex: none }
 
 .history {
   display: flex;

@@ -1,11 +1,22 @@
 // The bar under the table, with the progress so far, labeling in bulk, and Undo.
 import icons { Icon }
 import widgets/combobox
+import widgets/shortcuts
 import ../bulk
 import ../desk
 import ../labeling
 import ../labels
 import ../outline
+
+const bulk_field_id: HtmlName = "bulk-sense"
+const bulk_keys: shortcuts.Keys = "mod+b"
+
+// This only moves the focus, so typing and ticks fare as they do after a click.
+pub fn hear_bulk_key(event: KeyEvent) {
+  if shortcuts.keys_of(event) != bulk_keys { return }
+  event.prevent_default()
+  Window.focus(bulk_field_id)
+}
 
 pub view Footer() {
   live labeled = desk.all_rows.count(row => not row.sense.is_empty())
@@ -60,8 +71,13 @@ view BulkForm() {
   }
 
   <form on.submit={give(copy @sense)}>
+    <span class="bulk-key wide-only" data-tip="Jumps here from the table">
+      <shortcuts.KeyCaps keys={bulk_keys}/>
+    </span>
     <combobox.Combobox
+      id={bulk_field_id}
       aria-label="Sense for many rows"
+      aria-keyshortcuts="Control+B Meta+B"
       placeholder="One sense for many rows"
       autocapitalize="none"
       text={@sense}
