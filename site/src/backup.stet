@@ -1,0 +1,65 @@
+// The file that holds all of the reader's work, and what makes one sound.
+import json { Json }
+import ./corpus { Corpus, Source }
+import ./labels { Labels }
+
+// `texts` are her own, in order. They keep their ids, so each label stays on its occurrence.
+pub data Work { texts: List<Source>, set_aside: List<Text>, labels: Labels }
+pub Work is Json
+
+// The field's name marks a file as a backup, even if it's cut short.
+data Contents { concordance_backup: Work }
+Contents is Json { is_saved = true }
+
+pub table Flaw | reason: Str {
+  empty        | "is empty"
+  not_a_backup | "isn’t a backup from this page"
+  damaged      | "is cut short or damaged"
+  repeated_id  | "lists a text twice"
+  stray_tick   | "unticks a text that it doesn’t have"
+  stray_label  | "has a label on no word"
+}
+
+pub fn is_marked(text: Str) -> Bool {
+  text.trim().starts_with("\{") and text.contains(`"concordance_backup"`)
+}
+
+fn occurrences_in(shelf: Corpus) -> Set<Text> {
+  var found = Set<Text>()
+  for text in shelf {
+    for word in text.words { found.add(corpus.occurrence_id(text.source.id, word.start)) }
+  }
+
+  found
+}
+
+// A label or a tick can outlive its text, as when only one of them could be saved. Those are left
+// out, since `read` would refuse them.
+pub fn gather(own: Corpus, samples: Corpus, set_aside: [Text], all: Labels) -> Work {
+  shelf = own + samples
+  occurrences = occurrences_in(shelf)
+  Work {
+    texts: own.map(text => text.source),
+    set_aside: set_aside.filter(id => shelf.any(text => text.source.id == id)),
+    labels: all.filter((id, _) => occurrences.has(id)),
+  }
+}
+
+pub fn write(work: Work) -> Text { json.encode(Contents { concordance_backup: work }) }
+
+pub fn read(text: Str, samples: Corpus) -> Work fails Flaw {
+  if text.is_blank() { fail Flaw.empty }
+  if not is_marked(text) { fail Flaw.not_a_backup }
+  contents = json.decode_strict<Contents>(text) catch _ { fail Flaw.damaged }
+  work = contents.concordance_backup
+  check(work, work.texts.map(source => corpus.index(source)) + samples)
+  work
+}
+
+fn check(work: Work, shelf: Corpus) fails Flaw {
+  ids = Set.of(shelf.map(text => text.source.id))
+  if ids.size < shelf.size { fail Flaw.repeated_id }
+  if not work.set_aside.all(id => ids.has(id)) { fail Flaw.stray_tick }
+  occurrences = occurrences_in(shelf)
+  if not work.labels.all((id, _) => occurrences.has(id)) { fail Flaw.stray_label }
+}
