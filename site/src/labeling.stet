@@ -21,7 +21,10 @@ live saved = storage.slot(
   on.outside_change: take_in_saved(),
 )
 
+var has_saved_over_unreadable = false
+
 pub live is_unreadable = @saved.is_unreadable
+pub live is_incomplete = @is_unreadable or @has_saved_over_unreadable
 
 pub var notebook = Notebook(@saved.value.labels)
 pub var draft: Draft? = none
@@ -68,6 +71,7 @@ fn save() {
   var all: Labels = @notebook.labels()
   if @draft is some(typed) { labels.put(edit all, typed.occurrence, typed.label.tidied()) }
   if all == @saved.value.labels and not @saved.has_failed { return }
+  if @is_unreadable { @has_saved_over_unreadable = true }
   @saved.set(Saved { labels: all })
   if not @saved.has_failed { @last_stored = all }
 }

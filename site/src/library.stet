@@ -2,7 +2,9 @@
 import json { Json }
 import page
 import storage
+import ./backup { Work }
 import ./corpus { Corpus, Source }
+import ./labeling
 import ./samples
 
 data OwnText { title: Text, body: Text, order: Int }
@@ -88,4 +90,10 @@ pub fn rename(id: Str, title: Str) {
 pub fn remove(id: Str) {
   @own.remove(id)
   index_own()
+}
+
+pub fn gather_work() -> Work {
+  labeling.keep_draft()
+  @set_aside.read_again()
+  backup.gather(@own_texts, @sample_texts, @set_aside.value.ids, labeling.notebook.labels())
 }

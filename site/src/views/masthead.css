@@ -9,7 +9,8 @@ header {
 h1 { margin: 0; font: 1.3rem/1.15 var(--serif); letter-spacing: 0 }
 h1 em { color: var(--primary-text); white-space: nowrap }
 
-.actions { display: flex; justify-content: flex-end; gap: 0.25rem; white-space: nowrap }
+.actions, .backups { display: flex; justify-content: flex-end; gap: 0 0.25rem; white-space: nowrap }
+.actions { flex-wrap: wrap }
 
 form { display: block; position: relative }
 form button { position: absolute; right: 0; bottom: 0.3rem; color: var(--muted-foreground) }

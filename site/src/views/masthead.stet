@@ -1,6 +1,7 @@
 import icons { Icon }
 import ../desk
 import ../outline
+import ./backup_buttons { BackupButtons }
 import ./copy_menu { CopyMenu }
 import ./method { MethodDialog }
 import ./texts { TextsDialog }
@@ -20,6 +21,7 @@ pub view Masthead() {
         <Icon name={icons.info}/> <span class="words">"How it counts"</span>
       </button>
       <CopyMenu/>
+      <div class="backups"><BackupButtons/></div>
     </div>
   </header>
   if @shows_method { <MethodDialog on.close={@shows_method = false}/> }
