@@ -92,3 +92,17 @@ test "she's told first if a backup would lack work that couldn't be read" {
   tab.click("Back up anyway")
   expect work_in(tab.downloads()[0].text()).labels.count((_, it) => it.sense == "a") == 1
 }
+
+test "a backup isn't added as a text, whether it's dropped or pasted" {
+  tab = open_tab("/")
+  file = back_up(tab)
+  tab.add_file("b.json", "application/json", file.bytes)
+  tab.click("Your texts")
+  tab.drop_files(css(".drop-zone"), ["b.json"])
+  reason = "is a backup, and not a text. To read it back in, close this and press “Restore”."
+  expect tab.texts(css("form [role=alert]")) == ["b.json {reason}"]
+  tab.paste("Its words", file.first_bytes(200))
+  tab.click("Add text")
+  expect tab.texts(css("form [role=alert]")) == ["That {reason}"]
+  expect tab.is_visible("8 texts, 2,362 words")
+}

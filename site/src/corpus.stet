@@ -27,12 +27,13 @@ fn is_right_to_left(c: Char) -> Bool {
     | 0x1e800..=0x1efff
 }
 
-pub type Refusal = no_words | repeats(title: Text)
+pub type Refusal = no_words | repeats(title: Text) | backup
 
 pub fn Refusal.reason(self) -> Text {
   match self {
     :no_words => "has no words in it"
     :repeats(title) => "is already here, as “{title}”"
+    :backup => "is a backup, and not a text. To read it back in, close this and press “Restore”"
   }
 }
 

@@ -70,6 +70,7 @@ pub fn include(ids: [Text], is_wanted: Bool) {
 
 // The first real text sets the samples aside, so that invented words don't get into real rates.
 pub fn add(title: Str, body: Str) fails corpus.Refusal {
+  if backup.is_marked(body) { fail corpus.Refusal.backup }
   order = (@own.all.map((_, text) => text.order).max() else 0) + 1
   id = page.uuid()
   name = title_for(id, if title.is_blank() { "Text {order}" } else { title })
