@@ -2,7 +2,7 @@
 import test_tabs { BrowserTab, css, open_blank_tab, open_tab }
 import ./backup { Work }
 import ./corpus
-import ./helpers { add_texts, find_word, give_senses }
+import ./helpers { add_texts, filter_by, find_word, give_senses, senses_shown }
 import ./labels { Label }
 import ./samples
 
@@ -36,6 +36,43 @@ fn back_up_ames_and_bell(tab: BrowserTab) -> Text {
   tab.type("Note for word 2 of Ames", sun_note)
   tab.type("Sense for word 6 of Ames", "insight")
   back_up(tab)
+}
+
+fn offer(tab: BrowserTab, file: [u8]) {
+  tab.add_file("b.json", "application/json", file)
+  tab.type(css(".backups [type=file]"), "b.json")
+}
+
+fn restore(tab: BrowserTab, file: Str) {
+  offer(tab, file)
+  tab.click("Replace")
+}
+
+fn label_all(tab: BrowserTab, sense: Str) {
+  tab.type("Sense for many rows", sense)
+  tab.press("enter")
+}
+
+fn labels_of_ames(tab: BrowserTab) -> List<Text> {
+  [2, 6].flat_map(word => ["Sense", "Note"].map(it => tab.value("{it} for word {word} of Ames")))
+}
+
+fn expect_ames_alone(tab: BrowserTab) {
+  expect tab.texts(css(".source")) == ["Ames", "Ames"]
+    and tab.has_text(css(".summary"), "in 8 words")
+  expect labels_of_ames(tab) == ["sun", sun_note, "insight", ""]
+}
+
+// This reloads the page, and ticks Bell.
+fn expect_ames_and_bell(tab: BrowserTab) {
+  expect_ames_alone(tab)
+  tab.reload()
+  expect_ames_alone(tab)
+  toggle_text(tab, "Bell")
+  expect tab.texts(css(".name")) == ["insight", "sun", "weight"]
+  expect tab.texts(css(".heading .count, .whole b")) == ["1", "71.43", "1", "71.43", "1", "71.43"]
+  find_word(tab, "lit")
+  expect tab.value("Sense for word 4 of Bell") == "ignite"
 }
 
 fn work_in(file: Str) -> Work {
@@ -105,4 +142,145 @@ test "a backup isn't added as a text, whether it's dropped or pasted" {
   tab.click("Add text")
   expect tab.texts(css("form [role=alert]")) == ["That {reason}"]
   expect tab.is_visible("8 texts, 2,362 words")
+}
+
+test "a backup is restored in a fresh browser, which then writes the same file" {
+  set_time_limit(2m)
+  file = back_up_ames_and_bell(open_tab("/"))
+  tab = open_tab("/", browser: "fresh")
+  offer(tab, file)
+  counts = "You now have 0 texts of your own and 100 labeled occurrences. "
+    + "The file has 2 texts of your own and 104 labeled occurrences."
+  expect tab.has_text(css("dialog[open]"), counts)
+  tab.click("Replace")
+  expect back_up(tab) == file
+  expect_ames_and_bell(tab)
+}
+
+test "a restore takes back a bulk label from before a reload" {
+  tab = open_tab("/")
+  file = back_up(tab)
+  label_all(tab, "oops")
+  tab.reload()
+  expect tab.texts(css(".name, .heading .count")) == ["oops", "119"]
+  restore(tab, file)
+  tab.click("Headings only")
+  expect not tab.texts(css(".name")).has("oops") and tab.is_disabled("Undo")
+  expect tab.texts(css(".name, .heading .count, .whole b, .without"))[..4]
+    == ["insight", "30", "12.70", "2.48 without Plain Discourses"]
+}
+
+test "a no changes nothing, and a yes replaces a text of the same title" {
+  set_time_limit(2m)
+  tab = open_tab("/")
+  file = back_up_ames_and_bell(tab)
+  for button in ["Your texts", "Delete Ames", "Delete", "Close"] { tab.click(button) }
+  add_texts(tab, [("Ames", "New light. {ames}")])
+  label_all(tab, "new")
+  offer(tab, file)
+  tab.click("Cancel")
+  expect senses_shown(tab) == ["new", "new", "new"]
+  tab.click("Undo")
+  expect senses_shown(tab) == ["", "", ""]
+  restore(tab, file)
+  expect tab.is_disabled("Redo") and back_up(tab) == file
+  expect_ames_and_bell(tab)
+}
+
+test "an unsound file is refused with a reason, before any question" {
+  set_time_limit(2m)
+  tab = open_tab("/")
+  file = back_up_ames_and_bell(tab)
+  tab.click("Copy out")
+  tab.click("Download every row as CSV")
+  inside_a_letter = file.cut_text("é").0.size + 1
+  refusals: List<(List<u8>, Str)> = [
+    ([], "is empty"),
+    (file.bytes[..file.size / 2], "is cut short or damaged"),
+    (file.bytes[..inside_a_letter], "can’t be read as a whole backup"),
+    (tab.downloads()[1].body, "isn’t a backup from this page"),
+    (file.replace("The light of day", "A light of day").into_bytes(), "has a label on no word"),
+  ]
+
+  for (unsound, reason) in refusals {
+    offer(tab, unsound)
+    expect tab.has_text(css(".toasts"), "b.json {reason}. Nothing was changed.")
+    expect tab.count(css("dialog[open]")) == 0
+  }
+
+  expect back_up(tab) == file and tab.is_enabled("Undo")
+}
+
+test "a restore that can't be stored says so, and leaves the earlier work" {
+  set_time_limit(2m)
+  file = back_up_ames_and_bell(open_tab("/"))
+  tab = open_tab("/", browser: "full")
+  add_texts(tab, [("Cole", "One light more.")])
+  give_senses(tab, ["lamp"])
+  earlier = back_up(tab)
+  tab.set_storage_full(true)
+  restore(tab, file)
+  expect tab.has_text(css(".toasts"), "wasn’t restored, because this browser failed to store it")
+
+  // Nothing of it may be saved later, either.
+  tab.set_storage_full(each(true, false))
+  for _ in 0..2 {
+    expect tab.texts(css(".source")) == ["Cole"] and senses_shown(tab) == ["lamp"]
+    expect back_up(tab) == earlier
+    tab.reload()
+  }
+}
+
+test "a restore replaces work that couldn't be saved or read, and its warnings" {
+  set_time_limit(2m)
+  tab = open_tab("/")
+  file = back_up_ames_and_bell(tab)
+  tab.store_file("texts/a", "?".bytes)
+  tab.store(:unsent, "labels", "?")
+  tab.reload()
+  if each(false, true) {
+    tab.set_storage_full(true)
+    add_texts(tab, [("Cole", "One light more.")])
+    toggle_text(tab, "Bell")
+    label_all(tab, "oops")
+    tab.set_storage_full(false)
+  }
+
+  offer(tab, file)
+  expect tab.has_text(css("dialog[open]"), "labels couldn’t be read. That work is replaced too.")
+  tab.click("Replace")
+  expect tab.count(css("main [role=alert]")) == 0 and back_up(tab) == file
+  expect tab.stored_file("texts/a") is none
+  expect_ames_and_bell(tab)
+  expect tab.browser_messages() == []
+}
+
+test "a restore keeps the search, and clears the filters, the ticked rows and Undo" {
+  tab = helpers.open_candles()
+  file = back_up(tab)
+  find_word(tab, "eels")
+  give_senses(tab, ["fish"])
+  filter_by(tab, "Sense", "No sense yet")
+  tab.type("Filter rows", "e")
+  tab.click("Select all rows shown")
+  expect tab.is_visible("Label 2 ticked rows")
+  restore(tab, file)
+  expect tab.value("Word to find") == "eels" and senses_shown(tab) == ["", "", ""]
+  expect tab.value("Filter rows") == "" and tab.is_disabled("Show all")
+  expect tab.is_visible("Label 3 visible rows") and tab.is_disabled("Undo")
+}
+
+test "restored texts can be renamed, deleted and added to, and outlast damaged labels" {
+  set_time_limit(2m)
+  tab = open_tab("/")
+  restore(tab, back_up_ames_and_bell(tab))
+  add_texts(tab, [("Cole", "One light more.")])
+  tab.click("Your texts")
+  tab.type("Title of Bell", "Bly")
+  for button in ["Delete Ames", "Delete", "Include Bly", "Close"] { tab.click(button) }
+  tab.reload()
+  expect tab.texts(css(".source")) == ["Bly", "Cole"] and senses_shown(tab) == ["weight", ""]
+  tab.store(:unsent, "labels", "?")
+  tab.reload()
+  expect tab.texts(css(".source")) == ["Bly", "Cole"]
 }

@@ -57,6 +57,13 @@ task clear_filters_for_new_texts {
   clear_filters()
 }
 
+task clear_after_restore {
+  restart on library.restore_id
+
+  clear_filters()
+  @table.clear_selection()
+}
+
 fn find(texts: Corpus, typed: Str) -> Found {
   query = search.parse(typed) catch _ { return Found {} }
   listed = rows.find(texts, query) catch too_many { return Found { unlisted: too_many.hits } }

@@ -7,7 +7,11 @@ import widgets/shortcuts
 import ./labels { Label, Labels, Notebook }
 import ./samples
 
-data Saved { labels: Labels }
+// A restore takes effect in the one write that saves its labels, so that write also says which texts
+// and ticks go with them. See `library.restore`.
+pub data Restore { id: Text, set_aside: List<Text> }
+
+data Saved { labels: Labels, last_restore: Restore? = none }
 Saved is Json
 
 // What's typed in a row isn't kept until the focus leaves that row. Otherwise a new sense would
@@ -27,6 +31,7 @@ pub live is_unreadable = @saved.is_unreadable
 pub live is_incomplete = @is_unreadable or @has_saved_over_unreadable
 
 pub var notebook = Notebook(@saved.value.labels)
+pub var last_restore = @saved.value.last_restore
 pub var draft: Draft? = none
 pub var news = ""
 
@@ -36,8 +41,25 @@ var focused: Text? = none
 // What the browser had when this tab last read or wrote it. Any difference is another tab's work.
 var last_stored: Labels = @saved.value.labels
 
+fn take_in(stored: Saved) {
+  if stored.last_restore == @last_restore { merge(stored.labels) } else { start_over(stored) }
+}
+
+// Nothing from before a restore is merged into it, even if it's unsaved or still being typed.
+fn start_over(stored: Saved) {
+  @last_restore = stored.last_restore
+  @notebook = Notebook(stored.labels)
+  @last_stored = stored.labels
+  @draft = none
+  @news = ""
+
+  // Otherwise the slot would go on holding the labels that it couldn't save.
+  if @saved.has_failed { save() }
+  @has_saved_over_unreadable = false
+}
+
 // This forgets the history, since an undo would take back the other tab's work as well.
-fn take_in(stored: Labels) {
+fn merge(stored: Labels) {
   if stored == @last_stored { return }
   if edit @draft is some(typed) {
     before = labels.label_of(@last_stored, typed.occurrence)
@@ -54,16 +76,16 @@ fn take_in(stored: Labels) {
   @news = ""
 }
 
-fn take_in_saved() { take_in(@saved.value.labels) }
+fn take_in_saved() { take_in(@saved.value) }
 
 // A tab that was frozen, or left by Back, hasn't heard of other tabs' edits. Each change begins
 // with this, or it would save over them.
-fn catch_up() {
+pub fn catch_up() {
   if not @saved.has_failed { return @saved.read_again() }
 
   // After a failed save, the slot no longer takes other tabs' values.
   text = Storage.get(:unsent, "labels") else return
-  if json.try_decode<Saved>(text) is some(stored) { take_in(stored.labels) }
+  if json.try_decode<Saved>(text) is some(stored) { take_in(stored) }
 }
 
 // The draft is saved too, in case the tab is closed in the middle of a note.
@@ -72,7 +94,7 @@ fn save() {
   if @draft is some(typed) { labels.put(edit all, typed.occurrence, typed.label.tidied()) }
   if all == @saved.value.labels and not @saved.has_failed { return }
   if @is_unreadable { @has_saved_over_unreadable = true }
-  @saved.set(Saved { labels: all })
+  @saved.set(Saved { labels: all, last_restore: @last_restore })
   if not @saved.has_failed { @last_stored = all }
 }
 
@@ -165,6 +187,15 @@ pub fn forget_text(source_id: Str) {
   @notebook = Notebook(labels.without_text(@notebook.labels(), source_id))
   @news = ""
   save()
+}
+
+// Returns false, with nothing changed, if they can't be stored. It goes round the slot, which would
+// keep them and try again.
+pub fn replace_all(restored: Labels, restore: Restore) -> Bool {
+  text = json.encode(Saved { labels: restored, last_restore: restore })
+  if not Storage.set(:unsent, "labels", text) { return false }
+  catch_up()
+  true
 }
 
 pub fn undo() {

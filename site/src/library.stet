@@ -1,26 +1,38 @@
 // The samples and the reader's own texts, and which of them are in the collection that's searched.
+import browser
 import json { Json }
 import page
 import storage
 import ./backup { Work }
 import ./corpus { Corpus, Source }
-import ./labeling
+import ./labeling { Restore }
 import ./samples
 
 data OwnText { title: Text, body: Text, order: Int }
 OwnText is Json
 
-data SetAside { ids: List<Text> = [] }
+data SetAside { ids: List<Text> = [], restore_id: Text? = none }
 SetAside is Json
+
+// Ticks that were saved before the last restore give way to its own.
+fn SetAside.after(self, last_restore: Restore?) -> SetAside {
+  if last_restore is some(last) and last.id != @restore_id {
+    return SetAside { ids: last.set_aside, restore_id: last.id }
+  }
+
+  self
+}
 
 live own = storage.records<OwnText>("texts", on.outside_change: index_own())
 live set_aside = storage.slot("set-aside", SetAside {})
+live unticked = @set_aside.value.after(labeling.last_restore)
+pub live restore_id = @unticked.restore_id
 
-live sample_texts: Corpus = samples.sources.map(source => corpus.index(source))
+pub live sample_texts: Corpus = samples.sources.map(source => corpus.index(source))
 var own_texts: Corpus = []
 
 pub live is_loading = @own.is_loading
-pub live is_incomplete = @own.is_unavailable or not @own.unreadable.is_empty()
+pub live is_incomplete = @own.is_unavailable or @own.unreadable.any(key => is_current(key))
 pub live shelf: Corpus = @own_texts + @sample_texts
 pub live texts: Corpus = @shelf.filter(text => is_included(text.source.id))
 pub live lengths: List<Size> = @texts.map(text => text.words.size)
@@ -34,20 +46,30 @@ tested claim Set.of(@shelf.map(text => text.source.title)).size == @shelf.size
 
 task index_once_loaded {
   run while not @own.is_loading
+  restart on @restore_id
 
   index_own()
 }
 
+// Each restore stores its texts under keys of its own, and only the last one's are on the shelf.
+fn key_of(id: Str, restored_by: Text?) -> Text {
+  if restored_by is some(prefix) { "{prefix}:{id}" } else { id }
+}
+
+fn id_in(key: Str) -> Str { key.cut(':').1 else key }
+
+fn is_current(key: Str) -> Bool { key == key_of(id_in(key), @restore_id) }
+
 // Splitting a novel takes a moment, so a text that hasn't changed isn't split again.
 fn index_own() {
-  ids = @own.all.keys().sorted_by(id => @own.all[id].order)
+  keys = @own.all.keys().filter(key => is_current(key)).sorted_by(key => @own.all[key].order)
 
   // Two tabs, or an earlier version of the page, may have saved the same title twice.
   var titles = samples.sources.map(source => source.title)
-  @own_texts = ids.map(id => {
-    title = corpus.free_title(@own.all[id].title, titles)
+  @own_texts = keys.map(key => {
+    title = corpus.free_title(@own.all[key].title, titles)
     titles.push(title)
-    source = Source { id, title, body: @own.all[id].body }
+    source = Source { id: id_in(key), title, body: @own.all[key].body }
     @own_texts.first_where(text => text.source == source) else corpus.index(source)
   })
 }
@@ -59,10 +81,12 @@ fn title_for(id: Str, typed: Str) -> Text {
   corpus.free_title(typed.trim(), others.map(text => text.source.title))
 }
 
-pub fn is_included(id: Str) -> Bool { not @set_aside.value.ids.has(id) }
+pub fn is_included(id: Str) -> Bool { not @unticked.ids.has(id) }
 
 pub fn include(ids: [Text], is_wanted: Bool) {
+  last_restore = labeling.last_restore
   @set_aside.change(aside => {
+    aside = aside.after(last_restore)
     aside.ids.retain(id => not ids.has(id))
     if not is_wanted { aside.ids.extend(ids) }
   })
@@ -77,24 +101,59 @@ pub fn add(title: Str, body: Str) fails corpus.Refusal {
   added = corpus.index(Source { id, title: name, body })
   corpus.check_new(@shelf, added)
   if not @has_own_texts { include(samples.ids, false) }
-  @own.set(id, OwnText { title: name, body, order })
+  @own.set(key_of(id, @restore_id), OwnText { title: name, body, order })
   @own_texts.push(added)
 }
 
 pub fn rename(id: Str, title: Str) {
   if title.is_blank() { return }
   name = title_for(id, title)
-  @own.change(id, text => text.title = name)
+  @own.change(key_of(id, @restore_id), text => text.title = name)
   index_own()
 }
 
 pub fn remove(id: Str) {
-  @own.remove(id)
+  @own.remove(key_of(id, @restore_id))
   index_own()
 }
 
 pub fn gather_work() -> Work {
   labeling.keep_draft()
   @set_aside.read_again()
-  backup.gather(@own_texts, @sample_texts, @set_aside.value.ids, labeling.notebook.labels())
+  backup.gather(@own_texts, @sample_texts, @unticked.ids, labeling.notebook.labels())
+}
+
+// The browser can't save texts, ticks and labels in one step. So the new texts are stored beside the
+// old ones, where they count for nothing until the labels are saved. Wherever this fails or is cut
+// off, the browser has all of the earlier work or all of the restored.
+pub fn restore(work: Work) -> Bool {
+  next = Restore { id: page.uuid(), set_aside: work.set_aside }
+  var records = Map<Text, OwnText>()
+  for at, text in work.texts {
+    records[key_of(text.id, next.id)] = OwnText { title: text.title, body: text.body, order: at + 1 }
+  }
+
+  if await store_ahead(records) and labeling.replace_all(work.labels, next) {
+    keep_only(records)
+    return true
+  }
+
+  for key in records.keys() { _ = await Storage.set_file("texts/{key}", none) }
+  false
+}
+
+// This goes round `own`, which can't tell a new failure from an earlier one.
+fn store_ahead(records: Map<Text, OwnText>) -> Bool {
+  for key, text in records {
+    if not await Storage.set_file("texts/{key}", File([json.encode(text)], key)) { return false }
+  }
+
+  true
+}
+
+fn keep_only(records: Map<Text, OwnText>) {
+  for key in @own.all.keys() + @own.unreadable { @own.remove(key) }
+  for key, text in records { @own.set(key, text) }
+  @set_aside.set(@unticked)
+  index_own()
 }

@@ -64,6 +64,6 @@ view Counting() {
       "goes on the rows that you can scroll to, and never on one that’s filtered out or folded "
       "away. Tick rows to narrow it further."
     </p>
-    <p>"Your texts and labels are kept only in this browser, so download what you can’t lose."</p>
+    <p>"Your texts and labels are kept only in this browser, so press “Back up” now and then."</p>
   </section>
 }
