@@ -284,3 +284,54 @@ test "restored texts can be renamed, deleted and added to, and outlast damaged l
   tab.reload()
   expect tab.texts(css(".source")) == ["Bly", "Cole"]
 }
+
+test "another tab takes up a restore, and doesn't save its older labels over it" {
+  set_time_limit(3m)
+  first = open_tab("/")
+  file = back_up_ames_and_bell(first)
+  label_all(first, "oops")
+  second = open_tab("/")
+  state = each("idle", "typing", "unsaved")
+  second.set_storage_full(state == "unsaved")
+  if state == "unsaved" {
+    add_texts(second, [("Cole", "One light more.")])
+    toggle_text(second, "Bell")
+    label_all(second, "older")
+  }
+
+  if state != "idle" { second.type("Note for word 2 of Ames", "older") }
+  second.set_storage_full(false)
+  restore(first, file)
+  expect_ames_alone(second)
+  expect second.is_disabled("Undo")
+  second.type("Note for word 6 of Ames", "later")
+  for tab in [second, first] {
+    tab.reload()
+    expect tab.texts(css(".source")) == ["Ames", "Ames"]
+    expect labels_of_ames(tab) == ["sun", sun_note, "insight", "later"]
+  }
+}
+
+test "a tab that slept through a restore drops its typing, and keeps what it does next" {
+  set_time_limit(2m)
+  tab = helpers.open_candles()
+  next = each("typing", "ticking", "adding")
+  if next == "typing" { tab.type(helpers.sense_in(1), "older") } else { tab.click("Your texts") }
+  if next == "ticking" { tab.focus("Include A Marsh Journal") }
+  if next == "adding" {
+    tab.type("Its words", "candle")
+    tab.focus("Add text")
+  }
+
+  restored = `{"labels":{"723@sample-6-letters.txt":{"sense":"chapel"}},`
+    + `"last_restore":{"id":"r","set_aside":["sample-4-cookery.txt"]}}`
+  tab.store(:unsent, "labels", restored, is_heard: false)
+  tab.press(if next == "typing" { "enter" } else { "space" })
+  tab.reload()
+  tab.click("Group by nothing")
+  match next {
+    "typing" => expect senses_shown(tab) == ["", "", "chapel"]
+    "ticking" => expect senses_shown(tab) == ["chapel"]
+    else => expect tab.texts(css(".source")) == ["Text 1"]
+  }
+}

@@ -82,10 +82,18 @@ fn take_in_saved() { take_in(@saved.value) }
 // with this, or it would save over them.
 pub fn catch_up() {
   if not @saved.has_failed { return @saved.read_again() }
+  if read_past_slot() is some(stored) { take_in(stored) }
+}
 
-  // After a failed save, the slot no longer takes other tabs' values.
-  text = Storage.get(:unsent, "labels") else return
-  if json.try_decode<Saved>(text) is some(stored) { take_in(stored) }
+// After a failed save, the slot no longer takes other tabs' values.
+fn read_past_slot() -> Saved? { json.try_decode<Saved>(try Storage.get(:unsent, "labels")) }
+
+live other_tabs = storage.watch("labels", on.outside_change: look_for_restore())
+
+fn look_for_restore() {
+  if not @saved.has_failed { return }
+  stored = read_past_slot() else return
+  if stored.last_restore != @last_restore { start_over(stored) }
 }
 
 // The draft is saved too, in case the tab is closed in the middle of a note.

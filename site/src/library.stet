@@ -74,6 +74,14 @@ fn index_own() {
   })
 }
 
+// A tab that slept through a restore would save a text or a tick among those that were replaced.
+fn catch_up() {
+  before = @restore_id
+  labeling.catch_up()
+  @set_aside.read_again()
+  if @restore_id != before { index_own() }
+}
+
 pub fn title_at(position: Size) -> Text { @texts[position].source.title }
 
 fn title_for(id: Str, typed: Str) -> Text {
@@ -84,6 +92,7 @@ fn title_for(id: Str, typed: Str) -> Text {
 pub fn is_included(id: Str) -> Bool { not @unticked.ids.has(id) }
 
 pub fn include(ids: [Text], is_wanted: Bool) {
+  catch_up()
   last_restore = labeling.last_restore
   @set_aside.change(aside => {
     aside = aside.after(last_restore)
@@ -95,6 +104,7 @@ pub fn include(ids: [Text], is_wanted: Bool) {
 // The first real text sets the samples aside, so that invented words don't get into real rates.
 pub fn add(title: Str, body: Str) fails corpus.Refusal {
   if backup.is_marked(body) { fail corpus.Refusal.backup }
+  catch_up()
   order = (@own.all.map((_, text) => text.order).max() else 0) + 1
   id = page.uuid()
   name = title_for(id, if title.is_blank() { "Text {order}" } else { title })
@@ -118,8 +128,8 @@ pub fn remove(id: Str) {
 }
 
 pub fn gather_work() -> Work {
+  catch_up()
   labeling.keep_draft()
-  @set_aside.read_again()
   backup.gather(@own_texts, @sample_texts, @unticked.ids, labeling.notebook.labels())
 }
 
@@ -144,11 +154,14 @@ pub fn restore(work: Work) -> Bool {
 
 // This goes round `own`, which can't tell a new failure from an earlier one.
 fn store_ahead(records: Map<Text, OwnText>) -> Bool {
+  before = @restore_id
   for key, text in records {
     if not await Storage.set_file("texts/{key}", File([json.encode(text)], key)) { return false }
   }
 
-  true
+  // If another tab has restored meanwhile, it may have cleared these away.
+  catch_up()
+  @restore_id == before
 }
 
 fn keep_only(records: Map<Text, OwnText>) {
