@@ -2,7 +2,7 @@
 // has the real clock, and the real limits on storage.
 import { spawn } from "node:child_process";
 import { once } from "node:events";
-import { existsSync, readFileSync, rmSync } from "node:fs";
+import { existsSync, readdirSync, readFileSync, rmSync, writeFileSync } from "node:fs";
 import { createServer } from "node:http";
 import { extname, join } from "node:path";
 import { setTimeout as sleep } from "node:timers/promises";
@@ -30,9 +30,12 @@ function launch(folder, onEvent) {
   const child = spawn(
     process.env.CHROME_PATH ?? "chromium",
     [...flags, "--disable-background-networking", `--user-data-dir=${join(folder, "profile")}`],
-    { stdio: ["ignore", "ignore", "ignore", "pipe", "pipe"], timeout: longestRunMs },
+    { stdio: ["ignore", "ignore", "pipe", "pipe", "pipe"], timeout: longestRunMs },
   );
-  const exited = once(child, "exit");
+
+  // Its helper processes write to the profile after it has gone. They hold stderr until they end.
+  child.stderr.resume();
+  const exited = once(child, "close");
   const waiting = [];
   let unread = "";
   child.stdio[4].setEncoding("utf8").on("data", (chunk) => {
@@ -130,8 +133,8 @@ class Tab {
     await this.send("Input.insertText", { text });
   }
 
-  async chooseFiles(files) {
-    const expression = `document.querySelector("input[type=file]")`;
+  async chooseFiles(within, files) {
+    const expression = `document.querySelector("${within} input[type=file]")`;
     const { result } = await this.send("Runtime.evaluate", { expression });
     await this.send("DOM.setFileInputFiles", { files, objectId: result.objectId });
   }
@@ -143,6 +146,20 @@ class Tab {
     rmSync(file);
     return text;
   }
+
+  async backUp() {
+    await this.click("Back up");
+    const find = () => readdirSync(this.folder).find((name) => name.endsWith(".json"));
+    await until("the backup", find);
+    return this.takeDownload(find());
+  }
+
+  async restore(backup) {
+    const file = join(this.folder, "chosen");
+    writeFileSync(file, backup);
+    await this.chooseFiles(".backups", [file]);
+    await this.click("Replace");
+  }
 }
 
 // Calls `use` with a tab that shows the site. The profile and the downloads go in `folder`.
@@ -151,6 +168,11 @@ export async function withTab(site, folder, use) {
   let tab;
   const browser = launch(folder, ({ method }) => {
     if (method === "Page.loadEventFired") tab.loads += 1;
+
+    // The browser asks before a reload while texts are being saved.
+    if (method === "Page.javascriptDialogOpening") {
+      tab.send("Page.handleJavaScriptDialog", { accept: true });
+    }
   });
   try {
     await browser.send("Browser.setDownloadBehavior", { behavior: "allow", downloadPath: folder });

@@ -1,6 +1,6 @@
 #!/usr/bin/env node
-// Takes a thesis's worth of work through the built page and a reload: 60 texts, a million words and
-// a thousand labeled rows. What it expects is noted down as the texts are made up.
+// Takes a thesis's worth of work through the built page, a reload and a restore: 60 texts, a million
+// words and a thousand labeled rows. What it expects is noted down as the texts are made up.
 import assert from "node:assert/strict";
 import { mkdtempSync, rmSync, writeFileSync } from "node:fs";
 import { tmpdir } from "node:os";
@@ -97,7 +97,7 @@ async function work(tab, files) {
     await tab.see("119 occurrences");
     await tab.click("Your texts");
     await tab.see("Add a text");
-    await tab.chooseFiles(files);
+    await tab.chooseFiles("dialog", files);
     await tab.see("60 texts, 1,000,000 words");
     await tab.click("Close");
   });
@@ -135,11 +135,32 @@ async function work(tab, files) {
   await find(tab, "lamp", "1,200");
 }
 
+async function restore(tab, backup) {
+  await tab.see("119 occurrences");
+  await timed("restore in another browser", async () => {
+    await tab.restore(backup);
+    await tab.see("Restored 60 texts");
+  });
+  await tab.reload();
+  await find(tab, "lamp", "1,200");
+  await checkRows(tab);
+  await checkHeadings(tab);
+  assert.ok((await tab.backUp()) === backup, "the restored work gives another backup");
+}
+
 const folder = mkdtempSync(join(tmpdir(), "concordance-"));
 try {
   const files = texts.map((text) => join(folder, `${text.title}.txt`));
   texts.forEach((text, number) => writeFileSync(files[number], text.body));
-  await withTab(process.env.SITE, folder, (tab) => work(tab, files));
+  let backup;
+  await withTab(process.env.SITE, folder, async (tab) => {
+    await work(tab, files);
+    await timed("back up", async () => (backup = await tab.backUp()));
+  });
+  const kept = JSON.parse(backup).concordance_backup.texts;
+  assert.ok(texts.every((text, at) => kept[at].body === text.body), "a text isn't kept exactly");
+  const elsewhere = mkdtempSync(join(folder, "elsewhere-"));
+  await withTab(process.env.SITE, elsewhere, (tab) => restore(tab, backup));
 } finally {
   rmSync(folder, { recursive: true, force: true, maxRetries: 10 });
 }
