@@ -17,6 +17,14 @@ const config = site.Config { base: "./" }
 claim before library.remove(_) { dialog.confirm returned true }
 claim before labeling.forget_text(_) { dialog.confirm returned true }
 
+// Nor can a restore.
+claim before library.restore(_) { dialog.confirm returned true }
+claim before labeling.replace_all(_, _) { dialog.confirm returned true }
+
+// Its labels are saved only after its texts, and the earlier texts go only after that.
+claim before labeling.replace_all(_, _) { library.store_ahead returned true }
+claim before library.keep_only(_) { labeling.replace_all returned true }
+
 view Page() {
   <div
     class="page"

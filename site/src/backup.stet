@@ -1,6 +1,6 @@
 // The file that holds all of the reader's work, and what makes one sound.
 import json { Json }
-import ./corpus { Corpus, Source }
+import ./corpus { Corpus, Indexed, Source }
 import ./labels { Labels }
 
 // `texts` are her own, in order. They keep their ids, so each label stays on its occurrence.
@@ -24,7 +24,24 @@ pub fn is_marked(text: Str) -> Bool {
   text.trim().starts_with("\{") and text.contains(`"concordance_backup"`)
 }
 
+spec fn is_on_a_word(id: Text, shelf: [Frozen<Indexed>]) -> Bool {
+  any text in shelf {
+    any word in text.words { id == corpus.occurrence_id(text.source.id, word.start) }
+  }
+}
+
+spec fn names_a_text(id: Text, shelf: [Frozen<Indexed>]) -> Bool {
+  any text in shelf { text.source.id == id }
+}
+
+spec fn fits(work: Work, shelf: [Frozen<Indexed>]) -> Bool {
+  every id in work.set_aside { names_a_text(id, shelf) }
+    and every id, _ in work.labels { is_on_a_word(id, shelf) }
+}
+
 fn occurrences_in(shelf: Corpus) -> Set<Text> {
+  claim every id: Text { result.has(id) == is_on_a_word(id, shelf) }
+
   var found = Set<Text>()
   for text in shelf {
     for word in text.words { found.add(corpus.occurrence_id(text.source.id, word.start)) }
@@ -36,6 +53,18 @@ fn occurrences_in(shelf: Corpus) -> Set<Text> {
 // A label or a tick can outlive its text, as when only one of them could be saved. Those are left
 // out, since `read` would refuse them.
 pub fn gather(own: Corpus, samples: Corpus, set_aside: [Text], all: Labels) -> Work {
+  claim result.texts == own.map(text => text.source)
+  claim fits(result, own + samples)
+
+  // Nothing that she could see is lost, changed or added.
+  claim every id: Text {
+    if is_on_a_word(id, own + samples) { result.labels.get(id) == all.get(id) }
+  }
+
+  claim every id: Text {
+    if names_a_text(id, own + samples) { result.set_aside.has(id) == set_aside.has(id) }
+  }
+
   shelf = own + samples
   occurrences = occurrences_in(shelf)
   Work {
@@ -45,9 +74,20 @@ pub fn gather(own: Corpus, samples: Corpus, set_aside: [Text], all: Labels) -> W
   }
 }
 
-pub fn write(work: Work) -> Text { json.encode(Contents { concordance_backup: work }) }
+pub fn write(work: Work) -> Text {
+  claim json.spells(result, Contents { concordance_backup: work })
+
+  json.encode(Contents { concordance_backup: work })
+}
 
 pub fn read(text: Str, samples: Corpus) -> Work fails Flaw {
+  claim if succeeds { check(result, _) returned _ }
+  claim every written: Work {
+    if succeeds and json.spells(text, Contents { concordance_backup: written }) {
+      result == written
+    }
+  }
+
   if text.is_blank() { fail Flaw.empty }
   if not is_marked(text) { fail Flaw.not_a_backup }
   contents = json.decode_strict<Contents>(text) catch _ { fail Flaw.damaged }
@@ -57,6 +97,8 @@ pub fn read(text: Str, samples: Corpus) -> Work fails Flaw {
 }
 
 fn check(work: Work, shelf: Corpus) fails Flaw {
+  claim succeeds == (shelf.all_distinct(text => text.source.id) and fits(work, shelf))
+
   ids = Set.of(shelf.map(text => text.source.id))
   if ids.size < shelf.size { fail Flaw.repeated_id }
   if not work.set_aside.all(id => ids.has(id)) { fail Flaw.stray_tick }

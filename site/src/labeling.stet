@@ -7,8 +7,8 @@ import widgets/shortcuts
 import ./labels { Label, Labels, Notebook }
 import ./samples
 
-// A restore takes effect in the one write that saves its labels, so that write also says which texts
-// and ticks go with them. See `library.restore`.
+// A restore takes effect in the one write that saves its labels, so that write also says which
+// texts and ticks go with them. See `library.restore`.
 pub data Restore { id: Text, set_aside: List<Text> }
 
 data Saved { labels: Labels, last_restore: Restore? = none }

@@ -133,14 +133,18 @@ pub fn gather_work() -> Work {
   backup.gather(@own_texts, @sample_texts, @unticked.ids, labeling.notebook.labels())
 }
 
-// The browser can't save texts, ticks and labels in one step. So the new texts are stored beside the
-// old ones, where they count for nothing until the labels are saved. Wherever this fails or is cut
-// off, the browser has all of the earlier work or all of the restored.
+// The browser can't save texts, ticks and labels in one step. So the new texts are stored beside
+// the old ones, where they count for nothing until the labels are saved. Wherever this fails or is
+// cut off, the browser has all of the earlier work or all of the restored.
 pub fn restore(work: Work) -> Bool {
   next = Restore { id: page.uuid(), set_aside: work.set_aside }
   var records = Map<Text, OwnText>()
   for at, text in work.texts {
-    records[key_of(text.id, next.id)] = OwnText { title: text.title, body: text.body, order: at + 1 }
+    records[key_of(text.id, next.id)] = OwnText {
+      title: text.title,
+      body: text.body,
+      order: at + 1,
+    }
   }
 
   if await store_ahead(records) and labeling.replace_all(work.labels, next) {
@@ -153,7 +157,7 @@ pub fn restore(work: Work) -> Bool {
 }
 
 // This goes round `own`, which can't tell a new failure from an earlier one.
-fn store_ahead(records: Map<Text, OwnText>) -> Bool {
+pub fn store_ahead(records: Map<Text, OwnText>) -> Bool {
   before = @restore_id
   for key, text in records {
     if not await Storage.set_file("texts/{key}", File([json.encode(text)], key)) { return false }
@@ -164,7 +168,7 @@ fn store_ahead(records: Map<Text, OwnText>) -> Bool {
   @restore_id == before
 }
 
-fn keep_only(records: Map<Text, OwnText>) {
+pub fn keep_only(records: Map<Text, OwnText>) {
   for key in @own.all.keys() + @own.unreadable { @own.remove(key) }
   for key, text in records { @own.set(key, text) }
   @set_aside.set(@unticked)

@@ -47,7 +47,11 @@ action back_up() {
 
   if not gaps().is_empty() {
     detail = "{gaps().join(" ")} The file would lack that work."
-    if not await dialog.confirm("Back up only part of your work?", detail, accept: "Back up anyway") {
+    if not await dialog.confirm(
+      "Back up only part of your work?",
+      detail,
+      accept: "Back up anyway",
+    ) {
       return
     }
   }
