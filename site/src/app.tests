@@ -66,6 +66,22 @@ test "the word runs down the middle of the page, on a desk and on a phone" {
   }
 }
 
+test "the masthead's buttons are in one line, and Back up and Restore always have their words" {
+  tab = open_tab("/")
+  for width in [1600, 1280, 1120, 900, 672, 390, 320] {
+    tab.resize(width, 800)
+    boxes = ["Your texts", "How it counts", "Copy out", "Back up", "Restore"].map(name => {
+      tab.bounding_box(name)
+    })
+
+    expect boxes.all(box => (box.y - boxes[0].y).abs() < 1.0 and box.x >= 0.0)
+    expect boxes[4].x + boxes[4].width <= F64(width)
+
+    // A button with only an icon is about as wide as it's high.
+    expect boxes[3..].all(box => box.width > 2.0 * box.height)
+  }
+}
+
 test "an English line that starts with a Hebrew word reads from the left" {
   tab = open_tab("/")
   add_texts(tab, [("Gloss", "אור means light in the first chapter")])

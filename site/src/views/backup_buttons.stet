@@ -20,7 +20,7 @@ pub view BackupButtons() {
   }
 
   <button class="ghost" data-tip="Back up all your work to a file" on.click={back_up()}>
-    <Icon name={icons.download}/> <span class="words">"Back up"</span>
+    <Icon name={icons.download}/>"Back up"
   </button>
   <uploads.FileButton
     class="ghost"
@@ -29,7 +29,7 @@ pub view BackupButtons() {
     multiple={false}
     on.files={@chosen = value.first()}
   >
-    <Icon name={icons.upload}/> <span class="words">"Restore"</span>
+    <Icon name={icons.upload}/>"Restore"
   </uploads.FileButton>
 }
 
