@@ -60,14 +60,14 @@ function restoreMeanwhile() {
 const backupOf = (work) => JSON.stringify({ concordance_backup: work });
 const ames = { id: "a", title: "Ames", body: "The light of day." };
 
-// These differ in their texts, their ticks and their labels, so any mixture is neither.
+// These differ in their texts, their authors, their ticks and their labels, so any mixture is neither.
 const earlier = backupOf({
-  texts: [{ id: "c", title: "Cole", body: "One light more." }, { ...ames, title: "Amy" }],
+  texts: [{ id: "c", title: "Cole", body: "One light more.", author: "Cy" }, { ...ames, title: "Amy" }],
   set_aside: ["a"],
   labels: { "4@c": { sense: "lamp", note: "" }, "4@a": { sense: "oops", note: "" } },
 });
 const restored = backupOf({
-  texts: [ames, { id: "b", title: "Bell", body: "A light load." }],
+  texts: [{ ...ames, author: "Ann" }, { id: "b", title: "Bell", body: "A light load." }],
   set_aside: ["b"],
   labels: { "4@a": { sense: "sun", note: "" }, "2@b": { sense: "weight", note: "" } },
 });

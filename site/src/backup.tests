@@ -17,8 +17,13 @@ test "a file of the first version is read, however it's spaced" {
   }
 }
 
-test "any text and label come back exactly" (title: Text, rest: Text, label: Label) {
-  source = Source { id: "a", title, body: "\u{feff}light\r\n\u{0}\"𐌰\" {rest}" }
+test "a file that names an author is read" {
+  file = first_file.replace(`light"`, `light","author":"Mary Ames"`)
+  expect read(file, one_sample()).texts[0].author == "Mary Ames"
+}
+
+test "any text and label come back exactly" (title: Text, author: Text?, rest: Text, label: Label) {
+  source = Source { id: "a", title, author, body: "\u{feff}light\r\n\u{0}\"𐌰\" {rest}" }
   all: Labels = Map.of_pairs([("3@a", label)])
   file = write(gather([corpus.index(source)], one_sample(), ["a"], all))
   expect read(file, one_sample()) == Work { texts: [source], set_aside: ["a"], labels: all }

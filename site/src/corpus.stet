@@ -4,7 +4,7 @@ import ./words { Word }
 
 // A text's `body` never changes and its `id` is never used again. So an occurrence is named for
 // good by that id and its offset, whatever is searched for and whichever other texts there are.
-pub data Source { id: Text, title: Text, body: Text }
+pub data Source { id: Text, title: Text, body: Text, author: Text? = none }
 
 pub type Indexed { pub readonly source: Source, pub readonly words: List<Word> }
   claim words.are_in_order(@words)

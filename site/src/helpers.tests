@@ -49,7 +49,7 @@ pub fn give_senses(tab: BrowserTab, senses: [Str]) {
 pub fn add_texts(tab: BrowserTab, texts: [(Str, Str)]) {
   tab.click("Your texts")
   for (title, body) in texts {
-    tab.type("Title or author", title)
+    tab.type("Title", title)
     tab.type("Its words", body)
     tab.click("Add text")
   }
@@ -63,4 +63,49 @@ pub fn press_slowly(tab: BrowserTab, target: Str) {
   tab.pointer_down()
   test_tabs.wait(100ms)
   tab.pointer_up()
+}
+
+// Each has a title, an author and words. They have 10, 10, 5, 15 and 10 words, and "light" occurs
+// 3, 3, 0, 1 and 1 times.
+pub const five_works: [(Str, Str, Str)] = [
+  ("Dawn", "Ames", "Light on light, and the light of a new day."),
+  ("Dusk", " AMES ", "The light fails, light by light, and we go home."),
+  ("Noon", "Ames", "No shade is left here."),
+  ("Tide", "Bell", "A light boat came in on the tide, and the men drew it up again."),
+  ("Ballad", "", "She set a light in the window for her love."),
+]
+
+pub fn open_five_works() -> BrowserTab {
+  tab = test_tabs.open_tab("/")
+  tab.click("Your texts")
+  for (title, author, body) in five_works {
+    tab.type("Title", title)
+    if not author.is_empty() { tab.type("Author", author) }
+    tab.type("Its words", body)
+    tab.click("Add text")
+  }
+
+  tab.click("Close")
+  tab
+}
+
+// Each pair is a title and its new author.
+pub fn set_authors(tab: BrowserTab, changes: [(Str, Str)]) {
+  tab.click("Your texts")
+  for (title, author) in changes {
+    tab.type("Author of {title}", author)
+    tab.press("enter")
+  }
+
+  tab.click("Close")
+}
+
+pub fn authors_listed(tab: BrowserTab) -> List<Text> {
+  tab.click("Your texts")
+  listed = List.filled_by(tab.count(css(".text-author")), at => {
+    tab.value(css("li:nth-child({at + 1}) .text-author"))
+  })
+
+  tab.click("Close")
+  listed
 }

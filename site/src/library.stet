@@ -3,12 +3,14 @@ import browser
 import json { Json }
 import page
 import storage
+import text_search
+import ./authors
 import ./backup { Work }
 import ./corpus { Corpus, Source }
 import ./labeling { Restore }
 import ./samples
 
-data OwnText { title: Text, body: Text, order: Int }
+data OwnText { title: Text, body: Text, order: Int, author: Text? = none }
 OwnText is Json
 
 data SetAside { ids: List<Text> = [], restore_id: Text? = none }
@@ -41,6 +43,9 @@ pub live copied_text = corpus.find_copy(@texts)
 pub live sample_count = @texts.count(text => samples.ids.has(text.source.id))
 pub live has_own_texts = not @own_texts.is_empty()
 
+// Each author once, spelled as on their first ticked text if they have one.
+live author_names = authors.distinct((@texts + @shelf).filter_map(text => text.source.author))
+
 // A heading, a filter and a row that's copied out all name a text by its title alone.
 tested claim Set.of(@shelf.map(text => text.source.title)).size == @shelf.size
 
@@ -67,9 +72,13 @@ fn index_own() {
   // Two tabs, or an earlier version of the page, may have saved the same title twice.
   var titles = samples.sources.map(source => source.title)
   @own_texts = keys.map(key => {
-    title = corpus.free_title(@own.all[key].title, titles)
+    saved = @own.all[key]
+    title = corpus.free_title(saved.title, titles)
     titles.push(title)
-    source = Source { id: id_in(key), title, body: @own.all[key].body }
+
+    // A backup that was edited by hand may have a blank author.
+    author = authors.tidy(saved.author else "")
+    source = Source { id: id_in(key), title, body: saved.body, author }
     @own_texts.first_where(text => text.source == source) else corpus.index(source)
   })
 }
@@ -83,6 +92,11 @@ fn catch_up() {
 }
 
 pub fn title_at(position: Size) -> Text { @texts[position].source.title }
+
+// Returns the authors that could be meant by what's been typed.
+pub fn authors_like(typed: Str) -> List<Text> {
+  @author_names.filter(name => name != typed and text_search.contains(name, typed.trim()))
+}
 
 fn title_for(id: Str, typed: Str) -> Text {
   others = @shelf.filter(text => text.source.id != id)
@@ -102,16 +116,17 @@ pub fn include(ids: [Text], is_wanted: Bool) {
 }
 
 // The first real text sets the samples aside, so that invented words don't get into real rates.
-pub fn add(title: Str, body: Str) fails corpus.Refusal {
+pub fn add(title: Str, typed_author: Str, body: Str) fails corpus.Refusal {
   if backup.is_marked(body) { fail corpus.Refusal.backup }
   catch_up()
   order = (@own.all.map((_, text) => text.order).max() else 0) + 1
   id = page.uuid()
   name = title_for(id, if title.is_blank() { "Text {order}" } else { title })
-  added = corpus.index(Source { id, title: name, body })
+  author = authors.tidy(typed_author)
+  added = corpus.index(Source { id, title: name, body, author })
   corpus.check_new(@shelf, added)
   if not @has_own_texts { include(samples.ids, false) }
-  @own.set(key_of(id, @restore_id), OwnText { title: name, body, order })
+  @own.set(key_of(id, @restore_id), OwnText { title: name, body, order, author })
   @own_texts.push(added)
 }
 
@@ -119,6 +134,12 @@ pub fn rename(id: Str, title: Str) {
   if title.is_blank() { return }
   name = title_for(id, title)
   @own.change(key_of(id, @restore_id), text => text.title = name)
+  index_own()
+}
+
+pub fn set_author(id: Str, typed: Str) {
+  author = authors.tidy(typed)
+  @own.change(key_of(id, @restore_id), text => text.author = author)
   index_own()
 }
 
@@ -144,6 +165,7 @@ pub fn restore(work: Work) -> Bool {
       title: text.title,
       body: text.body,
       order: at + 1,
+      author: text.author,
     }
   }
 

@@ -1,5 +1,8 @@
 import test_tabs { css, open_tab }
-import ./helpers { add_texts, filter_by, find_word, give_senses, senses_shown }
+import ./helpers {
+  add_texts, authors_listed, filter_by, find_word, give_senses, open_five_works, senses_shown,
+  set_authors,
+}
 import ./samples
 
 with test_tabs
@@ -201,4 +204,65 @@ test "a text that's there again is pointed out, in an edition, an extract or an 
   for title in ["“Again”", "“Plain Discourses”"] {
     expect tab.has_text(css("main [role=alert]"), title)
   }
+}
+
+test "an author is set, changed and cleared, and that reaches another tab and a reload" {
+  set_time_limit(2m)
+  first = open_five_works()
+  second = open_tab("/")
+  expect authors_listed(second) == ["Ames", "AMES", "Ames", "Bell", ""]
+  set_authors(first, [("Ballad", "Mary  Cole"), ("Dusk", "Bell"), ("Dawn", " ")])
+  first.reload()
+  for tab in [first, second] {
+    expect authors_listed(tab) == ["", "Bell", "Ames", "Bell", "Mary Cole"]
+  }
+}
+
+test "each author is suggested once, even from an unticked text" {
+  set_time_limit(2m)
+  tab = open_five_works()
+  tab.click("Your texts")
+  tab.click("Include Tide")
+  tab.type("Author of Ballad", "e")
+  expect tab.texts(css("[role=option]")) == ["Ames", "Bell"]
+  tab.click(css("[role=option]", text: "Bell"))
+  tab.type("Author of Dawn", "b")
+  for key in ["down", "enter"] { tab.press(key) }
+  tab.type("Author", "am")
+  for key in ["down", "enter"] { tab.press(key) }
+  expect tab.value("Author") == "AMES"
+  tab.reload()
+  expect authors_listed(tab) == ["Bell", "AMES", "Ames", "Bell", "Bell"]
+}
+
+test "as with a title, Close keeps an author that's being typed, and Escape takes it back" {
+  set_time_limit(2m)
+  tab = open_tab("/")
+  add_texts(tab, [("Dawn", "light")])
+  tab.click("Your texts")
+  tab.type("Author of Dawn", "Ames")
+  is_closed = each(true, false)
+  if is_closed { tab.click("Close") } else { tab.press("escape") }
+  expect authors_listed(tab) == [if is_closed { "Ames" } else { "" }]
+}
+
+test "a copy is refused under another author, whose name then stays in the form" {
+  tab = open_tab("/")
+  add_texts(tab, [("Dawn", "A light step")])
+  tab.add_file("Copy.txt", "text/plain", "A light step".bytes)
+  tab.click("Your texts")
+  tab.type("Author", "Bell")
+  tab.drop_files(css(".drop-zone"), ["Copy.txt"])
+  expect tab.is_visible("Copy.txt is already here, as “Dawn”.") and tab.value("Author") == "Bell"
+  tab.type("Its words", "A light step")
+  tab.click("Add text")
+  expect tab.is_visible("That is already here, as “Dawn”.") and tab.value("Author") == "Bell"
+}
+
+test "a text that was saved with no author, or a blank one, has none" {
+  tab = open_tab("/")
+  tab.store_file("texts/a", `{"title":"Dawn","body":"light a","order":1}`.bytes)
+  tab.store_file("texts/b", `{"title":"Dusk","body":"light b","order":2,"author":" "}`.bytes)
+  tab.reload()
+  expect authors_listed(tab) == ["", ""]
 }

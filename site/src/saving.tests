@@ -89,6 +89,8 @@ table Work  | field: Str                 | button: Str? {
   text      | "Its words"                | "Add text"
   retitling | "Title of Ames"            | none
   title     | "Title of Ames"            | "Close"
+  naming    | "Author of Ames"           | none
+  author    | "Author of Ames"           | "Close"
 }
 
 test "the browser asks before a reload exactly when it would lose work" {
@@ -102,9 +104,10 @@ test "the browser asks before a reload exactly when it would lose work" {
   if work.button is some(button) { tab.click(button) }
   wait(1s)
   tab.reload()
+  if work is :naming | :author { tab.click("Your texts") }
   is_kept = tab.screen().contains("zest")
   expect tab.browser_messages().has("Leave site?") == not is_kept
-  expect is_kept == (not is_full and work is not :pasting | :retitling)
+  expect is_kept == (not is_full and work is not :pasting | :retitling | :naming)
 }
 
 test "saved work that can't be read is reported, with or without rows, and isn't erased" {

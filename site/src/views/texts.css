@@ -2,6 +2,8 @@ textarea { height: 10rem; field-sizing: fixed; font: 1rem/1.4 var(--serif) }
 p { margin: 0; font-size: 0.82rem }
 small { color: var(--muted-foreground); font: 0.75rem var(--font-sans) }
 
+.names { display: grid; grid-template-columns: 1fr 1fr; align-items: start; gap: 0.75rem }
+
 ul {
   max-height: 19rem;
   margin: 0.75rem 0;
@@ -12,8 +14,9 @@ ul {
 }
 
 li { display: flex; align-items: center; gap: 0.4rem; height: 2rem; margin: 0 }
+li .number { min-width: 2.75rem; text-align: end }
 
-.text-title {
+.text-title, li :global(.text-author) {
   flex: 1;
   min-width: 0;
   padding: 0 0.3rem;
@@ -24,4 +27,5 @@ li { display: flex; align-items: center; gap: 0.4rem; height: 2rem; margin: 0 }
   text-overflow: ellipsis;
 }
 
-input.text-title:hover { border-color: var(--input) }
+li :global(.text-author) { flex: 0.75; color: var(--quiet-ink) }
+input.text-title:hover, li :global(.text-author:hover) { border-color: var(--input) }

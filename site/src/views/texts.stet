@@ -1,8 +1,10 @@
-// The dialog in which texts are added, renamed, set aside and deleted.
+// The dialog in which texts are added, renamed, given authors, set aside and deleted.
 import icons { Icon }
 import router
 import uploads
+import widgets/combobox
 import widgets/dialog
+import ../authors
 import ../labeling
 import ../library
 import ../samples
@@ -10,6 +12,7 @@ import ./panel { Panel }
 
 // These outlast the dialog, so that a stray click outside it doesn't lose what was pasted.
 var title = ""
+var author = ""
 var body = ""
 
 task ask_while_pasted {
@@ -29,43 +32,57 @@ view AddForm() {
 
   fn add_pasted() {
     @problems = []
-    library.add(@title, @body) catch refusal { return @problems.push("That {refusal.reason()}.") }
-    (@title, @body) = ("", "")
+    library.add(@title, @author, @body) catch refusal {
+      return @problems.push("That {refusal.reason()}.")
+    }
+
+    (@title, @author, @body) = ("", "", "")
   }
 
-  action add_files(files: List<File>) {
+  // Files take a while to read, in which she may type the next ones' author.
+  fn take_files(files: List<File>) { add_files(files, replace(edit @author, "")) }
+
+  action add_files(files: List<File>, their_author: Text) {
     queue if running
 
     @problems = []
     for file in files {
       name = Files.name(file)
       if await Files.read_text(file) is some(text) {
-        library.add(name.cut_last('.').0, text) catch refusal {
+        library.add(name.cut_last('.').0, their_author, text) catch refusal {
           @problems.push("{name} {refusal.reason()}.")
         }
       } else {
         @problems.push("{name} isn’t plain text in UTF-8. Open it, and paste its text here.")
       }
     }
+
+    // As with a pasted text, the author stays if nothing could be added.
+    if @problems.size == files.size and @author.is_empty() { @author = their_author }
   }
 
-  <uploads.DropZone on.files={add_files(value)}>
+  <uploads.DropZone on.files={take_files(value)}>
     <form on.submit={add_pasted()}>
       <h3>"Add a text"</h3>
-      <label>"Title or author" <input autofocus value={edit @title}/></label>
+      <div class="names">
+        <label>"Title" <input autofocus value={edit @title}/></label>
+        <label>
+          "Author"
+          <AuthorField text={@author} on.input={@author = value} on.pick={@author = value}/>
+        </label>
+      </div>
       <label>
         "Its words"
         <textarea placeholder="Paste here, or drop .txt files." value={edit @body}></textarea>
       </label>
       <p class="muted">
-        "A second look leaves out one text at a time, so to test for an author’s habit, put that "
-        "author’s works together."
+        "An author is optional, and goes on every file that you open or drop together."
         if not library.has_own_texts { " Adding your first text unticks the samples." }
       </p>
       for i, problem in @problems key i { <p class="danger" role="alert">{problem}</p> }
       <div class="row">
         <button class="primary" disabled={@body.is_blank()}>"Add text"</button>
-        <uploads.FileButton accept=".txt,text/plain" on.files={add_files(value)}>
+        <uploads.FileButton accept=".txt,text/plain" on.files={take_files(value)}>
           "Open files"
         </uploads.FileButton>
       </div>
@@ -83,7 +100,12 @@ view Shelf() {
     </h3>
     <ul tabindex="-1">
       for text in library.shelf key text.source.id {
-        <Entry id={text.source.id} name={text.source.title} length={text.words.size}/>
+        <Entry
+          id={text.source.id}
+          name={text.source.title}
+          author={text.source.author}
+          length={text.words.size}
+        />
       }
     </ul>
     <p class="muted">
@@ -95,7 +117,7 @@ view Shelf() {
   </section>
 }
 
-view Entry(id: Text, name: Text, length: Size) {
+view Entry(id: Text, name: Text, author: Text?, length: Size) {
   var new_title: Text? = none
 
   task ask_while_retitling {
@@ -134,10 +156,50 @@ view Entry(id: Text, name: Text, length: Size) {
           @new_title = none
         }
       />
+      <EntryAuthor id={id} title={name} saved={author}/>
       <button class="ghost icon small" aria-label="Delete {name}" on.click={delete()}>
         <Icon name={icons.trash_2}/>
       </button>
     }
     <small class="number">{length.with_commas()}</small>
   </li>
+}
+
+view EntryAuthor(id: Text, title: Text, saved: Text?) {
+  var typed: Text? = none
+
+  task ask_while_typing {
+    run while @typed is some(name) and authors.tidy(name) != saved
+
+    await router.ask_before_leaving("Leave, and lose the author that you’re typing?")
+  }
+
+  fn keep(name: Str) {
+    library.set_author(id, name)
+    @typed = none
+  }
+
+  <AuthorField
+    class="text-author"
+    aria-label="Author of {title}"
+    placeholder="author"
+    text={@typed else saved else ""}
+    on.input={@typed = if value == (saved else "") { none } else { value }}
+    on.pick={keep(value)}
+    on.change={keep(value)}
+  />
+}
+
+view AuthorField(text: Str, on.input: Text, on.pick: Text, ...input) {
+  <combobox.Combobox
+    text={text}
+    options={library.authors_like(text)}
+    no_options=""
+    popup_label="Authors in use"
+    on.input={on.input(value)}
+    on.pick={on.pick(value)}
+    ...
+  >
+    view row(name) { {name} }
+  </combobox.Combobox>
 }
