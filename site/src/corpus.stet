@@ -1,12 +1,17 @@
 // The texts that are searched, and how one occurrence of a word is named.
 import unicode
+import ./authors
 import ./words { Word }
 
 // A text's `body` never changes and its `id` is never used again. So an occurrence is named for
 // good by that id and its offset, whatever is searched for and whichever other texts there are.
 pub data Source { id: Text, title: Text, body: Text, author: Text? = none }
 
-pub type Indexed { pub readonly source: Source, pub readonly words: List<Word> }
+pub type Indexed {
+  pub readonly source: Source,
+  pub readonly words: List<Word>,
+  pub readonly author_key: Text?,
+}
   claim words.are_in_order(@words)
 
 // Texts can be long, so they're shared and not copied.
@@ -98,7 +103,8 @@ pub fn free_title(wanted: Str, taken: [Text]) -> Text {
 
 pub fn index(take source: Source) -> Frozen<Indexed> {
   found = words.split(source.body)
-  Frozen.of(Indexed { source, words: found })
+  author_key = source.author.map(name => authors.key_of(name))
+  Frozen.of(Indexed { source, words: found, author_key })
 }
 
 pub fn occurrence_id(source_id: Str, start: Size) -> Text { "{start}@{source_id}" }

@@ -1,13 +1,15 @@
+import csv
 import test_tabs { BrowserTab, css }
-import ./corpus { Source }
+import ./corpus { Corpus, Source }
 import ./rows { Row }
 import ./search
 
-// The rows that a search for "light" finds in these texts.
-pub fn rows_in(bodies: [Str]) -> List<Row> {
-  texts = bodies.map(body => corpus.index(Source { id: body, title: "", body }))
-  rows.find(texts, search.parse("light"))
+pub fn texts_of(bodies: [Str]) -> Corpus {
+  bodies.map(body => corpus.index(Source { id: body, title: "", body }))
 }
+
+// The rows that a search for "light" finds in these texts.
+pub fn rows_in(bodies: [Str]) -> List<Row> { rows.find(texts_of(bodies), search.parse("light")) }
 
 pub fn find_word(tab: BrowserTab, typed: Str) {
   tab.type("Word to find", typed)
@@ -98,6 +100,23 @@ pub fn set_authors(tab: BrowserTab, changes: [(Str, Str)]) {
   }
 
   tab.click("Close")
+}
+
+// Each heading's count, spread, two rates and verdict.
+pub fn headings(tab: BrowserTab) -> List<Text> {
+  cells = tab.texts(css(".heading .count, .spread small, .whole b, .without, .verdict"))
+  cells.chunks(5).map(heading => heading.join(", "))
+}
+
+pub fn toggle_texts(tab: BrowserTab, titles: [Str]) {
+  tab.click("Your texts")
+  for title in titles { tab.click("Include {title}") }
+  tab.click("Close")
+}
+
+// Reads the clipboard as a spreadsheet would, and puts a bar between the cells.
+pub fn copied_cells(tab: BrowserTab) -> List<Text> {
+  csv.rows(tab.copied() else "", '\t').map(cells => cells.join("|"))
 }
 
 pub fn authors_listed(tab: BrowserTab) -> List<Text> {

@@ -41,6 +41,8 @@ pub live lengths: List<Size> = @texts.map(text => text.words.size)
 pub live word_count = @lengths.sum()
 pub live copied_text = corpus.find_copy(@texts)
 pub live sample_count = @texts.count(text => samples.ids.has(text.source.id))
+pub live authorless_count = @texts.count(text => text.source.author is none)
+pub live has_authors = @authorless_count < @texts.size
 pub live has_own_texts = not @own_texts.is_empty()
 
 // Each author once, spelled as on their first ticked text if they have one.

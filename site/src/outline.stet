@@ -1,5 +1,7 @@
-// How the desk's rows are grouped, and which groups are folded away.
+// How the desk's rows are grouped, what a heading leaves out, and which groups are folded away.
+import storage
 import extra/data_table/showing { Group, Line }
+import ./contributors { Unit }
 import ./desk
 import ./library
 import ./rows { Row }
@@ -11,8 +13,11 @@ pub const box_id: HtmlName = "lines"
 pub var grouping = Grouping.sense
 var folded = Set<Text>()
 
-pub live parts =
-  sections.arrange(desk.all_rows, desk.table.positions, @grouping, library.lengths, @folded)
+live chosen_unit = storage.slot("leave-out", Unit.author)
+pub live unit: Unit = if library.has_authors { @chosen_unit.value } else { :text }
+pub live among = contributors.gather(library.texts, @unit)
+
+pub live parts = sections.arrange(desk.all_rows, desk.table.positions, @grouping, @among, @folded)
 
 pub live groups = @parts.map(part => part.group)
 pub live lines = showing.lines_of(@groups)
@@ -25,6 +30,10 @@ pub fn key_of(line: Line) -> Text {
     :row(position) => desk.all_rows[position].id
   }
 }
+
+pub fn name_at(contributor: Size) -> Text { @among.all[contributor].name }
+
+pub fn leave_out(chosen: Unit) { @chosen_unit.set(chosen) }
 
 // Someone who's comparing only the headings goes on seeing only headings.
 pub fn group_by(chosen: Grouping) {

@@ -1,5 +1,7 @@
 // The second look: how often a group occurs in the whole collection, and how often it occurs once
-// the text that gave it the most is left out.
+// the text that gave it the most is left out. When an author is left out, each "text" here is all
+// of one author's works.
+import ./contributors { Unit }
 
 // With fewer hits than this, it's no surprise if one text has most of them.
 pub const min_hits_to_judge = 5
@@ -12,12 +14,16 @@ pub data SecondLook { spread: List<Rate>, biggest: Size, whole: Rate, without: R
 
 // A group leans on a text that has more than half of its hits. It's mostly that text's if its rate
 // also falls by more than half without it.
-pub table Verdict    | label: Str {
-  nothing_to_compare | "No other text"
-  too_few            | "Too few to judge"
-  shared             | "No text dominates"
-  leans              | "Leans on one text"
-  one_text           | "Mostly one text"
+pub type Verdict = nothing_to_compare | too_few | shared | leans | one_text
+
+pub fn Verdict.label(self, unit: Unit) -> Text {
+  match self {
+    :nothing_to_compare => "No other {unit.noun}"
+    :too_few => "Too few to judge"
+    :shared => "No {unit.noun} dominates"
+    :leans => "Leans on one {unit.noun}"
+    :one_text => "Mostly one {unit.noun}"
+  }
 }
 
 pub fn second_look(take spread: List<Rate>) -> SecondLook {

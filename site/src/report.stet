@@ -1,5 +1,6 @@
 // The results as tables of text, for a spreadsheet.
 import csv
+import ./contributors { Contributors, Unit }
 import ./rates { Rate }
 import ./rows { Row }
 import ./sections { Section }
@@ -38,27 +39,27 @@ pub fn of_rows(shown: [Row]) -> Sheet {
 
 // Each rate comes with its hits and its words, so that a reader can check it. The last columns are
 // the strip's.
-pub fn of_headings(parts: [Section], titles: [Text]) -> Sheet {
+pub fn of_headings(parts: [Section], among: Contributors, unit: Unit) -> Sheet {
   names: List<Text> = [
     "Group",
     "Hits",
     "Words",
     "Per 1,000",
-    "Text left out",
+    "{unit.label} left out",
     "Hits without it",
     "Words without it",
     "Per 1,000 without it",
     "Verdict",
   ]
-  var sheet: Sheet = [names + titles.map(title => "Hits in {title}")]
+  var sheet: Sheet = [names + among.all.map(it => "Hits in {it.name}")]
   for part in parts {
     look = part.look
     var cells: List<Text> = [part.group.label]
     cells.append(cells_of(look.whole))
-    cells.push(titles[look.biggest])
+    cells.push(among.all[look.biggest].name)
     cells.append(cells_of(look.without))
-    cells.push(look.verdict().label)
-    cells.append(look.spread.map(text => "{text.hits}"))
+    cells.push(look.verdict().label(unit))
+    cells.append(look.spread.map(it => "{it.hits}"))
     sheet.push(cells)
   }
 

@@ -1,5 +1,5 @@
 import test_tabs { BrowserTab, open_tab }
-import ./helpers { add_texts, filter_by, give_senses, note_in }
+import ./helpers { add_texts, copied_cells, filter_by, give_senses, note_in }
 
 with test_tabs
 
@@ -10,11 +10,6 @@ fn open_labeled() -> BrowserTab {
   tab.type(note_in(2), "=Goethe")
   give_senses(tab, ["sun", "sun", "weight"])
   tab
-}
-
-// Reads the clipboard as a spreadsheet would, and puts a bar between the cells.
-fn copied_cells(tab: BrowserTab) -> List<Text> {
-  csv.rows(tab.copied() else "", '\t').map(cells => cells.join("|"))
 }
 
 test "the visible rows are copied in their order, and no note becomes a formula" {

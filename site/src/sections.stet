@@ -1,5 +1,6 @@
 // Putting rows under headings, and giving each heading its second look.
 import extra/data_table/showing { Group }
+import ./contributors { Contributors }
 import ./rates { Rate, SecondLook }
 import ./rows { Row }
 
@@ -27,17 +28,17 @@ pub fn Grouping.name_of(self, row: Row) -> Text {
 }
 
 // `matching` has the positions of the rows that pass the filters, in the order that they're sorted
-// in, and `lengths` has the number of words in each text. The largest group comes first. The blank
-// one stays last, so that it doesn't jump about while its rows are being labeled.
+// in. The largest group comes first. The blank one stays last, so that it doesn't jump about while
+// its rows are being labeled.
 pub fn arrange(
   rows: [Row],
   matching: [Size],
   grouping: Grouping,
-  lengths: [Size],
+  among: Contributors,
   folded: Set<Text>,
 ) -> List<Section> {
   require every position in matching { position < rows.size }
-  require every row in rows { row.hit.text < lengths.size }
+  require every row in rows { row.hit.text < among.of_text.size }
   claim every position in matching {
     any section in result { section.group.name == grouping.name_of(rows[position]) }
   }
@@ -55,13 +56,13 @@ pub fn arrange(
   }
 
   claim every section in result {
-    is_spread(section.look.spread, section.group.name, rows, grouping, lengths)
+    is_spread(section.look.spread, section.group.name, rows, grouping, among)
   }
 
   claim every section in result { section.look == rates.second_look(section.look.spread) }
 
   names = rows.map(row => grouping.name_of(row))
-  spreads = spread_by_name(rows, grouping, lengths)
+  spreads = spread_by_name(rows, grouping, among)
   var sections = List<Section>()
   for name, positions in showing.groups(matching, names) {
     label: Text = if name.is_empty() { grouping.blank } else { name }
@@ -75,39 +76,41 @@ pub fn arrange(
   sections
 }
 
-fn spread_by_name(rows: [Row], grouping: Grouping, lengths: [Size]) -> Map<Text, List<Rate>> {
-  require every row in rows { row.hit.text < lengths.size }
+fn spread_by_name(rows: [Row], grouping: Grouping, among: Contributors) -> Map<Text, List<Rate>> {
+  require every row in rows { row.hit.text < among.of_text.size }
   claim every row in rows { result.has(grouping.name_of(row)) }
-  claim every name, spread in result { is_spread(spread, name, rows, grouping, lengths) }
+  claim every name, spread in result { is_spread(spread, name, rows, grouping, among) }
 
   var spreads = Map<Text, List<Rate>>()
   for at, row in rows {
     invariant every done in rows[..at] { spreads.has(grouping.name_of(done)) }
     invariant every name, counted in spreads {
-      is_spread(counted, name, rows[..at], grouping, lengths)
+      is_spread(counted, name, rows[..at], grouping, among)
     }
 
-    edit spread = spreads.get_or_insert_by(grouping.name_of(row), () => lengths.map(words => Rate {
+    edit spread = spreads.get_or_insert_by(grouping.name_of(row), () => among.all.map(it => Rate {
       hits: 0,
-      words,
+      words: it.words,
     }))
 
-    spread[row.hit.text].hits += 1
+    spread[among.of_text[row.hit.text]].hits += 1
   }
 
   spreads
 }
 
-// Every text is there with all its words, and with as many hits as it has rows in the group.
+// Every contributor is there with all its words, and with a hit for each of its rows in the group.
 spec fn is_spread(
   spread: [Rate],
   name: Str,
   rows: [Row],
   grouping: Grouping,
-  lengths: [Size],
+  among: Contributors,
 ) -> Bool {
-  spread.size == lengths.size and every text, rate in spread {
-    rate.words == lengths[text]
-      and rate.hits == rows.count(row => row.hit.text == text and grouping.name_of(row) == name)
+  spread.size == among.all.size and every position, rate in spread {
+    rate.words == among.all[position].words
+      and rate.hits == rows.count(row => {
+        among.of_text.get(row.hit.text) == position and grouping.name_of(row) == name
+      })
   }
 }

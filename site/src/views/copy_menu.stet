@@ -4,7 +4,6 @@ import extra/data_table/clipboard_text
 import widgets/menus { Menu, MenuItem }
 import widgets/toasts
 import ../desk
-import ../library
 import ../outline
 import ../report { Sheet }
 
@@ -35,7 +34,7 @@ pub view CopyMenu() {
 fn row_sheet() -> Sheet { report.of_rows(desk.table.rows_at(outline.visible)) }
 
 fn heading_sheet() -> Sheet {
-  report.of_headings(outline.parts, library.texts.map(text => text.source.title))
+  report.of_headings(outline.parts, outline.among, outline.unit)
 }
 
 action copy_out(sheet: Sheet, what: Text) {

@@ -1,7 +1,6 @@
-// A group's heading: its count, its spread across the texts, and its two rates.
+// A group's heading: its count, its spread across the texts or authors, and its two rates.
 import icons { Icon }
 import ../desk
-import ../library
 import ../outline
 import ../rates { Rate, SecondLook }
 import ../sections { Section }
@@ -47,20 +46,22 @@ pub view Heading(section: Section) {
   </tr>
 }
 
-// There's a bar for each text, whose height is its number of hits.
+// There's a bar for each text or author, whose height is its number of hits.
 view Strip(look: SecondLook) {
-  live caption = "in {look.texts_with_hits()} of {look.spread.size.with_noun("text", "texts")}"
+  live unit = outline.unit
+  live caption =
+    "in {look.texts_with_hits()} of {look.spread.size.with_noun(@unit.noun, @unit.plural)}"
 
   <div class="spread">
     <div
       class="strip"
       role="img"
-      aria-label="Hits in each text: {look.spread.map(it => "{it.hits}").join(", ")}"
+      aria-label="Hits in each {@unit.noun}: {look.spread.map(it => "{it.hits}").join(", ")}"
     >
-      for text, rate in look.spread key text {
+      for at, rate in look.spread key at {
         <span
-          class.biggest={text == look.biggest}
-          data-tip="{library.title_at(text)}: {rate.hits} in {rate.words.with_noun("word", "words")}"
+          class.biggest={at == look.biggest}
+          data-tip="{outline.name_at(at)}: {rate.hits} in {rate.words.with_noun("word", "words")}"
         >
           if rate.hits > 0 {
             <i style.height="{100 * rate.hits / look.biggest_hits()}%"></i>
@@ -80,7 +81,7 @@ view Rates(look: SecondLook) {
       "per 1,000 words, all texts"
     </RateLine>
     <RateLine class="without" rate={look.without} scale={@higher}>
-      "without " <cite>{library.title_at(look.biggest)}</cite>
+      "without " <cite>{outline.name_at(look.biggest)}</cite>
     </RateLine>
   </div>
 }
@@ -103,6 +104,6 @@ view Judgment(section: Section) {
     data-tip="Show the arithmetic"
     on.click={workings.open(section)}
   >
-    {@verdict.label}
+    {@verdict.label(outline.unit)}
   </button>
 }

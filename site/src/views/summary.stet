@@ -1,4 +1,4 @@
-// The sentence over the table, which names the groups that depend on one text.
+// The sentence over the table, which names the groups that depend on one text or author.
 import ../desk
 import ../library
 import ../outline
@@ -18,6 +18,11 @@ fn describe_texts(count: Int, invented: Int) -> Text {
   "{count.with_commas()} texts, {invented} of them invented"
 }
 
+fn describe_authorless(count: Int) -> Text {
+  if count == 0 { return "Every text has an author." }
+  "{count.with_noun("text has", "texts have")} no author."
+}
+
 pub view Summary() {
   live suspects =
     outline.parts.filter(part => is_finding(part) and part.look.verdict() is :leans | :one_text)
@@ -26,6 +31,7 @@ pub view Summary() {
     "{desk.all_rows.size.with_noun("occurrence", "occurrences")} in "
     "{library.word_count.with_noun("word", "words")}, "
     "from {describe_texts(library.texts.size, library.sample_count)}."
+    if outline.unit == :author { " {describe_authorless(library.authorless_count)}" }
     if not @suspects.is_empty() {
       " Worth a second look: "
       for i, part in @suspects.first_items(max_named) key part.group.name {

@@ -1,12 +1,15 @@
 import icons { Icon }
 import extra/data_table
+import ../contributors { Unit }
 import ../desk
+import ../library
 import ../outline
 import ../sections { Grouping }
 
 pub view Toolbar() {
   <div class="toolbar">
     <Groupings/>
+    if library.has_authors { <LeaveOut/> }
     <div class="row">
       <data_table.Search table={desk.table} label="Filter rows"/>
       <data_table.Filter table={desk.table} field="sense_tag"/>
@@ -49,5 +52,22 @@ view Groupings() {
         <Icon name={icons.chevrons_down_up}/> <span class="words">"Headings only"</span>
       }
     </button>
+  </div>
+}
+
+view LeaveOut() {
+  <div class="row leave-out">
+    <span class="muted">"Leave out"</span>
+    <div class="segmented" role="group" aria-label="Leave out">
+      for unit in Unit.all {
+        <button
+          aria-label="Leave out {unit.noun}"
+          aria-pressed={outline.unit == unit}
+          on.click={outline.leave_out(unit)}
+        >
+          {unit.label}
+        </button>
+      }
+    </div>
   </div>
 }

@@ -1,0 +1,94 @@
+// Leaving out a whole author, on the page. The figures were worked out by hand.
+import test_tabs { css }
+import ./helpers { copied_cells, headings, open_five_works, set_authors, toggle_texts }
+
+with test_tabs
+
+const without_ames = "8, in 3 of 3 authors, 160.00, 80.00 without Ames, Leans on one author"
+const without_dawn = "8, in 4 of 5 texts, 160.00, 125.00 without Dawn, No text dominates"
+
+test "an author's works are left out together, until she chooses Text" {
+  set_time_limit(2m)
+  tab = open_five_works()
+  expect headings(tab) == [without_ames]
+  expect tab.attribute(css(".strip"), "aria-label") == "Hits in each author: 6, 1, 1"
+  expect tab.attribute(css(".strip .biggest"), "data-tip") == "Ames: 6 in 25 words"
+  counts = "8 occurrences in 50 words, from 5 texts."
+  expect tab.texts(css(".summary")) == ["{counts} 1 text has no author."]
+  tab.click("Leave out text")
+  expect headings(tab) == [without_dawn] and tab.texts(css(".summary")) == [counts]
+  tab.reload()
+  expect headings(tab) == [without_dawn]
+  tab.click("Leave out author")
+  expect headings(tab) == [without_ames]
+}
+
+test "only ticked texts count for an author, and the first of them spells the name" {
+  set_time_limit(2m)
+  tab = open_five_works()
+  toggle_texts(tab, ["Noon"])
+  expect headings(tab) == ["8, in 3 of 3 authors, 177.78, 80.00 without Ames, Mostly one author"]
+  toggle_texts(tab, ["Noon", "Dawn"])
+  expect headings(tab) == ["5, in 3 of 3 authors, 125.00, 80.00 without AMES, Leans on one author"]
+  expect tab.is_visible("Leave out author")
+  toggle_texts(tab, ["Dusk", "Noon", "Tide"])
+  expect headings(tab) == ["1, in 1 of 1 text, 100.00, — without Ballad, No other text"]
+  expect not tab.is_visible("Leave out author")
+}
+
+test "in a tie the author with fewer words is left out, and then the earlier" {
+  set_time_limit(2m)
+  tab = open_five_works()
+  set_authors(tab, [("Dusk", "Cole")])
+  expect headings(tab) == ["8, in 4 of 4 authors, 160.00, 125.00 without Cole, No author dominates"]
+  set_authors(tab, [("Dawn", ""), ("Dusk", "")])
+  expect headings(tab)
+    == ["8, in 4 of 5 authors, 160.00, 125.00 without Dawn (no author), No author dominates"]
+  expect tab.has_text(css(".summary"), "texts. 3 texts have no author.")
+}
+
+test "a title isn't an author, and one author alone has no second rate" {
+  set_time_limit(2m)
+  tab = open_five_works()
+  tab.click("Your texts")
+  tab.type("Title of Ballad", "Ames")
+  tab.click("Close")
+  expect headings(tab) == [without_ames]
+  tab.click(css(".verdict"))
+  expect tab.texts(css("dialog td:first-child")) == ["Ames", "Bell", "Ames (no author)"]
+  tab.click("Close")
+  set_authors(tab, [("Ames", "Ames"), ("Tide", "Ames")])
+  expect headings(tab) == ["8, in 1 of 1 author, 160.00, — without Ames, No other author"]
+  expect tab.has_text(css(".summary"), "Every text has an author.")
+  tab.click("Leave out text")
+  expect headings(tab) == [without_dawn]
+}
+
+test "the sheet of headings names the author left out, and has a column for each" {
+  set_time_limit(2m)
+  tab = open_five_works()
+  tab.click("Copy out")
+  tab.click("Copy 1 heading, with rates")
+  expect copied_cells(tab) == [
+    "Group|Hits|Words|Per 1,000|Author left out|Hits without it|Words without it|"
+      + "Per 1,000 without it|Verdict|Hits in Ames|Hits in Bell|Hits in Ballad (no author)",
+    "No sense yet|8|50|160.00|Ames|2|25|80.00|Leans on one author|6|1|1",
+  ]
+}
+
+test "files that are dropped together get one author, and a copy among them is refused" {
+  set_time_limit(2m)
+  tab = open_five_works()
+  tab.add_file("Eve.txt", "text/plain", "One light more.".bytes)
+  tab.add_file("Morn.txt", "text/plain", "No light yet.".bytes)
+  tab.add_file("Copy.txt", "text/plain", helpers.five_works[3].2.bytes)
+  tab.click("Your texts")
+  tab.type("Author", "Dunn")
+  tab.drop_files(css(".drop-zone"), ["Eve.txt", "Morn.txt", "Copy.txt"])
+  expect tab.texts(css("form [role=alert]")) == ["Copy.txt is already here, as “Tide”."]
+  expect ["Author of Eve", "Author of Morn", "Author"].map(it => tab.value(it))
+    == ["Dunn", "Dunn", ""]
+  tab.click("Close")
+  expect headings(tab)
+    == ["10, in 4 of 4 authors, 178.57, 129.03 without Ames, Leans on one author"]
+}
