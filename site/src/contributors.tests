@@ -1,6 +1,6 @@
 // Leaving out a whole author, on the page. The figures were worked out by hand.
 import test_tabs { css }
-import ./helpers { copied_cells, headings, open_five_works, set_authors, toggle_texts }
+import ./helpers { copied_cells, filter_by, headings, open_five_works, set_authors, toggle_texts }
 
 with test_tabs
 
@@ -30,10 +30,13 @@ test "only ticked texts count for an author, and the first of them spells the na
   expect headings(tab) == ["8, in 3 of 3 authors, 177.78, 80.00 without Ames, Mostly one author"]
   toggle_texts(tab, ["Noon", "Dawn"])
   expect headings(tab) == ["5, in 3 of 3 authors, 125.00, 80.00 without AMES, Leans on one author"]
-  expect tab.is_visible("Leave out author")
+  expect tab.is_visible("Leave out author") and tab.is_visible("Filter by Author")
   toggle_texts(tab, ["Dusk", "Noon", "Tide"])
   expect headings(tab) == ["1, in 1 of 1 text, 100.00, — without Ballad, No other text"]
-  expect not tab.is_visible("Leave out author")
+  expect not tab.is_visible("Leave out author") and not tab.is_visible("Filter by Author")
+  tab.click("Copy out")
+  tab.click("Copy 1 visible row")
+  expect copied_cells(tab)[0] == "Text|Word number|Before|Word|After|Sense|Note"
 }
 
 test "in a tie the author with fewer words is left out, and then the earlier" {
@@ -91,4 +94,86 @@ test "files that are dropped together get one author, and a copy among them is r
   tab.click("Close")
   expect headings(tab)
     == ["10, in 4 of 4 authors, 178.57, 129.03 without Ames, Leans on one author"]
+}
+
+test "the sheet of rows ends with each text's own spelling, under either choice" {
+  set_time_limit(2m)
+  tab = open_five_works()
+  for unit in Unit.all {
+    tab.click("Leave out {unit.noun}")
+    tab.click("Copy out")
+    tab.click("Copy 8 visible rows")
+    expect copied_cells(tab).map(line => line.split('|').list()[7..].join("|"))
+      == ["Author", "Ames", "Ames", "Ames", "AMES", "AMES", "AMES", "Bell", ""]
+  }
+}
+
+test "a row's passage names its author, if it has one" {
+  set_time_limit(2m)
+  tab = open_five_works()
+  bylines = [4, 7, 8].map(row => {
+    tab.click(css("tr:nth-child({row} of .occurrence) .keyword"))
+    shown = tab.texts(css("dialog h2, .byline")).join(" ")
+    tab.click("Close")
+    shown
+  })
+
+  expect bylines == ["Dusk by Ames", "Tide by Bell", "Ballad"]
+}
+
+test "an author's rows are filtered for and labeled, and a new author leaves labels and Undo" {
+  set_time_limit(2m)
+  tab = open_five_works()
+  filter_by(tab, "Author", "Ames")
+  expect headings(tab) == ["6 of {without_ames}"]
+  tab.type("Sense for many rows", "sun")
+  tab.click("Label 6 visible rows")
+  tab.click("Show all")
+  expect headings(tab) == [
+    "6, in 1 of 3 authors, 120.00, 0.00 without Ames, Mostly one author",
+    "2, in 2 of 3 authors, 40.00, 25.00 without Ballad (no author), Too few to judge",
+  ]
+
+  expect tab.texts(css(".summary button")) == ["sun"]
+  set_authors(tab, [("Dusk", "Bell")])
+  expect headings(tab)[0] == "6, in 2 of 3 authors, 120.00, 85.71 without Ames, No author dominates"
+  expect helpers.senses_shown(tab) == List<Text>.filled(6, "sun") + ["", ""]
+  expect tab.texts(css(".source"))[..6] == ["Dawn", "Dawn", "Dawn", "Dusk", "Dusk", "Dusk"]
+  expect tab.texts(css(".summary button")) == []
+  tab.click("Undo")
+  expect helpers.senses_shown(tab) == List<Text>.filled(8, "") and tab.is_disabled("Undo")
+  expect helpers.authors_listed(tab)[1] == "Bell"
+}
+
+test "she can filter for no author, or any name, and each change of author clears the filters" {
+  set_time_limit(2m)
+  tab = open_five_works()
+  set_authors(tab, [("Tide", "Bell, J: #1 100%")])
+  tab.click("Leave out text")
+  filter_by(tab, "Author", "No author")
+  expect tab.texts(css(".source")) == ["Ballad"]
+  filter_by(tab, "Author", "Bell, J: #1 100%")
+  expect tab.texts(css(".source")) == ["Tide", "Ballad"]
+  toggle_texts(tab, ["Noon"])
+  for change in [("Dusk", "ames"), ("Noon", "Cole"), ("Ballad", "Cole"), ("Ballad", "")] {
+    filter_by(tab, "Author", "Ames")
+    expect tab.is_visible("Label 6 visible rows")
+    set_authors(tab, [change])
+    expect tab.is_visible("Label 8 visible rows") and tab.is_disabled("Show all")
+  }
+}
+
+test "switching the choice keeps the rows, filters, ticks and folds" {
+  set_time_limit(2m)
+  tab = open_five_works()
+  tab.click("Group by word before")
+  filter_by(tab, "Author", "Ames")
+  tab.click("Rows of the")
+  tab.click("Select word 3 of Dawn")
+  for unit in [Unit.text, Unit.author] {
+    tab.click("Leave out {unit.noun}")
+    expect tab.texts(css(".name")) == ["the", "by", "fails", "on", "Start of a text"]
+    expect tab.texts(css(".source")) == ["Dusk", "Dusk", "Dawn", "Dawn"]
+    expect tab.is_visible("Label 1 ticked row") and tab.is_checked("Select word 3 of Dawn")
+  }
 }

@@ -2,6 +2,7 @@
 import storage
 import text_search
 import extra/data_table { Column, FilterOption, Sort, column }
+import ./authors
 import ./corpus { Corpus }
 import ./labeling
 import ./library
@@ -35,7 +36,8 @@ live sense_choices =
 live text_choices =
   library.texts.map(text => FilterOption { value: text.source.id, label: text.source.title })
 
-live all_columns = columns(@sense_choices, @text_choices)
+live author_choices = author_options(library.ticked_authors, library.authorless_count > 0)
+live all_columns = columns(@sense_choices, @text_choices, @author_choices)
 
 pub live table = data_table.table(
   @all_rows,
@@ -50,9 +52,9 @@ pub live table = data_table.table(
 pub live is_filtered = @arrangement.is_filtered()
 pub live sorted_neighbor = Neighbor.from_name(@table.sort?.field else "")
 
-// A filter for a text that has gone would hide every row, and couldn't be unticked.
+// A filter for a text or an author that has gone would hide every row, and couldn't be unticked.
 task clear_filters_for_new_texts {
-  restart on @text_choices
+  restart on @text_choices, library.attributions
 
   clear_filters()
 }
@@ -77,13 +79,25 @@ fn sense_options(tags: [Text]) -> List<FilterOption> {
   })
 }
 
+fn author_options(names: [Text], has_authorless: Bool) -> List<FilterOption> {
+  var options =
+    names.map(name => FilterOption { value: rows.author_tag(authors.key_of(name)), label: name })
+
+  if has_authorless {
+    options.push(FilterOption { value: rows.author_tag(none), label: "No author" })
+  }
+
+  options
+}
+
 // The hidden columns are only there to be sorted or filtered by.
-fn columns(tags: [FilterOption], texts: [FilterOption]) -> List<Column> {
+fn columns(tags: [FilterOption], texts: [FilterOption], names: [FilterOption]) -> List<Column> {
   named: List<Column> = [
     column("source_id", "Text", sortable: false, options: texts, searchable: false),
     column("line.word", "Line", also_shows: ["line.before", "line.after"]),
     column("sense", "Sense"),
     column("sense_tag", "Sense", options: tags, hidden: true, searchable: false),
+    column("author_tag", "Author", options: names, hidden: true, searchable: false),
     column("note", "Note"),
   ]
 

@@ -46,7 +46,11 @@ pub live has_authors = @authorless_count < @texts.size
 pub live has_own_texts = not @own_texts.is_empty()
 
 // Each author once, spelled as on their first ticked text if they have one.
-live author_names = authors.distinct((@texts + @shelf).filter_map(text => text.source.author))
+pub live ticked_authors = authors.distinct(@texts.filter_map(text => text.source.author))
+live all_authors = authors.distinct(@ticked_authors + @shelf.filter_map(text => text.source.author))
+
+// The author of each text that has one, by the text's id.
+pub live attributions = @shelf.filter_map(text => (text.source.id, try text.source.author))
 
 // A heading, a filter and a row that's copied out all name a text by its title alone.
 tested claim Set.of(@shelf.map(text => text.source.title)).size == @shelf.size
@@ -97,7 +101,11 @@ pub fn title_at(position: Size) -> Text { @texts[position].source.title }
 
 // Returns the authors that could be meant by what's been typed.
 pub fn authors_like(typed: Str) -> List<Text> {
-  @author_names.filter(name => name != typed and text_search.contains(name, typed.trim()))
+  @all_authors.filter(name => name != typed and text_search.contains(name, typed.trim()))
+}
+
+pub fn author_at(position: Size) -> Text? {
+  @ticked_authors.first_where(name => authors.key_of(name) == @texts[position].author_key)
 }
 
 fn title_for(id: Str, typed: Str) -> Text {

@@ -7,23 +7,30 @@ import ./sections { Section }
 
 pub type Sheet = List<List<Text>>
 
-spec fn is_line_of(cells: [Text], row: Row) -> Bool {
-  [title, number, _, word, _, sense, note] = cells else return false
+spec fn is_line_of(cells: [Text], row: Row, has_authors: Bool) -> Bool {
+  [title, number, _, word, _, sense, note, ..] = cells else return false
   title == row.title
     and parsed_int(number) == row.hit.word + 1
     and word == row.line.word
     and sense == row.sense
     and note == row.note
+    and if has_authors {
+      cells.size == 8 and cells[7] == (row.author else "")
+    } else {
+      cells.size == 7
+    }
 }
 
-pub fn of_rows(shown: [Row]) -> Sheet {
-  // Below the header there's one line for each row, in order, with its own place and label.
-  claim result.size == shown.size + 1 and every at, row in shown { is_line_of(result[at + 1], row) }
+pub fn of_rows(shown: [Row], has_authors: Bool) -> Sheet {
+  // Below the header there's one line for each row, in order, with its own place, label and author.
+  claim result.size == shown.size + 1
+    and every at, row in shown { is_line_of(result[at + 1], row, has_authors) }
 
   var sheet: Sheet = [["Text", "Word number", "Before", "Word", "After", "Sense", "Note"]]
+  if has_authors { sheet[0].push("Author") }
   for row in shown {
     line = row.line
-    sheet.push([
+    var cells: List<Text> = [
       row.title,
       "{row.hit.word + 1}",
       line.before.trim(),
@@ -31,7 +38,10 @@ pub fn of_rows(shown: [Row]) -> Sheet {
       line.after.trim(),
       row.sense,
       row.note,
-    ])
+    ]
+
+    if has_authors { cells.push(row.author else "") }
+    sheet.push(cells)
   }
 
   sheet

@@ -11,7 +11,8 @@ pub const reach = 10
 // A row takes about 2 KB, and a tab crashes at a few gigabytes.
 pub const max_rows = 250_000
 
-// The table can't filter for a blank, so it filters by a sense with this mark in front.
+// The table can't filter for a blank, so it filters by a sense or an author's key with this mark
+// in front.
 pub const tag_mark = "#"
 
 // The words that rows can be sorted by. Each case's name is also that of a field of Row.
@@ -31,6 +32,8 @@ pub data Row {
   hit: Hit,
   source_id: Text,
   title: Text,
+  author: Text?,
+  author_tag: Text,
   line: Passage,
   left3: Text,
   left2: Text,
@@ -47,6 +50,8 @@ pub data Row {
 pub Row is fields.Fields
 
 pub fn Row.place(self) -> Text { "word {@hit.word + 1} of {@title}" }
+
+pub fn author_tag(key: Text?) -> Text { "{tag_mark}{key else ""}" }
 
 pub data TooMany { hits: Size }
 
@@ -93,6 +98,8 @@ fn of_hit(texts: Corpus, hit: Hit) -> Row {
     hit,
     source_id: text.source.id,
     title: text.source.title,
+    author: text.source.author,
+    author_tag: author_tag(text.author_key),
     line: Passage {
       before: on_one_line(line.before),
       word: line.word,

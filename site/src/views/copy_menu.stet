@@ -4,8 +4,10 @@ import extra/data_table/clipboard_text
 import widgets/menus { Menu, MenuItem }
 import widgets/toasts
 import ../desk
+import ../library
 import ../outline
 import ../report { Sheet }
+import ../rows { Row }
 
 pub view CopyMenu() {
   live rows = outline.visible.size.with_noun("visible row", "visible rows")
@@ -22,7 +24,7 @@ pub view CopyMenu() {
       "Copy {@headings}, with rates"
     </MenuItem>
     <hr/>
-    <MenuItem on.click={download(report.of_rows(desk.all_rows), "concordance.csv")}>
+    <MenuItem on.click={download(sheet_of(desk.all_rows), "concordance.csv")}>
       "Download every row as CSV"
     </MenuItem>
     <MenuItem on.click={download(heading_sheet(), "second-look.csv")}>
@@ -31,7 +33,9 @@ pub view CopyMenu() {
   </Menu>
 }
 
-fn row_sheet() -> Sheet { report.of_rows(desk.table.rows_at(outline.visible)) }
+fn sheet_of(rows: [Row]) -> Sheet { report.of_rows(rows, library.has_authors) }
+
+fn row_sheet() -> Sheet { sheet_of(desk.table.rows_at(outline.visible)) }
 
 fn heading_sheet() -> Sheet {
   report.of_headings(outline.parts, outline.among, outline.unit)

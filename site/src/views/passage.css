@@ -1,3 +1,5 @@
+.byline { margin: 0; font: italic 1.1rem var(--serif); overflow-wrap: anywhere }
+
 .passage {
   color: var(--quiet-ink);
   font: 1.1rem/1.55 var(--serif);

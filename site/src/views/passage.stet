@@ -7,7 +7,7 @@ import ./panel { Panel }
 const reach = 90
 const word_id: HtmlName = "passage-word"
 
-data Reading { title: Text, place: Text, passage: Passage }
+data Reading { title: Text, author: Text?, place: Text, passage: Passage }
 
 var reading: Reading? = none
 
@@ -17,13 +17,14 @@ pub fn open(row: Row) {
   if row.hit.word > reach { passage.before = "… {passage.before}" }
   if row.hit.word + reach + 1 < text.words.size { passage.after.add(" …") }
   place = "Word {(row.hit.word + 1).with_commas()} of {text.words.size.with_commas()}"
-  @reading = Reading { title: row.title, place, passage }
+  @reading = Reading { title: row.title, author: library.author_at(row.hit.text), place, passage }
   Window.scroll_into_view(word_id)
 }
 
 pub view PassageDialog() {
   if @reading is some(reading) {
     <Panel title={reading.title} on.close={@reading = none}>
+      if reading.author is some(name) { <p class="byline">"by {name}"</p> }
       <p class="passage" dir={reading.passage.direction()}>
         {reading.passage.before}
         <mark id={word_id}>{reading.passage.word}</mark>

@@ -14,6 +14,7 @@ pub view Toolbar() {
       <data_table.Search table={desk.table} label="Filter rows"/>
       <data_table.Filter table={desk.table} field="sense_tag"/>
       <data_table.Filter table={desk.table} field="source_id"/>
+      if library.has_authors { <data_table.Filter table={desk.table} field="author_tag"/> }
       <button
         class="ghost icon"
         aria-label="Show all"
