@@ -1,5 +1,5 @@
 // Leaving out a whole author, on the page. The figures were worked out by hand.
-import test_tabs { css }
+import test_tabs { BrowserTab, css }
 import ./helpers { copied_cells, filter_by, headings, open_five_works, set_authors, toggle_texts }
 
 with test_tabs
@@ -7,12 +7,20 @@ with test_tabs
 const without_ames = "8, in 3 of 3 authors, 160.00, 80.00 without Ames, Leans on one author"
 const without_dawn = "8, in 4 of 5 texts, 160.00, 125.00 without Dawn, No text dominates"
 
+fn arithmetic(tab: BrowserTab) -> List<Text> {
+  tab.texts(css("dialog td")).chunks(4).map(cells => cells.join(" "))
+}
+
 test "an author's works are left out together, until she chooses Text" {
   set_time_limit(2m)
   tab = open_five_works()
   expect headings(tab) == [without_ames]
   expect tab.attribute(css(".strip"), "aria-label") == "Hits in each author: 6, 1, 1"
   expect tab.attribute(css(".strip .biggest"), "data-tip") == "Ames: 6 in 25 words"
+  tab.click(css(".verdict"))
+  expect arithmetic(tab)[..4]
+    == ["Ames 6 25 240.00", "Dawn 3 10 300.00", "Dusk 3 10 300.00", "Noon 0 5 0.00"]
+  tab.click("Close")
   counts = "8 occurrences in 50 words, from 5 texts."
   expect tab.texts(css(".summary")) == ["{counts} 1 text has no author."]
   tab.click("Leave out text")
@@ -58,13 +66,39 @@ test "a title isn't an author, and one author alone has no second rate" {
   tab.click("Close")
   expect headings(tab) == [without_ames]
   tab.click(css(".verdict"))
-  expect tab.texts(css("dialog td:first-child")) == ["Ames", "Bell", "Ames (no author)"]
+  expect tab.texts(css("dialog td:first-child"))
+    == ["Ames", "Dawn", "Dusk", "Noon", "Bell", "Tide", "Ames (no author)"]
   tab.click("Close")
   set_authors(tab, [("Ames", "Ames"), ("Tide", "Ames")])
   expect headings(tab) == ["8, in 1 of 1 author, 160.00, — without Ames, No other author"]
   expect tab.has_text(css(".summary"), "Every text has an author.")
   tab.click("Leave out text")
   expect headings(tab) == [without_dawn]
+}
+
+test "the arithmetic has each author, and under them each of their texts" {
+  set_time_limit(2m)
+  tab = open_five_works()
+  set_authors(tab, [("Tide", "Ames"), ("Dusk", "Bell")])
+  tab.type("Sense for word 1 of Dawn", "sun")
+  tab.press("enter")
+  filter_by(tab, "Text", "Tide")
+  tab.click(css(".verdict"))
+  expect arithmetic(tab) == [
+    "Ames 3 30 100.00",
+    "Dawn 2 10 200.00",
+    "Noon 0 5 0.00",
+    "Tide 1 15 66.67",
+    "Bell 3 10 300.00",
+    "Dusk 3 10 300.00",
+    "Ballad (no author) 1 10 100.00",
+  ]
+
+  expect tab.texts(css(".finding"))
+    == ["Bell has 3 of the 7 hits. No author has more than half of them."]
+  expect tab.texts(css(".sum")) == ["7 hits in 50 words", "4 hits in 40 words"]
+  for button in ["Close", "Leave out text", css(".verdict")] { tab.click(button) }
+  expect arithmetic(tab)[..3] == ["Dusk 3 10 300.00", "Dawn 2 10 200.00", "Tide 1 15 66.67"]
 }
 
 test "the sheet of headings names the author left out, and has a column for each" {

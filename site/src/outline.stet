@@ -4,6 +4,7 @@ import extra/data_table/showing { Group, Line }
 import ./contributors { Unit }
 import ./desk
 import ./library
+import ./rates { Rate }
 import ./rows { Row }
 import ./sections { Grouping }
 
@@ -32,6 +33,11 @@ pub fn key_of(line: Line) -> Text {
 }
 
 pub fn name_at(contributor: Size) -> Text { @among.all[contributor].name }
+
+// A group's hits and words in each text, whichever unit its heading goes by.
+pub fn spread_by_text(name: Str) -> List<Rate> {
+  sections.spread_by_name(desk.all_rows, @grouping, contributors.gather(library.texts, :text))[name]
+}
 
 pub fn leave_out(chosen: Unit) { @chosen_unit.set(chosen) }
 

@@ -76,7 +76,11 @@ pub fn arrange(
   sections
 }
 
-fn spread_by_name(rows: [Row], grouping: Grouping, among: Contributors) -> Map<Text, List<Rate>> {
+pub fn spread_by_name(
+  rows: [Row],
+  grouping: Grouping,
+  among: Contributors,
+) -> Map<Text, List<Rate>> {
   require every row in rows { row.hit.text < among.of_text.size }
   claim every row in rows { result.has(grouping.name_of(row)) }
   claim every name, spread in result { is_spread(spread, name, rows, grouping, among) }

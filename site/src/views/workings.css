@@ -12,3 +12,7 @@ dl > div {
 dt { color: var(--foreground); overflow-wrap: anywhere }
 dd { margin: 0; color: var(--muted-foreground) }
 b { color: var(--foreground); font: 2rem var(--serif) }
+
+.work td { color: var(--muted-foreground) }
+.work .number { text-align: end }
+.work cite { display: block; padding-left: 1.25rem }

@@ -2,6 +2,7 @@
 import fields
 import extra/data_table { column }
 import ../contributors { Unit }
+import ../library
 import ../outline
 import ../rates { Rate, SecondLook }
 import ../sections { Section }
@@ -10,24 +11,45 @@ import ./panel { Panel }
 data Share { position: Size, name: Text, hits: Size, words: Size, rate: Text }
 Share is fields.Fields
 
-data Workings { label: Text, unit: Unit, look: SecondLook, shares: List<Share> }
+// `works` has the texts that are listed under an author, by that author's position.
+data Workings {
+  label: Text,
+  unit: Unit,
+  look: SecondLook,
+  shares: List<Share>,
+  works: Map<Size, List<Share>>,
+}
 
 var shown: Workings? = none
 
 pub fn open(section: Section) {
-  spread = section.look.spread
-  shares = List.filled_by(spread.size, position => {
-    rate = spread[position]
-    Share {
-      position,
-      name: outline.name_at(position),
-      hits: rate.hits,
-      words: rate.words,
-      rate: rate.figure(),
-    }
-  })
+  look = section.look
+  @shown = Workings {
+    label: section.group.label,
+    unit: outline.unit,
+    look,
+    shares: List.filled_by(
+      look.spread.size,
+      at => share_of(at, outline.name_at(at), look.spread[at]),
+    ),
+    works: if outline.unit == :author { works_in(section) } else { Map() },
+  }
+}
 
-  @shown = Workings { label: section.group.label, unit: outline.unit, look: section.look, shares }
+fn share_of(position: Size, name: Text, rate: Rate) -> Share {
+  Share { position, name, hits: rate.hits, words: rate.words, rate: rate.figure() }
+}
+
+// A text with no author already has a line of its own.
+fn works_in(section: Section) -> Map<Size, List<Share>> {
+  var works = Map<Size, List<Share>>()
+  for text, rate in outline.spread_by_text(section.group.name) {
+    source = library.texts[text].source
+    if source.author is none { continue }
+    works.get_or_insert(outline.among.of_text[text], []).push(share_of(text, source.title, rate))
+  }
+
+  works
 }
 
 fn meaning(verdict: rates.Verdict, unit: Unit) -> Text {
@@ -58,7 +80,7 @@ pub view WorkingsDialog() {
         <Sum label="All texts" rate={look.whole}/>
         <Sum label="Without {biggest}" rate={look.without}/>
       </dl>
-      <Shares shares={shown.shares} unit={shown.unit}/>
+      <Shares shares={shown.shares} works={shown.works} unit={shown.unit}/>
     </Panel>
   }
 }
@@ -73,7 +95,7 @@ view Sum(label: Str, rate: Rate) {
   </div>
 }
 
-view Shares(shares: List<Share>, unit: Unit) {
+view Shares(shares: List<Share>, works: Map<Size, List<Share>>, unit: Unit) {
   live columns = [
     column("name", unit.label, cell_class: "wrap"),
     column("hits", "Hits"),
@@ -83,6 +105,22 @@ view Shares(shares: List<Share>, unit: Unit) {
   live table =
     data_table.table(shares, share => "{share.position}", @columns, default_sort: "-hits")
 
-  <data_table.Table table={@table} label="Hits in each {unit.noun}" cards={false}/>
+  <data_table.Table table={@table} label="Hits in each {unit.noun}" cards={false}>
+    view row(index, row) {
+      <data_table.TableRow table={@table} index={index} row={row}/>
+      for work in works.get(row.record.position) else [] key work.position {
+        <WorkLine work={work}/>
+      }
+    }
+  </data_table.Table>
   if @table.page_count > 1 { <data_table.Footer table={@table}/> }
+}
+
+view WorkLine(work: Share) {
+  <tr class="work">
+    <td class="wrap"><cite>{work.name}</cite></td>
+    <td class="number">{work.hits.with_commas()}</td>
+    <td class="number">{work.words.with_commas()}</td>
+    <td class="number">{work.rate}</td>
+  </tr>
 }
