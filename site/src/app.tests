@@ -51,6 +51,7 @@ test "the page explains how words are split, and splits a sentence on request" {
   tab.click("How it counts")
   tab.type("Try a sentence", "Don’t half-close")
   expect tab.texts(css("dialog li")) == ["don't", "half", "close"]
+  expect tab.has_text(css("dialog[open]"), "With Author, an author’s ticked texts count as one")
 }
 
 test "the word runs down the middle of the page, on a desk and on a phone" {

@@ -40,6 +40,13 @@ view Splitting() {
       "A search takes ς for σ and ß for ss, as capitals do. It takes I for the capital of both i "
       "and the Turkish ı, though sorts and headings take it for i."
     </p>
+    <h3>"Labels"</h3>
+    <p>
+      "Type in a row, and press Enter for the next one, or Escape to take it back. A bulk label "
+      "goes on the rows that you can scroll to, and never on one that’s filtered out or folded "
+      "away. Tick rows to narrow it further."
+    </p>
+    <p>"Your texts and labels are kept only in this browser, so press “Back up” now and then."</p>
   </section>
 }
 
@@ -58,12 +65,17 @@ view Counting() {
       "{rates.min_hits_to_judge} hits aren’t judged. This is a reason to reread, and not a test "
       "of significance."
     </p>
-    <h3>"Labels"</h3>
+    <h3>"Authors"</h3>
     <p>
-      "Type in a row, and press Enter for the next one, or Escape to take it back. A bulk label "
-      "goes on the rows that you can scroll to, and never on one that’s filtered out or folded "
-      "away. Tick rows to narrow it further."
+      "Two works by one author would vouch for each other, so give them their author in “Your "
+      "texts”. “Leave out” then offers Author and Text. With Author, an author’s ticked texts count "
+      "as one, including those with no hits. The strip has a bar for each author, and the second "
+      "rate leaves out the one with the most hits. In a tie the one with fewer words goes, and then "
+      "the earlier in the list. Counts and first rates stay the same."
     </p>
-    <p>"Your texts and labels are kept only in this browser, so press “Back up” now and then."</p>
+    <p>
+      "Names that differ only in case or spacing are one author, and accents and punctuation count. "
+      "A text with no author stands alone."
+    </p>
   </section>
 }
