@@ -211,3 +211,15 @@ test "switching the choice keeps the rows, filters, ticks and folds" {
     expect tab.is_visible("Label 1 ticked row") and tab.is_checked("Select word 3 of Dawn")
   }
 }
+
+test "the choice and the filters fit a desk in one line, and a phone" {
+  set_time_limit(2m)
+  tab = open_five_works()
+  filter_by(tab, "Author", "Ames")
+  for width in [1280, 900, 600, 390, 320] {
+    tab.resize(width, 800)
+    (box, last) = (tab.bounding_box("Filter rows"), tab.bounding_box("Show all"))
+    expect box.width > 75.0 and last.x + last.width <= F64(width)
+    expect width < 1280 or (last.y - tab.bounding_box("Group by sense").y).abs() < 5.0
+  }
+}

@@ -63,7 +63,7 @@ cite { color: var(--left-out); font-style: normal }
 .verdict.one_text { font-weight: 700 }
 
 @media (width < 70rem) {
-  .figures { grid-template-columns: minmax(0, 1fr) 6.5rem 19rem 8rem }
+  .figures { grid-template-columns: minmax(0, 1fr) 6.5rem 19rem 9rem }
   .spread small { display: none }
 }
 

@@ -1,4 +1,4 @@
-.byline { margin: 0; font: italic 1.1rem var(--serif); overflow-wrap: anywhere }
+.byline { margin: 0 0 0.5rem; font: italic 1.1rem var(--serif); overflow-wrap: anywhere }
 
 .passage {
   color: var(--quiet-ink);

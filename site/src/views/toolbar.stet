@@ -10,7 +10,7 @@ pub view Toolbar() {
   <div class="toolbar">
     <Groupings/>
     if library.has_authors { <LeaveOut/> }
-    <div class="row">
+    <div class="row filters">
       <data_table.Search table={desk.table} label="Filter rows"/>
       <data_table.Filter table={desk.table} field="sense_tag"/>
       <data_table.Filter table={desk.table} field="source_id"/>
