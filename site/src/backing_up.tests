@@ -1,8 +1,12 @@
 // Back up and Restore, on the page. test/faulty_storage.mjs has the faults that can't be made here.
+import json
 import test_tabs { BrowserTab, css, open_blank_tab, open_tab }
 import ./backup { Work }
 import ./corpus
-import ./helpers { add_texts, filter_by, find_word, give_senses, senses_shown }
+import ./helpers {
+  add_texts, authors_listed, filter_by, find_word, give_senses, headings, senses_shown,
+  toggle_texts, without_ames, without_dawn,
+}
 import ./labels { Label }
 import ./samples
 
@@ -18,12 +22,6 @@ fn back_up(tab: BrowserTab) -> Text {
   tab.downloads()[before].text()
 }
 
-fn toggle_text(tab: BrowserTab, title: Str) {
-  tab.click("Your texts")
-  tab.click("Include {title}")
-  tab.click("Close")
-}
-
 // Bell ends up unticked, and the last sense is still being typed.
 fn back_up_ames_and_bell(tab: BrowserTab) -> Text {
   add_texts(tab, [("Ames", ames), ("Bell", bell)])
@@ -31,7 +29,7 @@ fn back_up_ames_and_bell(tab: BrowserTab) -> Text {
   give_senses(tab, ["ignite"])
   find_word(tab, "light")
   tab.type("Sense for word 2 of Bell", "weight")
-  toggle_text(tab, "Bell")
+  toggle_texts(tab, ["Bell"])
   tab.type("Sense for word 2 of Ames", "sun")
   tab.type("Note for word 2 of Ames", sun_note)
   tab.type("Sense for word 6 of Ames", "insight")
@@ -68,7 +66,7 @@ fn expect_ames_and_bell(tab: BrowserTab) {
   expect_ames_alone(tab)
   tab.reload()
   expect_ames_alone(tab)
-  toggle_text(tab, "Bell")
+  toggle_texts(tab, ["Bell"])
   expect tab.texts(css(".name")) == ["insight", "sun", "weight"]
   expect tab.texts(css(".heading .count, .whole b")) == ["1", "71.43", "1", "71.43", "1", "71.43"]
   find_word(tab, "lit")
@@ -241,7 +239,7 @@ test "a restore replaces work that couldn't be saved or read, and its warnings" 
   if each(false, true) {
     tab.set_storage_full(true)
     add_texts(tab, [("Cole", "One light more.")])
-    toggle_text(tab, "Bell")
+    toggle_texts(tab, ["Bell"])
     label_all(tab, "oops")
     tab.set_storage_full(false)
   }
@@ -295,7 +293,7 @@ test "another tab takes up a restore, and doesn't save its older labels over it"
   second.set_storage_full(state == "unsaved")
   if state == "unsaved" {
     add_texts(second, [("Cole", "One light more.")])
-    toggle_text(second, "Bell")
+    toggle_texts(second, ["Bell"])
     label_all(second, "older")
   }
 
@@ -334,4 +332,52 @@ test "a tab that slept through a restore drops its typing, and keeps what it doe
     "ticking" => expect senses_shown(tab) == ["chapel"]
     else => expect tab.texts(css(".source")) == ["Text 1"]
   }
+}
+
+test "a backup gives back every author, in each tab and in a fresh browser" {
+  set_time_limit(3m)
+  first = helpers.open_five_works()
+  file = back_up(first)
+  second = open_tab("/")
+  helpers.set_authors(first, [("Dusk", "Cole")])
+  for tab in [first, second] { expect tab.texts(css(".without")) == ["125.00 without Cole"] }
+  restore(first, file)
+  fresh = open_tab("/", browser: "fresh")
+  restore(fresh, file)
+  for tab in [first, second, fresh] {
+    expect headings(tab) == [without_ames]
+    tab.reload()
+    expect headings(tab) == [without_ames]
+    expect authors_listed(tab) == ["Ames", "AMES", "Ames", "Bell", ""]
+  }
+}
+
+// This is how Back up wrote those five texts before they could have authors.
+fn file_without_authors() -> Text {
+  texts = helpers.five_works.map(((title, _, body)) => {
+    json.fill(`{"id":?,"title":?,"body":?}`, title.lower_ascii(), title, body)
+  })
+
+  rest = `"set_aside":` + json.encode(samples.ids) + `,"labels":{}}}`
+  `{"concordance_backup":{"texts":[` + texts.join(",") + "]," + rest
+}
+
+test "a backup from before there were authors is restored, and leaves none" {
+  set_time_limit(2m)
+  tab = helpers.open_five_works()
+  restore(tab, file_without_authors())
+  expect headings(tab) == [without_dawn] and not tab.is_visible("Leave out author")
+  expect authors_listed(tab) == ["", "", "", "", ""] and back_up(tab) == file_without_authors()
+}
+
+test "what to leave out is her choice, which no restore changes" {
+  set_time_limit(2m)
+  tab = helpers.open_five_works()
+  file = back_up(tab)
+  tab.click("Leave out text")
+  restore(tab, file_without_authors())
+  restore(tab, file)
+  expect headings(tab) == [without_dawn]
+  tab.click("Leave out author")
+  expect headings(tab) == [without_ames]
 }

@@ -1,11 +1,11 @@
 // Leaving out a whole author, on the page. The figures were worked out by hand.
 import test_tabs { BrowserTab, css }
-import ./helpers { copied_cells, filter_by, headings, open_five_works, set_authors, toggle_texts }
+import ./helpers {
+  copied_cells, filter_by, headings, open_five_works, set_authors, toggle_texts, without_ames,
+  without_dawn,
+}
 
 with test_tabs
-
-const without_ames = "8, in 3 of 3 authors, 160.00, 80.00 without Ames, Leans on one author"
-const without_dawn = "8, in 4 of 5 texts, 160.00, 125.00 without Dawn, No text dominates"
 
 fn arithmetic(tab: BrowserTab) -> List<Text> {
   tab.texts(css("dialog td")).chunks(4).map(cells => cells.join(" "))

@@ -77,6 +77,10 @@ pub const five_works: [(Str, Str, Str)] = [
   ("Ballad", "", "She set a light in the window for her love."),
 ]
 
+// Their one heading, by author and by text.
+pub const without_ames = "8, in 3 of 3 authors, 160.00, 80.00 without Ames, Leans on one author"
+pub const without_dawn = "8, in 4 of 5 texts, 160.00, 125.00 without Dawn, No text dominates"
+
 pub fn open_five_works() -> BrowserTab {
   tab = test_tabs.open_tab("/")
   tab.click("Your texts")
