@@ -23,7 +23,12 @@ pub const places: [Place] = [
 
 pub data Mark { sense: Text = "", note: Text = "" }
 
-pub data Filters { senses: Set<Text> = Set(), titles: Set<Text> = Set(), note: Text = "" }
+pub data Filters {
+  senses: Set<Text> = Set(),
+  titles: Set<Text> = Set(),
+  authors: Set<Text> = Set(),
+  note: Text = "",
+}
 
 // `versions` has every row's label after each change, and `at` is the one that's current.
 pub data Model {
@@ -31,6 +36,8 @@ pub data Model {
   at: Int = 0,
   search: Text = "bank*",
   aside: Set<Text> = Set(),
+  authors: Map<Text, Text> = Map(),
+  leaves_out: Text = "author",
   grouping: Text = "sense",
   filters: Filters = Filters {},
   folded: Set<Text> = Set(),
@@ -56,7 +63,40 @@ pub fn Model.drop_stray_ticks(edit self) {
 }
 
 pub fn Model.reload(edit self) {
-  self = Model { versions: [@marks()], search: @search, aside: @aside }
+  self = Model {
+    versions: [@marks()],
+    search: @search,
+    aside: @aside,
+    authors: @authors,
+    leaves_out: @leaves_out,
+  }
+}
+
+// This is "" for a text with no author.
+pub fn Model.author_of(self, title: Str) -> Text {
+  (@authors.get(title) else "").lower_ascii().replace(" ", "")
+}
+
+pub fn Model.ticked_titles(self) -> List<Text> {
+  texts.filter(text => not @aside.has(text.0)).map(text => copy text.0)
+}
+
+pub fn Model.has_authors(self) -> Bool { @ticked_titles().any(title => @author_of(title) != "") }
+
+// The ticked texts that are left out with this one, and itself.
+pub fn Model.kin_of(self, title: Str) -> List<Text> {
+  if @leaves_out == "text" or @author_of(title) == "" { return [title] }
+  @ticked_titles().filter(other => @author_of(other) == @author_of(title))
+}
+
+pub fn Model.spelling_of(self, title: Str) -> Text? {
+  if @author_of(title) == "" { return none }
+  @authors[try @ticked_titles().first_where(other => @author_of(other) == @author_of(title))]
+}
+
+fn Model.name_of(self, title: Str) -> Text {
+  if @leaves_out == "text" or not @has_authors() { return title }
+  @spelling_of(title) else "{title} (no author)"
 }
 
 pub fn Model.group_of(self, row: Int) -> Text {
@@ -80,6 +120,7 @@ pub fn Model.matching(self) -> List<Int> {
     mark = @marks()[row]
     (@filters.senses.is_empty() or @filters.senses.has(mark.sense))
       and (@filters.titles.is_empty() or @filters.titles.has(places[row].title))
+      and (@filters.authors.is_empty() or @filters.authors.has(@author_of(places[row].title)))
       and mark.note.contains(@filters.note)
   })
 }
@@ -94,20 +135,22 @@ pub fn Model.targets(self) -> List<Int> {
 
 pub fn Model.groups(self) -> List<Text> { Set.of(@matching().map(row => @group_of(row))).keys() }
 
-// A group's count and its two rates, as its heading shows them.
+// A group's count, its two rates and what's left out, as its heading shows them.
 pub fn Model.figures(self, group: Str) -> List<Text> {
   hits = @found().filter(row => @group_of(row) == group)
   shown = @matching().count(row => @group_of(row) == group)
-  var shares = texts.filter(text => not @aside.has(text.0)).map(((title, body)) => {
-    (hits.count(row => places[row].title == title), body.count(" ") + 1)
+  var shares = @ticked_titles().filter(title => @kin_of(title)[0] == title).map(title => {
+    kin = @kin_of(title)
+    length = texts.filter(text => kin.has(text.0)).sum(text => text.1.count(" ") + 1)
+    (hits.count(row => kin.has(places[row].title)), length, @name_of(title))
   })
 
-  shares.sort_by(((count, length)) => (-count, length))
+  shares.sort_by(((count, length, _)) => (-count, length))
   count = if shown < hits.size { "{shown} of {hits.size}" } else { "{hits.size}" }
-  [count, rate(shares), rate(shares[1..])]
+  [count, rate(shares), rate(shares[1..]), shares[0].2]
 }
 
-fn rate(shares: [(Int, Int)]) -> Text {
+fn rate(shares: [(Int, Int, Text)]) -> Text {
   if shares.is_empty() { return "—" }
   (1000.0 * F64(shares.sum(it => it.0)) / F64(shares.sum(it => it.1))).to_fixed(2)
 }

@@ -22,8 +22,10 @@ type Step =
   | filter(Filtering)
   | search(Text)
   | toggle_text(Int)
+  | set_author(Int, name: Text)
+  | leave_out(Text)
 
-type Filtering = by_sense(Int) | by_text(Int) | by_note | show_all
+type Filtering = by_sense(Int) | by_text(Int) | by_author(Int) | by_note | show_all
 
 fn one_of(edit rng: Rng, choices: [Str]) -> Text { choices[rng.below(choices.size)] }
 
@@ -60,6 +62,26 @@ fn draw_session(edit rng: Rng) -> List<Step> {
     steps.push(:search("bank*"))
     if round % 2 == 1 { steps.extend([:group("word before"), :fold(rng.below(6))]) }
     for _ in 0..10 { steps.push(draw_step(edit rng)) }
+  }
+
+  steps
+}
+
+fn draw_author(edit rng: Rng) -> Step {
+  :set_author(rng.below(3), one_of(edit rng, ["", "Le Fay", "LEFAY", "le fay", "Bell"]))
+}
+
+// Every other step is about authors, and the rest are those of any session.
+fn draw_session_with_authors(edit rng: Rng) -> List<Step> {
+  var steps: List<Step> = [:set_author(0, "Le Fay"), :set_author(2, "LEFAY"), :group("word after")]
+  for _ in 0..20 {
+    steps.push(match rng.below(6) {
+      0..=2 => draw_author(edit rng)
+      3..=4 => :filter(:by_author(rng.below(840)))
+      else => :leave_out(one_of(edit rng, ["author", "author", "text"]))
+    })
+
+    steps.push(draw_step(edit rng))
   }
 
   steps
@@ -125,6 +147,12 @@ fn filter(tab: BrowserTab, edit state: Model, filtering: Filtering) {
       filter_by(tab, "Text", title)
       toggle(edit filters.titles, title)
     }
+    :by_author(number) => {
+      if not state.has_authors() { return }
+      title = places[pick(state.found(), number) else return].title
+      filter_by(tab, "Author", state.spelling_of(title) else "No author")
+      toggle(edit filters.authors, state.author_of(title))
+    }
     :by_note => {
       filters.note = if filters.note.is_empty() { "odd" } else { "" }
       tab.type("Filter rows", filters.note)
@@ -188,6 +216,16 @@ fn take_step(tab: BrowserTab, edit state: Model, step: Step) {
       toggle(edit state.aside, title)
       state.set_filters(Filters {})
     }
+    :set_author(number, name) => {
+      title: Text = model.texts[number].0
+      helpers.set_authors(tab, [(title, name)])
+      if name != (state.authors.get(title) else "") { state.set_filters(Filters {}) }
+      state.authors[title] = name
+    }
+    :leave_out(unit) => if state.has_authors() {
+      tab.click("Leave out {unit}")
+      state.leaves_out = unit
+    }
   }
 }
 
@@ -209,7 +247,8 @@ fn check(tab: BrowserTab, state: Model) {
   expect tab.is_enabled("Redo") == (state.at < state.versions.size - 1)
   groups = tab.texts(css(".name"))
   expect groups.sorted() == state.groups().sorted()
-  expect tab.texts(css(".heading .count, .rates b")) == groups.flat_map(it => state.figures(it))
+  expect tab.texts(css(".heading .count, .rates b, .without cite"))
+    == groups.flat_map(it => state.figures(it))
 }
 
 // Reloads are rare, so this makes sure that every other step is saved too.
@@ -283,4 +322,10 @@ test "labels, counts and rates agree with the model through a drawn session" {
   set_time_limit(5m)
   var rng = random.new(each(0..8))
   play(draw_session(edit rng))
+}
+
+test "they agree too while authors are set, filtered for and left out" {
+  set_time_limit(5m)
+  var rng = random.new(each(0..4))
+  play(draw_session_with_authors(edit rng))
 }
