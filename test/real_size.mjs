@@ -92,6 +92,30 @@ async function checkHeadings(tab) {
   ]);
 }
 
+// Texts 1 to 20 are one author's, under two spellings, and the next 20 are another's.
+async function giveAuthors(tab) {
+  await tab.click("Your texts");
+  for (let number = 1; number <= 40; number++) {
+    const author = number > 20 ? "Bell" : number % 2 ? "Ames" : "AMES";
+    await tab.type(`Author of Text ${number}`, author);
+  }
+  await tab.focus("Close");
+  await tab.click("Close");
+  await tab.see("20 texts have no author.");
+}
+
+// Both authors have 72 hits of sense 1, and Ames has fewer words: 281,000.
+async function checkAuthors(tab) {
+  await tab.click("Leave out author");
+  const headings = await download(tab, "Download 6 headings as CSV", "second-look.csv");
+  assert.equal(
+    headings[1].slice(0, 12).join("|"),
+    "sense 1|200|1000000|0.20|Ames|128|719000|0.18|No author dominates|0|72|72",
+  );
+  assert.equal(headings[1].length, 9 + 22);
+  await tab.click("Leave out text");
+}
+
 async function work(tab, files) {
   await timed("add the texts", async () => {
     await tab.see("119 occurrences");
@@ -133,6 +157,9 @@ async function work(tab, files) {
     assert.match(await tab.run(() => document.body.innerText), /Too many to list/);
   });
   await find(tab, "lamp", "1,200");
+  await timed("give 40 texts an author", () => giveAuthors(tab));
+  await checkAuthors(tab);
+  await checkRows(tab);
 }
 
 async function restore(tab, backup) {
@@ -144,6 +171,7 @@ async function restore(tab, backup) {
   await tab.reload();
   await find(tab, "lamp", "1,200");
   await checkRows(tab);
+  await checkAuthors(tab);
   await checkHeadings(tab);
   assert.ok((await tab.backUp()) === backup, "the restored work gives another backup");
 }
