@@ -16,13 +16,70 @@ pub data Contributor { name: Text, words: Size }
 pub type Contributors { pub readonly all: List<Contributor>, pub readonly of_text: List<Size> }
   claim every position in @of_text { position < @all.size }
 
+// Titles play no part, and a text with no author goes with no other.
+spec fn go_together(texts: [Frozen<Indexed>], unit: Unit, a: Int, b: Int) -> Bool {
+  a == b or (unit == :author and texts[a].author_key is some(key) and texts[b].author_key == key)
+}
+
+// The words in all the texts that belong to the contributor at `position`.
+spec fn words_of(position: Int, texts: [Frozen<Indexed>], of_text: [Size]) -> Int {
+  require of_text.size <= texts.size
+  decreases of_text.size
+
+  last = of_text.size - 1
+  if last < 0 { return 0 }
+  words_of(position, texts, of_text[..last])
+    + if of_text[last] == position { texts[last].words.size } else { 0 }
+}
+
 pub fn gather(texts: Corpus, unit: Unit) -> Contributors {
+  claim result.of_text.size == texts.size
+  claim every a in 0..texts.size {
+    every b in 0..texts.size {
+      (result.of_text[a] == result.of_text[b]) == go_together(texts, unit, a, b)
+    }
+  }
+
+  // Each has the words of all its texts, so none is lost or counted twice.
+  claim every position, it in result.all { it.words == words_of(position, texts, result.of_text) }
+  claim result.all.sum(it => it.words) == texts.sum(text => text.words.size)
+
+  // Each has a text, and comes in the order of its first one, which gives it its name.
+  claim every position in 0..result.all.size { result.of_text.has(position) }
+  claim every at, position in result.of_text {
+    if not result.of_text[..at].has(position) {
+      source = texts[at].source
+      name = result.all[position].name
+      (unit != :text or name == source.title)
+        and (unit != :author or name == (source.author else "{source.title} (no author)"))
+        and every earlier in result.of_text[..at] { earlier < position }
+    }
+  }
+
   var all = List<Contributor>(), of_text = List<Size>()
   for at, text in texts {
+    invariant of_text.size == at and every position in of_text { position < all.size }
+    invariant every a in 0..at {
+      every b in 0..at { (of_text[a] == of_text[b]) == go_together(texts, unit, a, b) }
+    }
+
+    invariant every position, it in all { it.words == words_of(position, texts, of_text) }
+    invariant every unused: Int { unused < all.size or words_of(unused, texts, of_text) == 0 }
+
+    prove every earlier in 0..at {
+      go_together(texts, unit, earlier, at)
+        == (unit == :author and share_an_author(texts[earlier], text))
+    }
+
     if unit == :author and texts[..at].find_where(it => share_an_author(it, text)) is some(first) {
+      prove every earlier in 0..at {
+        go_together(texts, unit, earlier, at) == go_together(texts, unit, earlier, first)
+      }
+
       all[of_text[first]].words += text.words.size
       of_text.push(of_text[first])
     } else {
+      prove every earlier in 0..at { not go_together(texts, unit, earlier, at) }
       of_text.push(all.size)
       all.push(Contributor { name: name_for(text, unit), words: text.words.size })
     }

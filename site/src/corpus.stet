@@ -13,6 +13,7 @@ pub type Indexed {
   pub readonly author_key: Text?,
 }
   claim words.are_in_order(@words)
+  claim @author_key == @source.author.map(name => authors.key_of(name))
 
 // Texts can be long, so they're shared and not copied.
 pub type Corpus = List<Frozen<Indexed>>

@@ -38,6 +38,9 @@ pub fn second_look(take spread: List<Rate>) -> SecondLook {
     text.hits < left_out.hits or (text.hits == left_out.hits and text.words >= left_out.words)
   }
 
+  // Of those that tie in both, it's the first.
+  claim not spread[..result.biggest].has(spread[result.biggest])
+
   // The second rate is that of a collection which never had that text, in hits and in words.
   claim result.without.hits == spread.without(result.biggest).sum(text => text.hits)
   claim result.without.words == spread.without(result.biggest).sum(text => text.words)

@@ -81,6 +81,7 @@ fn of_hit(texts: Corpus, hit: Hit) -> Row {
   claim result.id
     == corpus.occurrence_id(texts[hit.text].source.id, texts[hit.text].words[hit.word].start)
   claim result.hit == hit
+  claim result.author == texts[hit.text].source.author
 
   // The words that a row is grouped by are next to it, in its own text.
   spec own = texts[hit.text].words

@@ -76,6 +76,29 @@ pub fn arrange(
   sections
 }
 
+// What `arrange` says of each heading, in terms of its rows.
+pub proof fn leaving_out_is_exact(
+  look: SecondLook,
+  name: Str,
+  rows: [Row],
+  grouping: Grouping,
+  among: Contributors,
+) {
+  require among.all.size > 0 and is_spread(look.spread, name, rows, grouping, among)
+  require look == rates.second_look(look.spread)
+
+  // However the texts are shared out, the first rate has all of the group's rows and every word.
+  claim look.whole.hits == rows.count(row => grouping.name_of(row) == name)
+  claim look.whole.words == among.all.sum(it => it.words)
+
+  // The second lacks exactly the rows and the words of the one that's left out.
+  claim look.without.words == look.whole.words - among.all[look.biggest].words
+  claim look.without.hits
+    == look.whole.hits - rows.count(row => {
+      among.of_text.get(row.hit.text) == look.biggest and grouping.name_of(row) == name
+    })
+}
+
 pub fn spread_by_name(
   rows: [Row],
   grouping: Grouping,
@@ -111,10 +134,13 @@ spec fn is_spread(
   grouping: Grouping,
   among: Contributors,
 ) -> Bool {
-  spread.size == among.all.size and every position, rate in spread {
-    rate.words == among.all[position].words
-      and rate.hits == rows.count(row => {
-        among.of_text.get(row.hit.text) == position and grouping.name_of(row) == name
-      })
-  }
+  spread.size == among.all.size
+    and spread.sum(rate => rate.hits) == rows.count(row => grouping.name_of(row) == name)
+    and spread.sum(rate => rate.words) == among.all.sum(it => it.words)
+    and every position, rate in spread {
+      rate.words == among.all[position].words
+        and rate.hits == rows.count(row => {
+          among.of_text.get(row.hit.text) == position and grouping.name_of(row) == name
+        })
+    }
 }
