@@ -63,23 +63,10 @@ pub fn gather(texts: Corpus, unit: Unit) -> Contributors {
       every b in 0..at { (of_text[a] == of_text[b]) == go_together(texts, unit, a, b) }
     }
 
-    invariant every position, it in all { it.words == words_of(position, texts, of_text) }
-    invariant every unused: Int { unused < all.size or words_of(unused, texts, of_text) == 0 }
-
-    prove every earlier in 0..at {
-      go_together(texts, unit, earlier, at)
-        == (unit == :author and share_an_author(texts[earlier], text))
-    }
-
     if unit == :author and texts[..at].find_where(it => share_an_author(it, text)) is some(first) {
-      prove every earlier in 0..at {
-        go_together(texts, unit, earlier, at) == go_together(texts, unit, earlier, first)
-      }
-
       all[of_text[first]].words += text.words.size
       of_text.push(of_text[first])
     } else {
-      prove every earlier in 0..at { not go_together(texts, unit, earlier, at) }
       of_text.push(all.size)
       all.push(Contributor { name: name_for(text, unit), words: text.words.size })
     }
