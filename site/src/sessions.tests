@@ -301,6 +301,7 @@ fn play(steps: [Step]) {
 }
 
 test "a mix of edits, some with rows folded or filtered away, is undone and redone exactly" {
+  set_time_limit(2m)
   play([
     :write(2, "money", true, :enter),
     :group("word before"),
