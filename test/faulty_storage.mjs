@@ -113,8 +113,8 @@ async function restoreWithFault(tab, number, isCutOff) {
   return (await tab.texts(".toasts")).join().includes("Restored 2 texts");
 }
 
-for (const [fault, isCutOff] of [["fails", false], ["is cut off", true]]) {
-  await test(`a restore that ${fault} at any write happens whole or not at all`, async (tab) => {
+function breakEachWrite(fault, isCutOff) {
+  return test(`a restore that ${fault} at any write happens whole or not at all`, async (tab) => {
     const outcomes = new Set();
     for (let number = 1, isFaulty = true; isFaulty; number++) {
       const isRestored = await restoreWithFault(tab, number, isCutOff);
@@ -127,6 +127,9 @@ for (const [fault, isCutOff] of [["fails", false], ["is cut off", true]]) {
     assert.equal(outcomes.size, 2, "no fault fell on one side of the write that decides");
   });
 }
+
+// These are the slow ones, so they run side by side.
+await Promise.all([breakEachWrite("fails", false), breakEachWrite("is cut off", true)]);
 
 await test("a restore gives way to one that another tab finishes first", async (tab) => {
   await restoreEarlier(tab);
