@@ -18,6 +18,7 @@ pub table Flaw | reason: Str {
   repeated_id  | "lists a text twice"
   stray_tick   | "unticks a text that it doesn’t have"
   stray_label  | "has a label on no word"
+  stray_trim   | "starts or ends a text at no word"
 }
 
 pub fn is_marked(text: Str) -> Bool {
@@ -39,6 +40,13 @@ spec fn fits(work: Work, shelf: [Frozen<Indexed>]) -> Bool {
     and every id, _ in work.labels { is_on_a_word(id, shelf) }
 }
 
+// A trim names the text's own first or last word.
+spec fn is_trimmed_at_words(text: Indexed) -> Bool {
+  trim = text.source.trim else return true
+  (trim.first is none or trim.first == text.words.first()?.start)
+    and (trim.last is none or trim.last == text.words.last()?.start)
+}
+
 fn occurrences_in(shelf: Corpus) -> Set<Text> {
   claim every id: Text { result.has(id) == is_on_a_word(id, shelf) }
 
@@ -50,8 +58,8 @@ fn occurrences_in(shelf: Corpus) -> Set<Text> {
   found
 }
 
-// A label or a tick can outlive its text, as when only one of them could be saved. Those are left
-// out, since `read` would refuse them.
+// A label or a tick can outlive its text, as when only one of them could be saved, and a label
+// outlives a word that's cut. Those are left out, since `read` would refuse them.
 pub fn gather(own: Corpus, samples: Corpus, set_aside: [Text], all: Labels) -> Work {
   claim result.texts == own.map(text => text.source)
   claim fits(result, own + samples)
@@ -97,11 +105,21 @@ pub fn read(text: Str, samples: Corpus) -> Work fails Flaw {
 }
 
 fn check(work: Work, shelf: Corpus) fails Flaw {
-  claim succeeds == (shelf.all_distinct(text => text.source.id) and fits(work, shelf))
+  claim succeeds
+    == (shelf.all_distinct(text => text.source.id)
+      and fits(work, shelf)
+      and every text in shelf { is_trimmed_at_words(text) })
 
   ids = Set.of(shelf.map(text => text.source.id))
   if ids.size < shelf.size { fail Flaw.repeated_id }
   if not work.set_aside.all(id => ids.has(id)) { fail Flaw.stray_tick }
+  if shelf.any(text => has_stray_trim(text)) { fail Flaw.stray_trim }
   occurrences = occurrences_in(shelf)
   if not work.labels.all((id, _) => occurrences.has(id)) { fail Flaw.stray_label }
+}
+
+fn has_stray_trim(text: Indexed) -> Bool {
+  trim = text.source.trim else return false
+  (trim.first is some(first) and text.words.first()?.start != first)
+    or (trim.last is some(last) and text.words.last()?.start != last)
 }

@@ -1,3 +1,4 @@
+import ./corpus { Trim }
 import ./labels { Label }
 
 fn shelf_of(id: Str, body: Str) -> Corpus { [corpus.index(Source { id, title: id, body })] }
@@ -20,6 +21,23 @@ test "a file of the first version is read, however it's spaced" {
 test "a file that names an author is read" {
   file = first_file.replace(`light"`, `light","author":"Mary Ames"`)
   expect read(file, one_sample()).texts[0].author == "Mary Ames"
+}
+
+fn file_with_trim(trim: Str) -> Text { first_file.replace(`light"`, `light","trim":` + trim) }
+
+test "a file that has a trim is read, unless that's at no word or cuts a labeled one" {
+  expect read(file_with_trim(`{"first":3,"last":3}`), one_sample()).texts[0].trim
+    == Trim { first: 3, last: 3 }
+  expect read(file_with_trim(`{"last":0}`), one_sample()) fails :stray_label
+  stray = each(`{"first":1}`, `{"first":9}`, `{"last":8}`, `{"first":3,"last":0}`)
+  expect read(file_with_trim(stray), one_sample()) fails :stray_trim
+}
+
+test "a trim is backed up, and the labels of the words that it cut aren't" {
+  source = Source { id: "a", title: "Ames", body: "a b c", trim: Trim { first: 2, last: 2 } }
+  all: Labels = Map.of(["0@a", "2@a", "4@a"], id => (id, Label { sense: "sun" }))
+  work = read(write(gather([corpus.index(source)], one_sample(), [], all)), one_sample())
+  expect work.texts == [source] and work.labels.keys() == ["2@a"]
 }
 
 test "any text and label come back exactly" (title: Text, author: Text?, rest: Text, label: Label) {

@@ -3,10 +3,17 @@ import unicode
 import ./authors
 import ./words { Word }
 
-// A text's `body` never changes and its `id` is never used again. So an occurrence is named for
-// good by that id and its offset, whatever is searched for and whichever other texts there are.
-pub data Source { id: Text, title: Text, body: Text, author: Text? = none }
+// The offsets of the first and the last word that are left, at each end that has been cut.
+pub data Trim { first: Size? = none, last: Size? = none }
 
+pub type Matter = front | back
+
+// A text's `body` never changes, even by a trim, and its `id` is never used again. So an occurrence
+// is named for good by that id and its offset, whatever is searched for or cut, and whichever other
+// texts there are.
+pub data Source { id: Text, title: Text, body: Text, author: Text? = none, trim: Trim? = none }
+
+// `words` has only those that the trim leaves, and everything is counted and shown from them.
 pub type Indexed {
   pub readonly source: Source,
   pub readonly words: List<Word>,
@@ -103,9 +110,35 @@ pub fn free_title(wanted: Str, taken: [Text]) -> Text {
 }
 
 pub fn index(take source: Source) -> Frozen<Indexed> {
-  found = words.split(source.body)
+  var found = words.split(source.body)
+  if source.trim is some(trim) { found.retain(word => trim.leaves(word)) }
   author_key = source.author.map(name => authors.key_of(name))
   Frozen.of(Indexed { source, words: found, author_key })
+}
+
+fn Trim.leaves(self, word: Word) -> Bool {
+  (@first else word.start) <= word.start <= (@last else word.start)
+}
+
+// How many words are before the one at `position`, or after it.
+pub fn Indexed.count_beyond(self, position: Size, matter: Matter) -> Size {
+  require position < @words.size
+
+  match matter {
+    :front => position
+    :back => @words.size - 1 - position
+  }
+}
+
+// Returns the trim that cuts those words too.
+pub fn Indexed.trim_at(self, position: Size, matter: Matter) -> Trim {
+  require position < @words.size
+
+  so_far = @source.trim else Trim {}
+  match matter {
+    :front => Trim { ..so_far, first: @words[position].start }
+    :back => Trim { ..so_far, last: @words[position].start }
+  }
 }
 
 pub fn occurrence_id(source_id: Str, start: Size) -> Text { "{start}@{source_id}" }
@@ -129,10 +162,14 @@ pub fn Indexed.passage(self, position: Size, reach: Size) -> Passage {
   }
 }
 
-// Before the first word, this is the start of the text.
-pub fn Indexed.start_of(self, position: Int) -> Size { @words.get(position)?.start else 0 }
+// Before the first word, this is the start of the text, or of that word if the front was cut.
+fn Indexed.start_of(self, position: Int) -> Size {
+  if @words.get(position) is some(word) { return word.start }
+  if @source.trim?.first is none { 0 } else { @words[0].start }
+}
 
-// After the last word, this is the end of the text.
-pub fn Indexed.end_of(self, position: Int) -> Size {
-  @words.get(position)?.end else @source.body.size
+// After the last word, this is the end of the text, or of that word if the back was cut.
+fn Indexed.end_of(self, position: Int) -> Size {
+  if @words.get(position) is some(word) { return word.end }
+  if @source.trim?.last is none { @source.body.size } else { @words[@words.size - 1].end }
 }

@@ -34,3 +34,49 @@ test "a text that differs by a word, an accent or its order is new" {
 
   expect check_new([text_of(original)], text_of(body)) succeeds
 }
+
+fn trimmed(text: Indexed, position: Size, matter: Matter) -> Frozen<Indexed> {
+  index(Source { ..text.source, trim: text.trim_at(position, matter) })
+}
+
+test "a trim cuts right up to its word, and leaves the other end's punctuation" {
+  text = text_of("“One, (two); thrée’s four.”")
+  expect trimmed(text, 1, :front).passage(1, 9)
+    == Passage { before: "two); ", word: "thrée’s", after: " four.”" }
+  expect trimmed(text, 1, :back).passage(0, 9)
+    == Passage { before: "“", word: "One", after: ", (two" }
+  expect trimmed(trimmed(text, 2, :back), 2, :front).passage(0, 9)
+    == Passage { before: "", word: "thrée’s", after: "" }
+}
+
+test "a copy is judged by the words that are left" {
+  edition = text_of("Preface. {original}")
+  left = trimmed(edition, 1, :front)
+  expect check_new([left], text_of(original)) fails Refusal.repeats("Emma")
+  expect check_new([left], edition) succeeds
+  expect find_copy([text_of(original), left]) == (0, 1)
+}
+
+const pieces: [Str] = ["light", "É", "水", "𐌰", "\u{301}", "’", "\u{ad}", "-", " ", ". ", "\r\n"]
+
+// The plain text is cut as the ticket says, with nothing kept of what went.
+test "a trimmed text is like one that only ever had what's left" (
+  picks: List<u8>,
+  cuts: List<(u8, Matter)>,
+) {
+  var text = text_of("“A {picks.map(it => pieces[Int(it) % pieces.size]).join("")} z.”")
+  var plain = copy text
+  for (pick, matter) in cuts {
+    position = Int(pick) % text.words.size
+    (body, word) = (plain.source.body, plain.words[position])
+    plain = text_of(match matter {
+      :front => words.between(body, word.start, body.size)
+      :back => words.between(body, 0, word.end)
+    })
+
+    expect text.count_beyond(position, matter) == text.words.size - plain.words.size
+    text = trimmed(text, position, matter)
+    expect text.words.map(it => it.form) == plain.words.map(it => it.form)
+    for at in 0..text.words.size { expect text.passage(at, 2) == plain.passage(at, 2) }
+  }
+}

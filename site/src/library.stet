@@ -6,11 +6,11 @@ import storage
 import text_search
 import ./authors
 import ./backup { Work }
-import ./corpus { Corpus, Source }
+import ./corpus { Corpus, Source, Trim }
 import ./labeling { Restore }
 import ./samples
 
-data OwnText { title: Text, body: Text, order: Int, author: Text? = none }
+data OwnText { title: Text, body: Text, order: Int, author: Text? = none, trim: Trim? = none }
 OwnText is Json
 
 data SetAside { ids: List<Text> = [], restore_id: Text? = none }
@@ -84,7 +84,7 @@ fn index_own() {
 
     // A backup that was edited by hand may have a blank author.
     author = authors.tidy(saved.author else "")
-    source = Source { id: id_in(key), title, body: saved.body, author }
+    source = Source { id: id_in(key), title, body: saved.body, author, trim: saved.trim }
     @own_texts.first_where(text => text.source == source) else corpus.index(source)
   })
 }
@@ -176,6 +176,7 @@ pub fn restore(work: Work) -> Bool {
       body: text.body,
       order: at + 1,
       author: text.author,
+      trim: text.trim,
     }
   }
 
