@@ -17,6 +17,9 @@ const config = site.Config { base: "./" }
 claim before library.remove(_) { dialog.confirm returned true }
 claim before labeling.forget_text(_) { dialog.confirm returned true }
 
+// Nor can a trim.
+claim before library.set_trim(_, _) { dialog.confirm returned true }
+
 // Nor can a restore.
 claim before library.restore(_) { dialog.confirm returned true }
 claim before labeling.replace_all(_, _) { dialog.confirm returned true }

@@ -6,7 +6,10 @@ import ./words { Word }
 // The offsets of the first and the last word that are left, at each end that has been cut.
 pub data Trim { first: Size? = none, last: Size? = none }
 
-pub type Matter = front | back
+pub table Matter | verb: Str | side: Str {
+  front          | "Start"   | "before"
+  back           | "End"     | "after"
+}
 
 // A text's `body` never changes, even by a trim, and its `id` is never used again. So an occurrence
 // is named for good by that id and its offset, whatever is searched for or cut, and whichever other

@@ -54,7 +54,7 @@ pub live sorted_neighbor = Neighbor.from_name(@table.sort?.field else "")
 
 // A filter for a text or an author that has gone would hide every row, and couldn't be unticked.
 task clear_filters_for_new_texts {
-  restart on @text_choices, library.attributions
+  restart on @text_choices, library.attributions, library.trims
 
   clear_filters()
 }

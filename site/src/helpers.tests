@@ -81,10 +81,12 @@ pub const five_works: [(Str, Str, Str)] = [
 pub const without_ames = "8, in 3 of 3 authors, 160.00, 80.00 without Ames, Leans on one author"
 pub const without_dawn = "8, in 4 of 5 texts, 160.00, 125.00 without Dawn, No text dominates"
 
-pub fn open_five_works() -> BrowserTab {
+pub fn open_five_works() -> BrowserTab { open_works(five_works) }
+
+pub fn open_works(works: [(Str, Str, Str)]) -> BrowserTab {
   tab = test_tabs.open_tab("/")
   tab.click("Your texts")
-  for (title, author, body) in five_works {
+  for (title, author, body) in works {
     tab.type("Title", title)
     if not author.is_empty() { tab.type("Author", author) }
     tab.type("Its words", body)
@@ -131,4 +133,37 @@ pub fn authors_listed(tab: BrowserTab) -> List<Text> {
 
   tab.click("Close")
   listed
+}
+
+// They have 23, 10 and 15 words, and "light" occurs 5, 3 and 1 times.
+pub const three_works: [(Str, Str, Str)] = [
+  (
+    "Dawn",
+    "Ames",
+    "Scanned in poor light by a volunteer. Morning light fell on the light boat, and light winds "
+      + "rose. Copy this light edition freely.",
+  ),
+  ("Dusk", "Ames", "The light fails, light by light, and we go home."),
+  ("Tide", "Bell", "A light boat came in on the tide, and the men drew it up again."),
+]
+
+// The word has to occur just once.
+pub fn open_passage(tab: BrowserTab, word: Str) {
+  find_word(tab, word)
+  tab.click(css(".keyword"))
+}
+
+pub fn agree_to_cut(tab: BrowserTab) { tab.click(css("[role=alertdialog] button", showing: "Cut ")) }
+
+// `verb` is "Start" or "End".
+pub fn trim(tab: BrowserTab, verb: Str, word: Str) {
+  open_passage(tab, word)
+  tab.click("{verb} the text here")
+  agree_to_cut(tab)
+}
+
+// Searches for "light", and returns its hits and the collection's words, as the page writes them.
+pub fn count_light(tab: BrowserTab) -> Text {
+  find_word(tab, "light")
+  tab.texts(css(".summary"))[0].cut_text(", from").0
 }

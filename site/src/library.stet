@@ -52,6 +52,9 @@ live all_authors = authors.distinct(@ticked_authors + @shelf.filter_map(text => 
 // The author of each text that has one, by the text's id.
 pub live attributions = @shelf.filter_map(text => (text.source.id, try text.source.author))
 
+// The trim of each text that has one, by the text's id.
+pub live trims = @shelf.filter_map(text => (text.source.id, try text.source.trim))
+
 // A heading, a filter and a row that's copied out all name a text by its title alone.
 tested claim Set.of(@shelf.map(text => text.source.title)).size == @shelf.size
 
@@ -150,6 +153,12 @@ pub fn rename(id: Str, title: Str) {
 pub fn set_author(id: Str, typed: Str) {
   author = authors.tidy(typed)
   @own.change(key_of(id, @restore_id), text => text.author = author)
+  index_own()
+}
+
+// Labels aren't touched, so none is lost if this can't be saved and a reload brings the words back.
+pub fn set_trim(id: Str, trim: Trim) {
+  @own.change(key_of(id, @restore_id), text => text.trim = trim)
   index_own()
 }
 

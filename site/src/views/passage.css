@@ -14,3 +14,6 @@ mark {
   font-weight: 700;
   scroll-margin: 6rem;
 }
+
+.foot, .cuts { display: flex; flex-wrap: wrap; align-items: center; gap: 0.5rem }
+.foot { justify-content: space-between }

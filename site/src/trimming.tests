@@ -1,0 +1,150 @@
+// Trimming a text from its passage, on the page. The figures were worked out by hand.
+import test_tabs { BrowserTab, css }
+import ./helpers {
+  agree_to_cut, authors_listed, copied_cells, count_light, find_word, headings, open_passage,
+  open_works, three_works, trim,
+}
+
+with test_tabs
+
+fn question(tab: BrowserTab) -> List<Text> { tab.texts(css("[role=alertdialog] :is(h2, p)")) }
+
+fn trim_buttons(tab: BrowserTab) -> List<Text> { tab.texts(css(".foot button")) }
+
+fn word_counts(tab: BrowserTab) -> List<Text> {
+  tab.click("Your texts")
+  counts = tab.texts(css("li:has(.text-author) .number"))
+  tab.click("Close")
+  counts
+}
+
+fn copied_rows(tab: BrowserTab, count: Int) -> List<Text> {
+  tab.click("Copy out")
+  tab.click("Copy {count} visible rows")
+  copied_cells(tab)[1..]
+}
+
+test "a text is started at a word, and keeps its title, author, tick and place" {
+  set_time_limit(2m)
+  tab = open_works(three_works)
+  expect headings(tab) == ["9, in 2 of 2 authors, 187.50, 66.67 without Ames, Mostly one author"]
+  open_passage(tab, "morning")
+  tab.click("Start the text here")
+  expect question(tab) == [
+    "Start “Dawn” at “Morning”?",
+    "This cuts the 7 words before it, with any senses and notes there. Undo doesn’t bring cut "
+      + "words back.",
+  ]
+
+  tab.click("Cut 7 words")
+  expect tab.count(css("dialog[open]")) == 0 and tab.value("Word to find") == "morning"
+  expect tab.is_focused(css(".keyword"))
+  tab.click("Your texts")
+  expect tab.value(css("li:first-child .text-title")) == "Dawn" and tab.is_checked("Include Dawn")
+  tab.click("Close")
+  expect word_counts(tab) == ["16", "10", "15"] and authors_listed(tab) == ["Ames", "Ames", "Bell"]
+  expect count_light(tab) == "8 occurrences in 41 words"
+  expect tab.texts(css(".rates b")) == ["195.12", "66.67"]
+  expect tab.attribute(css("tr:nth-child(1 of .occurrence) .source"), "data-tip")
+    == "word 2 of Dawn"
+  expect tab.texts(css(".line .before"))[0] == "Morning"
+  find_word(tab, "volunteer")
+  expect tab.is_visible("No “volunteer” here")
+}
+
+test "a text is ended at a word, which then has no neighbor after it" {
+  set_time_limit(2m)
+  tab = open_works(three_works)
+  open_passage(tab, "rose")
+  tab.click("End the text here")
+  expect question(tab)[0] == "End “Dawn” at “rose”?"
+  expect question(tab)[1].starts_with("This cuts the 5 words after it,")
+  agree_to_cut(tab)
+  expect count_light(tab) == "8 occurrences in 43 words"
+  expect tab.texts(css(".whole b")) == ["186.05"]
+  expect copied_rows(tab, 8).last_where(row => row.starts_with("Dawn"))
+    == "Dawn|16|a volunteer. Morning light fell on the light boat, and|light|winds rose|||Ames"
+  find_word(tab, "rose")
+  tab.click("Group by word after")
+  expect tab.texts(css(".name")) == ["End of a text"]
+}
+
+test "both ends are trimmed, in either order" {
+  set_time_limit(2m)
+  tab = open_works(three_works)
+  trims = [("Start", "morning"), ("End", "rose")]
+  first = each(0, 1)
+  for (verb, word) in [trims[first], trims[1 - first]] { trim(tab, verb, word) }
+  open_passage(tab, "morning")
+  expect tab.texts(css(".passage, .foot small"))
+    == ["Morning light fell on the light boat, and light winds rose", "Word 1 of 11"]
+  tab.click("Close")
+  expect count_light(tab) == "7 occurrences in 36 words"
+  expect headings(tab) == ["7, in 2 of 2 authors, 194.44, 66.67 without Ames, Mostly one author"]
+  tab.click("Leave out text")
+  expect headings(tab) == ["7, in 3 of 3 texts, 194.44, 153.85 without Dusk, No text dominates"]
+}
+
+test "a no changes nothing, and leaves the passage and the filters" {
+  set_time_limit(2m)
+  tab = open_works(three_works)
+  find_word(tab, "morning")
+  tab.type("Filter rows", "boat")
+  tab.click(css(".keyword"))
+  tab.click("Start the text here")
+  if each(true, false) { tab.click("Cancel") } else { tab.press("escape") }
+  expect tab.is_visible("Word 8 of 23")
+  tab.click("Close")
+  expect tab.value("Filter rows") == "boat"
+  for _ in 0..2 {
+    expect word_counts(tab) == ["23", "10", "15"]
+    expect count_light(tab) == "9 occurrences in 48 words"
+    tab.reload()
+  }
+}
+
+test "a double click isn't a yes, even if the question's button comes up under it" {
+  set_time_limit(2m)
+  tab = open_works([("Dawn", "Ames", "A light boat")])
+  tab.click(css(".keyword"))
+  pressed = tab.bounding_box("Start the text here")
+  tab.double_click("Start the text here")
+  expect tab.is_visible("Start “Dawn” at “light”?")
+  expect tab.bounding_box("Cut 1 word").overlaps(pressed)
+  tab.click("Cancel")
+  expect tab.is_visible("Word 2 of 3")
+}
+
+test "a button that would cut no word is absent, and a sample has neither" {
+  set_time_limit(2m)
+  tab = open_works(three_works)
+  open_passage(tab, "freely")
+  expect trim_buttons(tab) == ["Start the text here"]
+  tab.click("Close")
+  open_passage(tab, "scanned")
+  expect trim_buttons(tab) == ["End the text here"]
+  tab.click("End the text here")
+  expect question(tab)[1].starts_with("This cuts the 22 words after it,")
+  agree_to_cut(tab)
+  tab.click(css(".keyword"))
+  expect tab.is_visible("Word 1 of 1") and trim_buttons(tab) == []
+  tab.click("Close")
+  expect word_counts(tab) == ["1", "10", "15"] and count_light(tab) == "4 occurrences in 26 words"
+  expect tab.texts(css(".whole b")) == ["153.85"]
+  for button in ["Your texts", "Tick the samples", "Close"] { tab.click(button) }
+  open_passage(tab, "terrier")
+  expect tab.texts(css(".passage mark")) == ["terrier"] and trim_buttons(tab) == []
+}
+
+// The first row that has "freely" in its line is word 13 of Dawn.
+test "a yes clears the filters" {
+  set_time_limit(2m)
+  tab = open_works(three_works)
+  helpers.filter_by(tab, "Text", "Dawn")
+  tab.type("Filter rows", "freely")
+  tab.click(css("tr:nth-child(1 of .occurrence) .keyword"))
+  tab.click("End the text here")
+  agree_to_cut(tab)
+  expect tab.value("Filter rows") == "" and tab.is_disabled("Show all")
+  expect tab.value("Word to find") == "light" and tab.is_visible("Label 7 visible rows")
+}
