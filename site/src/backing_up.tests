@@ -4,8 +4,8 @@ import test_tabs { BrowserTab, css, open_blank_tab, open_tab }
 import ./backup { Work }
 import ./corpus
 import ./helpers {
-  add_texts, authors_listed, filter_by, find_word, give_senses, headings, senses_shown,
-  toggle_texts, without_ames, without_dawn,
+  add_texts, authors_listed, count_light, filter_by, find_word, give_senses, headings, senses_shown,
+  toggle_texts, trim, without_ames, without_dawn,
 }
 import ./labels { Label }
 import ./samples
@@ -380,4 +380,48 @@ test "what to leave out is her choice, which no restore changes" {
   expect headings(tab) == [without_dawn]
   tab.click("Leave out author")
   expect headings(tab) == [without_ames]
+}
+
+test "trims reach another tab and a backup, and an earlier backup brings the words back" {
+  set_time_limit(3m)
+  first = helpers.open_works(helpers.three_works)
+  first.type("Sense for word 4 of Dawn", "lamp")
+  first.type("Sense for word 9 of Dawn", "sun")
+  whole = back_up(first)
+  second = open_tab("/")
+  trim(first, "Start", "morning")
+  trim(first, "End", "rose")
+  expect count_light(first) == "7 occurrences in 36 words"
+  trimmed = back_up(first)
+  fresh = open_tab("/", browser: "fresh")
+  restore(fresh, trimmed)
+  for tab in [first, second, fresh] {
+    for _ in 0..2 {
+      expect tab.has_text(css(".summary"), "7 occurrences in 36 words")
+      expect tab.texts(css(".name")) == ["sun", "No sense yet"]
+      expect tab.value("Sense for word 2 of Dawn") == "sun"
+      tab.reload()
+    }
+  }
+
+  expect back_up(fresh) == trimmed
+  restore(first, whole)
+  for tab in [first, second] {
+    expect tab.has_text(css(".summary"), "9 occurrences in 48 words")
+    expect [4, 9].map(word => tab.value("Sense for word {word} of Dawn")) == ["lamp", "sun"]
+  }
+}
+
+test "a yes doesn't cut words that a restore has brought back since the question" {
+  set_time_limit(2m)
+  first = helpers.open_works(helpers.three_works)
+  whole = back_up(first)
+  trim(first, "Start", "morning")
+  second = open_tab("/")
+  helpers.open_passage(second, "fell")
+  second.click("Start the text here")
+  restore(first, whole)
+  second.click("Cut 2 words")
+  expect second.has_text(css(".toasts"), "nothing was cut")
+  expect count_light(second) == "9 occurrences in 48 words"
 }

@@ -156,10 +156,21 @@ pub fn set_author(id: Str, typed: Str) {
   index_own()
 }
 
-// Labels aren't touched, so none is lost if this can't be saved and a reload brings the words back.
-pub fn set_trim(id: Str, trim: Trim) {
-  @own.change(key_of(id, @restore_id), text => text.trim = trim)
+// This is false once the text has been trimmed, deleted or restored with other words.
+pub fn still_has(seen: Source) -> Bool {
+  @shelf.any(text => {
+    text.source.id == seen.id and text.source.trim == seen.trim and text.source.body == seen.body
+  })
+}
+
+// Returns false if the text is no longer as she saw it, since her yes was for those words. Labels
+// aren't touched, so none is lost if this can't be saved and a reload brings the words back.
+pub fn set_trim(seen: Source, trim: Trim) -> Bool {
+  catch_up()
+  if not still_has(seen) { return false }
+  @own.change(key_of(seen.id, @restore_id), text => text.trim = trim)
   index_own()
+  true
 }
 
 pub fn remove(id: Str) {

@@ -1,5 +1,5 @@
 // Trimming a text from its passage, on the page. The figures were worked out by hand.
-import test_tabs { BrowserTab, css }
+import test_tabs { BrowserTab, css, open_tab }
 import ./helpers {
   agree_to_cut, authors_listed, copied_cells, count_light, find_word, headings, open_passage,
   open_works, three_works, trim,
@@ -20,7 +20,7 @@ fn word_counts(tab: BrowserTab) -> List<Text> {
 
 fn copied_rows(tab: BrowserTab, count: Int) -> List<Text> {
   tab.click("Copy out")
-  tab.click("Copy {count} visible rows")
+  tab.click("Copy {count.with_noun("visible row", "visible rows")}")
   copied_cells(tab)[1..]
 }
 
@@ -147,4 +147,52 @@ test "a yes clears the filters" {
   agree_to_cut(tab)
   expect tab.value("Filter rows") == "" and tab.is_disabled("Show all")
   expect tab.value("Word to find") == "light" and tab.is_visible("Label 7 visible rows")
+}
+
+test "another tab's trim closes that text's passage, and no other, and clears the filters" {
+  set_time_limit(2m)
+  first = open_works(three_works)
+  second = open_tab("/")
+  second.type("Filter rows", "poor")
+  second.click(css("tr:nth-child(1 of .occurrence) .keyword"))
+  trim(first, "End", "tide")
+  expect second.is_visible("Word 4 of 23")
+  trim(first, "Start", "morning")
+  expect second.count(css("dialog[open]")) == 0 and second.value("Filter rows") == ""
+  expect second.has_text(css(".summary"), "8 occurrences in 34 words")
+}
+
+test "a yes cuts nothing if another tab has trimmed or deleted the text since the question" {
+  set_time_limit(3m)
+  first = open_works(three_works)
+  second = open_tab("/")
+  open_passage(second, "rose")
+  second.click("End the text here")
+  is_deleted = each(false, true)
+  if is_deleted {
+    for button in ["Your texts", "Delete Dawn", "Delete", "Close"] { first.click(button) }
+  } else {
+    trim(first, "End", "volunteer")
+  }
+
+  second.click("Cut 5 words")
+  expect second.has_text(css(".toasts"), "“Dawn” was changed in another tab, so nothing was cut")
+  left: List<Text> = if is_deleted { ["10", "15"] } else { ["7", "10", "15"] }
+  for tab in [first, second] { expect word_counts(tab) == left }
+}
+
+test "a trim keeps an author that was set during its question, and outlasts a new title" {
+  set_time_limit(2m)
+  first = open_works(three_works)
+  second = open_tab("/")
+  open_passage(second, "rose")
+  second.click("End the text here")
+  helpers.set_authors(first, [("Dawn", "Cole")])
+  agree_to_cut(second)
+  first.click("Your texts")
+  first.type("Title of Dawn", "Daybreak")
+  first.click("Close")
+  second.reload()
+  expect copied_rows(second, 1)
+    == ["Daybreak|18|Morning light fell on the light boat, and light winds|rose||||Cole"]
 }

@@ -1,6 +1,7 @@
 // The wider passage round one occurrence, for when a line isn't enough to tell its sense. Her own
 // texts are trimmed from here.
 import widgets/dialog
+import widgets/toasts
 import ../corpus { Indexed, Matter, Passage }
 import ../library
 import ../rows { Row }
@@ -13,6 +14,13 @@ const word_id: HtmlName = "passage-word"
 data Reading { text: Frozen<Indexed>, position: Size, author: Text?, place: Text, passage: Passage }
 
 var reading: Reading? = none
+
+// Otherwise it would go on showing words that another tab has cut.
+task close_when_outdated {
+  run while @reading is some(reading) and not library.still_has(reading.text.source)
+
+  @reading = none
+}
 
 pub fn open(row: Row) {
   text = library.texts[row.hit.text]
@@ -42,7 +50,10 @@ action cut(asked: Reading, matter: Matter) {
   }
 
   @reading = none
-  library.set_trim(source.id, asked.text.trim_at(asked.position, matter))
+  if not library.set_trim(source, asked.text.trim_at(asked.position, matter)) {
+    notice = "“{source.title}” was changed in another tab, so nothing was cut here."
+    toasts.show(notice, kind: :error, duration: 0s)
+  }
 }
 
 pub view PassageDialog() {
