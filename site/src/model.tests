@@ -30,13 +30,15 @@ pub data Filters {
   note: Text = "",
 }
 
-// `versions` has every row's label after each change, and `at` is the one that's current.
+// `versions` has every row's label after each change, and `at` is the one that's current. `left` has
+// the numbers that a trimmed text's first and last words had when it was whole.
 pub data Model {
   versions: List<List<Mark>> = [List.filled(places.size, Mark {})],
   at: Int = 0,
   search: Text = "bank*",
   aside: Set<Text> = Set(),
   authors: Map<Text, Text> = Map(),
+  left: Map<Text, (Int, Int)> = Map(),
   leaves_out: Text = "author",
   grouping: Text = "sense",
   filters: Filters = Filters {},
@@ -68,8 +70,21 @@ pub fn Model.reload(edit self) {
     search: @search,
     aside: @aside,
     authors: @authors,
+    left: @left,
     leaves_out: @leaves_out,
   }
+}
+
+pub fn Model.left_of(self, title: Str) -> (Int, Int) {
+  @left.get(title) else (1, texts.filter(text => text.0 == title)[0].1.count(" ") + 1)
+}
+
+pub fn Model.words_before(self, row: Int) -> Int {
+  places[row].number - @left_of(places[row].title).0
+}
+
+pub fn Model.words_after(self, row: Int) -> Int {
+  @left_of(places[row].title).1 - places[row].number
 }
 
 // This is "" for a text with no author.
@@ -103,15 +118,18 @@ pub fn Model.group_of(self, row: Int) -> Text {
   sense = @marks()[row].sense
   match @grouping {
     "sense" => if sense.is_empty() { "No sense yet" } else { sense }
-    "word before" => places[row].before
-    "word after" => places[row].after
+    "word before" => if @words_before(row) == 0 { "Start of a text" } else { places[row].before }
+    "word after" => if @words_after(row) == 0 { "End of a text" } else { places[row].after }
     else => "Every occurrence"
   }
 }
 
 pub fn Model.found(self) -> List<Int> {
   List.filled_by(places.size, row => Int(row)).filter(row => {
-    not @aside.has(places[row].title) and (@search == "bank*" or @search == places[row].word)
+    not @aside.has(places[row].title)
+      and @words_before(row) >= 0
+      and @words_after(row) >= 0
+      and (@search == "bank*" or @search == places[row].word)
   })
 }
 
@@ -141,7 +159,7 @@ pub fn Model.figures(self, group: Str) -> List<Text> {
   shown = @matching().count(row => @group_of(row) == group)
   var shares = @ticked_titles().filter(title => @kin_of(title)[0] == title).map(title => {
     kin = @kin_of(title)
-    length = texts.filter(text => kin.has(text.0)).sum(text => text.1.count(" ") + 1)
+    length = kin.sum(other => @left_of(other).1 - @left_of(other).0 + 1)
     (hits.count(row => kin.has(places[row].title)), length, @name_of(title))
   })
 

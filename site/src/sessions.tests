@@ -24,6 +24,7 @@ type Step =
   | toggle_text(Int)
   | set_author(Int, name: Text)
   | leave_out(Text)
+  | trim(Int, is_start: Bool)
 
 type Filtering = by_sense(Int) | by_text(Int) | by_author(Int) | by_note | show_all
 
@@ -87,6 +88,21 @@ fn draw_session_with_authors(edit rng: Rng) -> List<Step> {
   steps
 }
 
+// Each round labels every row, so that a trim has labels to misplace and steps to undo.
+fn draw_session_with_trims(edit rng: Rng) -> List<Step> {
+  var steps: List<Step> = [:set_author(0, "Le Fay"), :set_author(2, "LEFAY")]
+  for round in 0..4 {
+    is_start = round % 2 == 0
+    steps.extend([:search("bank*"), :label_many(one_of(edit rng, ["river", "money"]))])
+    steps.push(:group(if is_start { "word before" } else { "word after" }))
+    for _ in 0..3 { steps.push(draw_step(edit rng)) }
+    steps.push(:trim(rng.below(840), is_start))
+    for _ in 0..3 { steps.push(draw_step(edit rng)) }
+  }
+
+  steps
+}
+
 fn pick<T: Copy>(choices: [T], number: Int) -> T? {
   if choices.is_empty() { none } else { choices[number % choices.size] }
 }
@@ -97,7 +113,9 @@ fn toggle<T: Key + Copy>(edit chosen: Set<T>, item: T) {
   if chosen.has(item) { chosen.swap_remove(item) } else { chosen.add(item) }
 }
 
-fn name_of(row: Int) -> Text { "word {places[row].number} of {places[row].title}" }
+fn name_of(state: Model, row: Int) -> Text {
+  "word {state.words_before(row) + 1} of {places[row].title}"
+}
 
 fn bulk_button(state: Model) -> Text {
   kind = if state.ticked.is_empty() { "visible" } else { "ticked" }
@@ -105,8 +123,8 @@ fn bulk_button(state: Model) -> Text {
 }
 
 fn write(tab: BrowserTab, edit state: Model, row: Int, mark: Mark, ending: Ending) {
-  tab.type("Sense for {name_of(row)}", mark.sense)
-  tab.type("Note for {name_of(row)}", mark.note)
+  tab.type("Sense for {name_of(state, row)}", mark.sense)
+  tab.type("Note for {name_of(state, row)}", mark.note)
 
   // `type` empties a field without a key, which would leave the old note's tooltip to take Escape.
   if mark.note.is_empty() { tab.press("backspace") }
@@ -166,6 +184,22 @@ fn filter(tab: BrowserTab, edit state: Model, filtering: Filtering) {
   state.set_filters(filters)
 }
 
+// The last text stays whole, so that no search comes up empty.
+fn trim(tab: BrowserTab, edit state: Model, number: Int, is_start: Bool) {
+  row = pick(state.visible().filter(it => places[it].title != "Cole"), number) else return
+  count = if is_start { state.words_before(row) } else { state.words_after(row) }
+  button = if is_start { "Start the text here" } else { "End the text here" }
+  tab.click(css("tr:has([aria-label='Sense for {name_of(state, row)}']) .keyword"))
+  expect tab.is_visible(button) == (count > 0)
+  if count == 0 { return tab.click("Close") }
+  tab.click(button)
+  tab.click("Cut {count.with_noun("word", "words")}")
+  (first, last) = state.left_of(places[row].title)
+  here = places[row].number
+  state.left[places[row].title] = if is_start { (here, last) } else { (first, here) }
+  state.set_filters(Filters {})
+}
+
 fn take_step(tab: BrowserTab, edit state: Model, step: Step) {
   match step {
     :write(number, sense, has_note, ending) => {
@@ -184,7 +218,7 @@ fn take_step(tab: BrowserTab, edit state: Model, step: Step) {
     }
     :tick(number) => {
       row = pick(state.visible(), number) else return
-      tab.click("Select {name_of(row)}")
+      tab.click("Select {name_of(state, row)}")
       toggle(edit state.ticked, row)
     }
     :sort(sorting) => tab.click("Sort by {sorting}")
@@ -226,6 +260,7 @@ fn take_step(tab: BrowserTab, edit state: Model, step: Step) {
       tab.click("Leave out {unit}")
       state.leaves_out = unit
     }
+    :trim(number, is_start) => trim(tab, edit state, number, is_start)
   }
 }
 
@@ -238,7 +273,7 @@ fn drawn_rows(tab: BrowserTab) -> List<Text> {
 fn check(tab: BrowserTab, state: Model) {
   marks = state.marks()
   expected = state.visible().map(row => {
-    "{name_of(row)}: \"{marks[row].sense}\"> <Note for {name_of(row)}: \"{marks[row].note}\">"
+    "{name_of(state, row)}: \"{marks[row].sense}\"> <Note for {name_of(state, row)}: \"{marks[row].note}\">"
   })
 
   expect drawn_rows(tab).sorted() == expected.sorted()
@@ -281,7 +316,7 @@ fn take_steps(tab: BrowserTab, edit state: Model, steps: [Step]) {
   }
 }
 
-fn play(steps: [Step]) {
+fn play(steps: [Step]) -> ignorable Model {
   tab = open_tab("/")
   add_texts(tab, model.texts)
   var state = Model {}
@@ -298,6 +333,7 @@ fn play(steps: [Step]) {
   closing.grow_by(state.at, :undo(1))
   closing.grow_by(state.versions.size - 1, :redo(1))
   take_steps(tab, edit state, closing)
+  state
 }
 
 test "a mix of edits, some with rows folded or filtered away, is undone and redone exactly" {
@@ -329,4 +365,10 @@ test "they agree too while authors are set, filtered for and left out" {
   set_time_limit(5m)
   var rng = random.new(each(0..4))
   play(draw_session_with_authors(edit rng))
+}
+
+test "they agree too while texts are trimmed" {
+  set_time_limit(5m)
+  var rng = random.new(each(0..3))
+  expect not play(draw_session_with_trims(edit rng)).left.is_empty()
 }

@@ -2,7 +2,7 @@
 import test_tabs { BrowserTab, css, open_tab }
 import ./helpers {
   agree_to_cut, authors_listed, copied_cells, count_light, find_word, headings, open_passage,
-  open_works, three_works, trim,
+  open_works, senses_shown, three_works, trim,
 }
 
 with test_tabs
@@ -147,6 +147,58 @@ test "a yes clears the filters" {
   agree_to_cut(tab)
   expect tab.value("Filter rows") == "" and tab.is_disabled("Show all")
   expect tab.value("Word to find") == "light" and tab.is_visible("Label 7 visible rows")
+}
+
+fn label_each_row(tab: BrowserTab) {
+  tab.click("Group by nothing")
+  helpers.give_senses(tab, ["a", "b", "c", "d", "e", "f"])
+}
+
+test "the words that are left keep their labels, and Undo brings back no word" {
+  set_time_limit(2m)
+  tab = open_works(three_works)
+  label_each_row(tab)
+  trim(tab, "End", "rose")
+  find_word(tab, "light")
+
+  // The note is still being typed when its passage is opened.
+  tab.type("Note for word 9 of Dawn", "first")
+  tab.click(css("tr:nth-child(2 of .occurrence) .keyword"))
+  tab.click("Start the text here")
+  agree_to_cut(tab)
+  expect senses_shown(tab) == ["b", "c", "d", "f", "", "", ""]
+  expect tab.value("Note for word 1 of Dawn") == "first"
+
+  // That takes back the note, "f", the cut "e", and "d".
+  for _ in 0..4 { tab.click("Undo") }
+  expect senses_shown(tab) == ["b", "c", "", "", "", "", ""]
+  expect count_light(tab) == "7 occurrences in 35 words"
+}
+
+test "a trim that can't be saved isn't lost in silence, and costs no label" {
+  set_time_limit(2m)
+  tab = open_works(three_works)
+  label_each_row(tab)
+  tab.set_storage_full(true)
+  trim(tab, "Start", "morning")
+  expect count_light(tab) == "8 occurrences in 41 words"
+  tab.reload()
+  expect tab.browser_messages().has("Leave site?")
+  expect count_light(tab) == "9 occurrences in 48 words"
+  tab.click("Group by nothing")
+  expect senses_shown(tab)[..6] == ["a", "b", "c", "d", "e", "f"]
+}
+
+test "a trim that makes one text a copy of another is pointed out" {
+  set_time_limit(2m)
+  tab = open_works([("Emma", "", "A light step"), ("Reprint", "", "A light step. License")])
+  expect tab.texts(css("main [role=alert]")) == []
+  find_word(tab, "step")
+  tab.click(css("tr:nth-child(2 of .occurrence) .keyword"))
+  tab.click("End the text here")
+  agree_to_cut(tab)
+  expect tab.texts(css("main [role=alert]"))
+    == ["“Reprint” repeats “Emma”, so untick one of them in “Your texts”."]
 }
 
 test "another tab's trim closes that text's passage, and no other, and clears the filters" {
