@@ -92,6 +92,12 @@ async function checkHeadings(tab) {
   ]);
 }
 
+// This runs in the page, since a page test can't read a style.
+function lookOfPlaceholder(selector) {
+  const { color, font } = getComputedStyle(document.querySelector(selector), "::placeholder");
+  return `${color} ${font}`;
+}
+
 // Texts 1 to 20 are one author's, under two spellings, and the next 20 are another's.
 async function giveAuthors(tab) {
   await tab.click("Your texts");
@@ -99,6 +105,9 @@ async function giveAuthors(tab) {
     const author = number > 20 ? "Bell" : number % 2 ? "Ames" : "AMES";
     await tab.type(`Author of Text ${number}`, author);
   }
+  const emptySense = await tab.run(lookOfPlaceholder, ".sense");
+  assert.match(emptySense, /italic/);
+  assert.equal(await tab.run(lookOfPlaceholder, ".text-author"), emptySense);
   await tab.focus("Close");
   await tab.click("Close");
   await tab.see("20 texts have no author.");

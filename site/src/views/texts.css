@@ -28,4 +28,5 @@ li .number { min-width: 2.75rem; text-align: end }
 }
 
 li :global(.text-author) { flex: 0.75; color: var(--quiet-ink) }
+li :global(.text-author::placeholder) { color: var(--pencil); font: italic 0.9rem var(--serif) }
 input.text-title:hover, li :global(.text-author:hover) { border-color: var(--input) }
