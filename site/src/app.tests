@@ -52,6 +52,7 @@ test "the page explains how words are split, and splits a sentence on request" {
   tab.type("Try a sentence", "Don’t half-close")
   expect tab.texts(css("dialog li")) == ["don't", "half", "close"]
   expect tab.has_text(css("dialog[open]"), "With Author, an author’s ticked texts count as one")
+  expect tab.has_text(css("dialog[open]"), "as if the text had only ever had what’s left")
 }
 
 test "the word runs down the middle of the page, on a desk and on a phone" {

@@ -65,6 +65,13 @@ view Counting() {
       "{rates.min_hits_to_judge} hits aren’t judged. This is a reason to reread, and not a test "
       "of significance."
     </p>
+    <h3>"Trimming"</h3>
+    <p>
+      "A title page, a preface or a license counts as the author’s until you cut it. Press the word "
+      "in a row of your own text, and then “Start the text here” or “End the text here”. Every "
+      "count and rate is then as if the text had only ever had what’s left. Those words keep their "
+      "labels, and are numbered from 1. Undo doesn’t bring cut words back."
+    </p>
     <h3>"Authors"</h3>
     <p>
       "Two works by one author would vouch for each other, so give them their author in “Your "
