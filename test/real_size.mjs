@@ -1,6 +1,6 @@
 #!/usr/bin/env node
-// Takes a thesis's worth of work through the built page, a reload and a restore: 60 texts, a million
-// words and a thousand labeled rows. What it expects is noted down as the texts are made up.
+// Takes a thesis's worth of work through the built page, a reload, a restore and a trim: 60 texts, a
+// million words and a thousand labeled rows. What it expects is noted down as the texts are made up.
 import assert from "node:assert/strict";
 import { mkdtempSync, rmSync, writeFileSync } from "node:fs";
 import { tmpdir } from "node:os";
@@ -71,11 +71,11 @@ async function download(tab, choice, name) {
   return lines.map((line) => [...`${line},`.matchAll(cell)].map((it) => it[1] ?? it[2]));
 }
 
-async function checkRows(tab) {
+async function checkRows(tab, expected = lamps) {
   const rows = await download(tab, "Download every row as CSV", "concordance.csv");
   assert.deepEqual(
     rows.map(([title, number, , word, , sense, note]) => [title, number, word, sense, note]),
-    lamps.map((lamp) => [lamp.title, `${lamp.wordNumber}`, "lamp", lamp.sense, lamp.note]),
+    expected.map((lamp) => [lamp.title, `${lamp.wordNumber}`, "lamp", lamp.sense, lamp.note]),
   );
 }
 
@@ -185,6 +185,26 @@ async function restore(tab, backup) {
   assert.ok((await tab.backUp()) === backup, "the restored work gives another backup");
 }
 
+async function cut(tab, verb, wordNumber, count) {
+  await tab.focus(`Sense for word ${wordNumber} of Text 0`);
+  await tab.run(() => document.activeElement.closest("tr").querySelector(".keyword").click());
+  await tab.click(`${verb} the text here`);
+  await tab.click(`Cut ${count} words`);
+}
+
+// The longest text keeps just the 1,201 words from its second lamp to its fifth.
+async function trim(tab) {
+  await tab.click("Group by nothing");
+  await timed("trim the longest text", async () => {
+    await cut(tab, "Start", 413, "412");
+    await tab.see("1,199 occurrences in 999,588 words");
+  });
+  await cut(tab, "End", 1201, "54,387");
+  await tab.see("1,066 occurrences in 945,201 words");
+  const left = lamps.slice(1, 5).map((lamp) => ({ ...lamp, wordNumber: lamp.wordNumber - 412 }));
+  await checkRows(tab, [...left, ...lamps.slice(138)]);
+}
+
 const folder = mkdtempSync(join(tmpdir(), "concordance-"));
 try {
   const files = texts.map((text) => join(folder, `${text.title}.txt`));
@@ -197,7 +217,10 @@ try {
   const kept = JSON.parse(backup).concordance_backup.texts;
   assert.ok(texts.every((text, at) => kept[at].body === text.body), "a text isn't kept exactly");
   const elsewhere = mkdtempSync(join(folder, "elsewhere-"));
-  await withTab(process.env.SITE, elsewhere, (tab) => restore(tab, backup));
+  await withTab(process.env.SITE, elsewhere, async (tab) => {
+    await restore(tab, backup);
+    await trim(tab);
+  });
 } finally {
   rmSync(folder, { recursive: true, force: true, maxRetries: 10 });
 }
