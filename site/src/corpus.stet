@@ -3,6 +3,8 @@ import unicode
 import ./authors
 import ./words { Word }
 
+part proofs/corpus
+
 // The offsets of the first and the last word that are left, at each end that has been cut.
 pub data Trim { first: Size? = none, last: Size? = none }
 
@@ -16,6 +18,18 @@ pub table Matter | verb: Str | side: Str {
 // texts there are.
 pub data Source { id: Text, title: Text, body: Text, author: Text? = none, trim: Trim? = none }
 
+spec fn is_left(word: Word, trim: Trim?) -> Bool {
+  cut = trim else return true
+  not (cut.first is some(first) and word.start < first)
+    and not (cut.last is some(last) and word.start > last)
+}
+
+spec fn are_words_of(source: Source, found: [Word]) -> Bool {
+  opaque
+
+  found == words.split(source.body).filter(word => is_left(word, source.trim))
+}
+
 // `words` has only those that the trim leaves, and everything is counted and shown from them.
 pub type Indexed {
   pub readonly source: Source,
@@ -23,6 +37,7 @@ pub type Indexed {
   pub readonly author_key: Text?,
 }
   claim words.are_in_order(@words)
+  claim are_words_of(@source, @words)
   claim @author_key == @source.author.map(name => authors.key_of(name))
 
 // Texts can be long, so they're shared and not copied.
@@ -80,7 +95,8 @@ pub fn check_new(texts: Corpus, added: Indexed) fails Refusal {
 }
 
 // Returns the positions of a text and of a later copy of it. A copy can get past `check_new`: it
-// may have been saved by an earlier version of the page, or added before the original had loaded.
+// may have been saved by an earlier version of the page, added before the original had loaded, or
+// made by a trim.
 pub fn find_copy(texts: Corpus) -> (Size, Size)? {
   claim match result {
     some((first, later)) => first < later < texts.size and is_copy(texts[first], texts[later])
@@ -113,6 +129,8 @@ pub fn free_title(wanted: Str, taken: [Text]) -> Text {
 }
 
 pub fn index(take source: Source) -> Frozen<Indexed> {
+  claim result.source == old source
+
   var found = words.split(source.body)
   if source.trim is some(trim) { found.retain(word => trim.leaves(word)) }
   author_key = source.author.map(name => authors.key_of(name))
@@ -142,6 +160,32 @@ pub fn Indexed.trim_at(self, position: Size, matter: Matter) -> Trim {
     :front => Trim { ..so_far, first: @words[position].start }
     :back => Trim { ..so_far, last: @words[position].start }
   }
+}
+
+// Nothing calls this. It states the rules about a trim, which takes two calls.
+pub fn trim_and_index(text: Indexed, position: Size, matter: Matter) -> Frozen<Indexed> {
+  require position < text.words.size
+
+  // The words that are left are the same ones, at the same offsets, so their labels stay on them.
+  claim result.words == match matter {
+    :front => text.words[position..]
+    :back => text.words[..position + 1]
+  }
+
+  // She never loses the word that she marked, or more words than she was told.
+  claim result.words.has(text.words[position])
+  claim text.words.size - result.words.size == text.count_beyond(position, matter)
+
+  trim = text.trim_at(position, matter)
+  proof a_narrower_trim_filters_what_was_left(words.split(text.source.body), text.source.trim, trim)
+  proof what_is_left_is_a_run(
+    text.words,
+    trim,
+    if matter == :front { position } else { 0 },
+    if matter == :front { text.words.size } else { position + 1 },
+  )
+
+  index(Source { ..text.source, trim })
 }
 
 pub fn occurrence_id(source_id: Str, start: Size) -> Text { "{start}@{source_id}" }

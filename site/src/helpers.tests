@@ -153,7 +153,9 @@ pub fn open_passage(tab: BrowserTab, word: Str) {
   tab.click(css(".keyword"))
 }
 
-pub fn agree_to_cut(tab: BrowserTab) { tab.click(css("[role=alertdialog] button", showing: "Cut ")) }
+pub fn agree_to_cut(tab: BrowserTab) {
+  tab.click(css("[role=alertdialog] button", showing: "Cut "))
+}
 
 // `verb` is "Start" or "End".
 pub fn trim(tab: BrowserTab, verb: Str, word: Str) {

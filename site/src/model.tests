@@ -30,8 +30,8 @@ pub data Filters {
   note: Text = "",
 }
 
-// `versions` has every row's label after each change, and `at` is the one that's current. `left` has
-// the numbers that a trimmed text's first and last words had when it was whole.
+// `versions` has every row's label after each change, and `at` is the one that's current. `left`
+// has the numbers that a trimmed text's first and last words had when it was whole.
 pub data Model {
   versions: List<List<Mark>> = [List.filled(places.size, Mark {})],
   at: Int = 0,

@@ -71,7 +71,25 @@ pub fn find(texts: Corpus, query: Query) -> List<Row> fails TooMany {
 
   hits = search.find(texts, query)
   if hits.size > max_rows { fail TooMany { hits: hits.size } }
-  hits.map(hit => of_hit(texts, hit))
+  found = hits.map(hit => of_hit(texts, hit))
+  prove every later in 0..hits.size {
+    every earlier in 0..later {
+      not texts.all_distinct(text => text.source.id) or found[earlier].id != found[later].id
+    }
+  } by {
+    hits_are_in_different_places(texts, hits[earlier], hits[later])
+  }
+
+  found
+}
+
+proof fn hits_are_in_different_places(texts: Corpus, a: Hit, b: Hit) {
+  require a.text < texts.size and a.word < texts[a.text].words.size
+  require b.text < texts.size and b.word < texts[b.text].words.size
+  claim if a != b and texts.all_distinct(text => text.source.id) {
+    texts[a.text].source.id != texts[b.text].source.id
+      or texts[a.text].words[a.word].start != texts[b.text].words[b.word].start
+  }
 }
 
 fn of_hit(texts: Corpus, hit: Hit) -> Row {
