@@ -44,3 +44,46 @@ README.md names the first five. I saw each of them.
 - **The filter ignores accents, and a search doesn't.** Filtering for `café` keeps rows that have only `cafe`, so a bulk label reaches those too. "How it counts" says only that accents count.
 - **A reload while files are being added doesn't ask.** It left 16 of 60, with no notice.
 - **There's no limit on a collection's size.** At 45 million words a reload crashed the tab, in the one try that I made. In another run, a new tab opened that much three times out of three.
+
+## 2027-01-08, second review, of dc54848
+
+I tried the built page in Chromium, where the review above didn't look:
+
+- **Real keys and a real mouse.** Suggestions, Escape, Ctrl+Z from fields, buttons and dialogs, a double click on a trim's button, a Shift-click past a folded group, scrolling away in mid-note, and labeling 316 rows with Enter at a phone's width.
+- **Input.** A pasted novel of 500,000 words, a paste that also holds a picture, UTF-16, two byte order marks, `_italics_`, footnote marks, ligatures, and punctuation in an author's name.
+- **Saved work.** Killing the browser at 18 moments just after a restore, which always left all of the old work or all of the new. Restoring one file twice, and deleting a text while another tab renames it.
+- **Many short texts.** Up to 5,500, loaded from a backup, and then searched, grouped and labeled.
+
+I found no misplaced label. There are three new bugs, and the first needs only the ticket's three texts. I didn't try the three above again, and no code has changed since.
+
+### Bugs
+
+**4. Correcting an author that was picked by mistake isn't saved, so the second rate and the verdict are wrong.**
+
+- Input: add the ticket's three texts, with their authors, and search for `light`. In the list of texts, select Dusk's "Ames", type `B`, and pick the suggestion "Bell". Without leaving the field, type `Ames` over it. Press Enter, then Tab, and close the dialog.
+- Right: Dusk is by Ames, since README.md says that an author is saved "on Enter or when you leave the field". The heading has 66.67 without Ames, and "Mostly one author".
+- Seen: the field goes on showing "Ames", with no message, but Dusk is counted as Bell's. The heading has 160.00 without Ames, and "Leans on one author". After a reload, the figures are the same and the field says "Bell".
+- It also happens with an empty field. Pick a suggestion, by mouse or by keys, and delete it again. After Enter, Tab or Close, the text still has that author. If the name was typed out and not picked, deleting it works.
+
+**5. Searching for a word in a formula that thousands of texts share freezes the page for a minute, and so does a reload.**
+
+- Input: 5,500 different letters of 170 words, each ending "I am, Sir, your most obedient humble servant, John Ames". That's 935,000 words. Search for `obedient`.
+- Right: about a second. There are only 5,500 rows, and 65,360 rows of `the` took 1.3 s in 2,000 other texts.
+- Seen: 64 s, where `light` took 0.4 s. The search is remembered, so a reload took 68 s, and she has to wait that out to search for anything else. The search took 49 s with 4,200 letters, and 4 s with 2,000.
+
+**6. From about 1,400 texts, the strip can show the wrong spread, and then shows none.**
+
+- Input: 1,400 short texts, of which the 501st has 30 hits of `light`, and eight others have one each. The window is 1,280 pixels wide, at one device pixel to each.
+- Right: one tall bar and eight low ones, as there are with 1,200 texts. SPEC.md asks for a strip that shows a group's spread across texts.
+- Seen: the tall bar is missing, so the strip shows a thin, even spread beside "Mostly one text". With 1,600 texts most of the strip is missing, and with 1,700, 1,800 or 2,000 it's blank. The rates and the verdict are right.
+
+### For the owner to decide
+
+I saw each of these.
+
+- **Nothing shows that a restore is under way.** After "Replace", the old work stayed on the page and could be edited, for 25 s with 2,000 texts. A text that I pasted in that time was added, and then went without a word when the restore finished.
+- **Ctrl+Z in the search box or the filter can erase a note or a sense.** Type a note and press Enter, type a letter in the filter, and press Ctrl+Z twice. The note is emptied, the bar doesn't say "Undone", and Redo is off. It's Undo that brings the note back.
+- **The filter can't find a phrase.** `light-house` keeps no rows, even one that reads "The light-house stood". `light house` keeps that row and also "The house had no light in it", so a bulk label reaches both.
+- **A word that's broken at the end of a line gives a false hit.** "de-" and then "light" counts as `light`. "How it counts" says that hyphens split words, but a soft hyphen does it too, as in text from a PDF.
+- **A UTF-16 file with no byte order mark is accepted, and each letter counts as a word.** "a light boat came in on the tide" added 25 words and no hit, which lowers the rates with no warning. With the mark, the file is refused.
+- **Labeling is slow when many texts are grouped by neighbor.** With 2,000 texts, each Enter took 2 s among 9,035 rows, and 11 s among 65,360. With 60 texts it took 1.2 s among 62,734.
