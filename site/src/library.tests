@@ -1,7 +1,7 @@
-import test_tabs { css, open_tab }
+import test_tabs { BrowserTab, css, open_tab }
 import ./helpers {
-  add_texts, authors_listed, filter_by, find_word, give_senses, open_five_works, senses_shown,
-  set_authors,
+  add_texts, authors_listed, filter_by, find_word, give_senses, headings, open_five_works,
+  open_works, senses_shown, three_works, set_authors,
 }
 import ./samples
 
@@ -265,4 +265,40 @@ test "a text that was saved with no author, or a blank one, has none" {
   tab.store_file("texts/b", `{"title":"Dusk","body":"light b","order":2,"author":" "}`.bytes)
   tab.reload()
   expect authors_listed(tab) == ["", ""]
+}
+
+fn pick_author(tab: BrowserTab, title: Str, name: Str) {
+  tab.type("Author of {title}", name.first_bytes(1))
+  tab.click(css("[role=option]", text: name))
+}
+
+test "an author that's typed back over a mistaken pick is the one that's counted" {
+  set_time_limit(2m)
+  tab = open_works(three_works)
+  tab.click("Your texts")
+  pick_author(tab, "Dusk", "Bell")
+  tab.type("Author of Dusk", "Ames")
+  for key in ["enter", "tab"] { tab.press(key) }
+  tab.click("Close")
+  for _ in 0..2 {
+    expect headings(tab) == ["9, in 2 of 2 authors, 187.50, 66.67 without Ames, Mostly one author"]
+    expect authors_listed(tab) == ["Ames", "Ames", "Bell"]
+    tab.reload()
+  }
+}
+
+test "an author that's picked in an empty field, and deleted again, isn't kept" {
+  set_time_limit(2m)
+  tab = open_works(three_works)
+  set_authors(tab, [("Dusk", "")])
+  tab.click("Your texts")
+  pick_author(tab, "Dusk", "Bell")
+  tab.type("Author of Dusk", "")
+  tab.press("tab")
+  tab.click("Close")
+  for _ in 0..2 {
+    expect tab.texts(css(".spread small")) == ["in 3 of 3 authors"]
+    expect tab.has_text(css(".summary"), "texts. 1 text has no author.")
+    tab.reload()
+  }
 }
