@@ -302,3 +302,49 @@ test "an author that's picked in an empty field, and deleted again, isn't kept" 
     tab.reload()
   }
 }
+
+// With no rows a test doesn't need Chromium, and so has time for many steps.
+fn open_list_twice() -> (BrowserTab, BrowserTab) {
+  (first, second) = (test_tabs.open_blank_tab(), test_tabs.open_blank_tab())
+  first.store(:local, "search", `"zebra"`)
+  first.visit("/")
+  first.store_file("texts/a", `{"title":"Dusk","body":"a","order":1}`.bytes)
+  first.store_file("texts/b", `{"title":"Tide","body":"b","order":2,"author":"Bell"}`.bytes)
+  for tab in [second, first] {
+    tab.visit("/")
+    tab.click("Your texts")
+  }
+
+  (first, second)
+}
+
+// What can happen between her first key in a field and her last.
+type Meanwhile = nothing | enter | pick | other_tab
+
+test "whatever an author or a title shows on Enter, or once it's left, is what's saved" {
+  set_time_limit(2m)
+  (kind, ending) = (each("author", "title"), each("enter", "tab"))
+  field = css("li:first-child .text-{kind}")
+  names = ["Ames", if kind == "author" { "" } else { "Cole" }]
+  (tab, other) = open_list_twice()
+  for meanwhile in Meanwhile.all {
+    // So each name follows itself, and follows the other.
+    for name in [names[0], names[0], names[1], names[1]] {
+      tab.type(field, "B")
+      match meanwhile {
+        :nothing => {}
+        :enter => tab.press("enter")
+        :pick => for key in ["down", "enter"] { tab.press(key) }
+        :other_tab => {
+          other.type(field, "Bell")
+          other.press("enter")
+        }
+      }
+
+      if kind == "author" and meanwhile == :pick { expect other.value(field) == "Bell" }
+      tab.type(field, name)
+      tab.press(ending)
+      expect [tab.value(field), other.value(field)] == [name, name]
+    }
+  }
+}
