@@ -348,3 +348,13 @@ test "whatever an author or a title shows on Enter, or once it's left, is what's
     }
   }
 }
+
+// If the letter were saved first, that name would no longer be on offer.
+test "Enter picks the active suggestion, even a name that only this text has" {
+  (tab, other) = open_list_twice()
+  tab.type("Author of Dusk", "Abe")
+  tab.press("tab")
+  tab.type("Author of Dusk", "b")
+  for key in ["down", "enter"] { tab.press(key) }
+  expect [tab, other].map(it => it.value("Author of Dusk")) == ["Abe", "Abe"]
+}

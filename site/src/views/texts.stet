@@ -117,6 +117,8 @@ view Shelf() {
   </section>
 }
 
+// Its fields can't wait for `on.change`. A browser sends none if one ends as it began, though a pick
+// or another tab may have saved something else in between.
 view Entry(id: Text, name: Text, author: Text?, length: Size) {
   var new_title: Text? = none
 
@@ -124,6 +126,10 @@ view Entry(id: Text, name: Text, author: Text?, length: Size) {
     run while @new_title is not none
 
     await router.ask_before_leaving("Leave, and lose the title that you’re typing?")
+  }
+
+  fn keep_title() {
+    if @new_title.take() is some(typed) { library.rename(id, typed) }
   }
 
   action delete() {
@@ -151,10 +157,8 @@ view Entry(id: Text, name: Text, author: Text?, length: Size) {
         aria-label="Title of {name}"
         value={@new_title else name}
         on.input={@new_title = if value == name { none } else { value }}
-        on.change={
-          library.rename(id, value)
-          @new_title = none
-        }
+        on.keydown={if event.key == "Enter" { keep_title() }}
+        on.blur={keep_title()}
       />
       <EntryAuthor id={id} title={name} saved={author}/>
       <button class="ghost icon small" aria-label="Delete {name}" on.click={delete()}>
@@ -174,9 +178,8 @@ view EntryAuthor(id: Text, title: Text, saved: Text?) {
     await router.ask_before_leaving("Leave, and lose the author that you’re typing?")
   }
 
-  fn keep(name: Str) {
-    library.set_author(id, name)
-    @typed = none
+  fn keep() {
+    if @typed.take() is some(name) { library.set_author(id, name) }
   }
 
   <AuthorField
@@ -185,8 +188,12 @@ view EntryAuthor(id: Text, title: Text, saved: Text?) {
     placeholder="author"
     text={@typed else saved else ""}
     on.input={@typed = if value == (saved else "") { none } else { value }}
-    on.pick={keep(value)}
-    on.change={keep(value)}
+    on.pick={
+      @typed = value
+      keep()
+    }
+    on.keydown={if event.key == "Enter" { keep() }}
+    on.blur={keep()}
   />
 }
 
