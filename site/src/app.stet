@@ -1,3 +1,4 @@
+import browser
 import site
 import widgets/dialog
 import widgets/toasts
@@ -27,6 +28,17 @@ claim before labeling.replace_all(_, _) { dialog.confirm returned true }
 // Its labels are saved only after its texts, and the earlier texts go only after that.
 claim before labeling.replace_all(_, _) { library.store_ahead returned true }
 claim before library.keep_only(_) { labeling.replace_all returned true }
+
+// The browser has one history for all of the fields, so Ctrl+Z in one would go on to erase what was
+// typed in the others. Only a row and the bar are meant to take back a label.
+task keep_undo_in_its_field {
+  document.on_beforeinput(event => {
+    if event.input_type is not "historyUndo" | "historyRedo" { return }
+    focused = document.active_element else return
+    is_plain_field = focused.matches(":is(input, textarea):not(.occurrence *, footer *)")
+    if is_plain_field and event.target != focused { event.prevent_default() }
+  })
+}
 
 view Page() {
   <div

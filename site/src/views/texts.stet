@@ -117,8 +117,8 @@ view Shelf() {
   </section>
 }
 
-// Its fields can't wait for `on.change`. A browser sends none if one ends as it began, though a pick
-// or another tab may have saved something else in between.
+// Its fields can't wait for `on.change`. A browser sends none if one ends as it began, though a
+// pick or another tab may have saved something else in between.
 view Entry(id: Text, name: Text, author: Text?, length: Size) {
   var new_title: Text? = none
 
