@@ -2,8 +2,9 @@
 // has the real clock, and the real limits on storage.
 import { spawn } from "node:child_process";
 import { once } from "node:events";
-import { existsSync, readdirSync, readFileSync, rmSync, writeFileSync } from "node:fs";
+import { existsSync, mkdtempSync, readdirSync, readFileSync, rmSync, writeFileSync } from "node:fs";
 import { createServer } from "node:http";
+import { tmpdir } from "node:os";
 import { extname, join } from "node:path";
 import { setTimeout as sleep } from "node:timers/promises";
 
@@ -185,5 +186,16 @@ export async function withTab(site, folder, use) {
   } finally {
     await browser.stop();
     server.close();
+  }
+}
+
+// Runs `steps` in a fresh browser, on the site that SITE names.
+export async function test(name, steps) {
+  const folder = mkdtempSync(join(tmpdir(), "concordance-"));
+  try {
+    console.log(name);
+    await withTab(process.env.SITE, folder, steps);
+  } finally {
+    rmSync(folder, { recursive: true, force: true, maxRetries: 10 });
   }
 }
