@@ -199,3 +199,9 @@ export async function test(name, steps) {
     rmSync(folder, { recursive: true, force: true, maxRetries: 10 });
   }
 }
+
+// Returns a function that draws a number below its limit. A seed always gives the same ones.
+export function drawing(seed) {
+  let state = seed;
+  return (limit) => (state = (state * 48_271) % 2_147_483_647) % limit;
+}

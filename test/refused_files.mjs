@@ -3,7 +3,8 @@
 import assert from "node:assert/strict";
 import { writeFileSync } from "node:fs";
 import { join } from "node:path";
-import { test } from "./chromium.mjs";
+import { setTimeout as sleep } from "node:timers/promises";
+import { drawing, test } from "./chromium.mjs";
 
 const latin1 = Buffer.from("caf\xe9 light", "latin1");
 const notUtf8 = "isn’t plain text in UTF-8. Open it, and paste its text here.";
@@ -69,3 +70,64 @@ await test("it's still named when files that were waiting have had their turn", 
   await tab.see("59 texts, 928,003 words");
   assert.deepEqual(await tab.texts("form [role=alert]"), [`59.txt ${notUtf8}`]);
 });
+
+// Each kind of file has its contents, and the reason that it's refused.
+const kinds = [
+  (name) => [`light of ${name}`],
+  () => [latin1, notUtf8],
+  () => ["…", "has no words in it."],
+  () => ["The first light", "is already here, as “first”."],
+];
+
+// Returns the sentences that should show, and the number of texts that there should be. It pastes
+// only while files are waiting, since afterward that clears the message.
+async function takeDrawnSteps(tab, below) {
+  const refusals = [];
+  let [texts, serial, unread, isOpen] = [1, 0, 0, true];
+  for (let step = 0; step < 24; step++) {
+    const move = ["open files", "read one", "read one", "paste", "close"][below(5)];
+    if (move !== "read one" && !isOpen) await openDialog(tab);
+    if (move !== "read one") isOpen = move !== "close";
+    if (move === "close") await tab.click("Close");
+    if (move === "read one" && unread > 0) {
+      unread -= 1;
+      await allowReads(tab, 1);
+      await sleep(30);
+    }
+    if (move === "paste" && unread > 0) {
+      await tab.run(() => document.querySelector("textarea").focus());
+      await tab.send("Input.insertText", { text: `light pasted ${texts++}` });
+      await tab.click("Add text");
+    }
+    if (move === "open files") {
+      const files = Array.from({ length: 1 + below(3) }, () => {
+        const name = `${serial++}.txt`;
+        const [contents, reason] = kinds[below(kinds.length)](name);
+        if (reason) refusals.push(`${name} ${reason}`);
+        else texts += 1;
+        return [name, contents];
+      });
+      unread += files.length;
+      await openFiles(tab, files);
+    }
+  }
+  if (!isOpen) await openDialog(tab);
+  return { refusals, texts };
+}
+
+for (const seed of [1, 2, 3, 4]) {
+  await test(`every file is added or named, through drawn steps (${seed})`, async (tab) => {
+    await begin(tab);
+    await openFiles(tab, [["first.txt", "The first light"]]);
+    await allowReads(tab, 1);
+    await tab.see("1 text, 3 words");
+    const { refusals, texts } = await takeDrawnSteps(tab, drawing(seed));
+    await openFiles(tab, [["last.txt", "The last light"]]);
+    await allowReads(tab, 1000);
+    await tab.focus("Include last");
+    assert.deepEqual(await tab.texts("form [role=alert]"), refusals);
+    await tab.click("Close");
+    await tab.see(`from ${texts + 1} texts.`);
+    assert.deepEqual(await tab.texts("main [role=alert]"), refusals);
+  });
+}
