@@ -2,8 +2,10 @@
 import ../desk
 import ../labeling
 import ../library
+import ./refused_files { RefusedFiles }
 
 pub view Cautions() {
+  <RefusedFiles class="caution"/>
   if library.is_incomplete {
     <Caution>
       "Some of your saved texts couldn’t be read, so they aren’t counted. Try reloading."

@@ -9,6 +9,7 @@ import ../labeling
 import ../library
 import ../samples
 import ./panel { Panel }
+import ./refused_files { RefusedFiles }
 
 // These outlast the dialog, so that a stray click outside it doesn't lose what was pasted.
 var title = ""
@@ -27,38 +28,55 @@ pub view TextsDialog(on.close) {
   </Panel>
 }
 
+// Returns false if the file is refused.
+fn add_file(file: File, their_author: Str) -> Bool {
+  claim if result { library.add returned _ } else { refused_files.report called }
+
+  name = Files.name(file)
+  text = await Files.read_text(file) else {
+    refused_files.report(name, "isn’t plain text in UTF-8. Open it, and paste its text here")
+    return false
+  }
+
+  library.add(name.cut_last('.').0, their_author, text) catch refusal {
+    refused_files.report(name, refusal.reason())
+    return false
+  }
+
+  true
+}
+
+action add_files(files: List<File>, their_author: Text) {
+  queue if running
+
+  var is_any_added = false
+  for file in files {
+    if await add_file(file, their_author) { is_any_added = true }
+  }
+
+  // As with a pasted text, the author stays if nothing could be added.
+  if not is_any_added and @author.is_empty() { @author = their_author }
+}
+
 view AddForm() {
-  var problems = List<Text>()
+  var problem: Text? = none
 
   fn add_pasted() {
-    @problems = []
+    // Once the files are done, she has had what's said of them just above this button.
+    if not add_files.running { refused_files.dismiss() }
+    @problem = none
     library.add(@title, @author, @body) catch refusal {
-      return @problems.push("That {refusal.reason()}.")
+      @problem = "That {refusal.reason()}."
+      return
     }
 
     (@title, @author, @body) = ("", "", "")
   }
 
   // Files take a while to read, in which she may type the next ones' author.
-  fn take_files(files: List<File>) { add_files(files, replace(edit @author, "")) }
-
-  action add_files(files: List<File>, their_author: Text) {
-    queue if running
-
-    @problems = []
-    for file in files {
-      name = Files.name(file)
-      if await Files.read_text(file) is some(text) {
-        library.add(name.cut_last('.').0, their_author, text) catch refusal {
-          @problems.push("{name} {refusal.reason()}.")
-        }
-      } else {
-        @problems.push("{name} isn’t plain text in UTF-8. Open it, and paste its text here.")
-      }
-    }
-
-    // As with a pasted text, the author stays if nothing could be added.
-    if @problems.size == files.size and @author.is_empty() { @author = their_author }
+  fn take_files(files: List<File>) {
+    @problem = none
+    add_files(files, replace(edit @author, ""))
   }
 
   <uploads.DropZone on.files={take_files(value)}>
@@ -79,7 +97,8 @@ view AddForm() {
         "An author is optional, and goes on every file that you open or drop together."
         if not library.has_own_texts { " Adding your first text unticks the samples." }
       </p>
-      for i, problem in @problems key i { <p class="danger" role="alert">{problem}</p> }
+      <RefusedFiles/>
+      if @problem is some(problem) { <p class="danger" role="alert">{problem}</p> }
       <div class="row">
         <button class="primary" disabled={@body.is_blank()}>"Add text"</button>
         <uploads.FileButton accept=".txt,text/plain" on.files={take_files(value)}>
