@@ -9,8 +9,7 @@ import { extname, join } from "node:path";
 import { setTimeout as sleep } from "node:timers/promises";
 
 const contentTypes = { ".html": "text/html", ".js": "text/javascript", ".css": "text/css" };
-const longestWaitMs = 120_000;
-const longestRunMs = 480_000;
+export const limits = { waitMs: 120_000, runMs: 480_000 };
 
 async function serve(site) {
   const server = createServer((request, response) => {
@@ -31,7 +30,7 @@ function launch(folder, onEvent) {
   const child = spawn(
     process.env.CHROME_PATH ?? "chromium",
     [...flags, "--disable-background-networking", `--user-data-dir=${join(folder, "profile")}`],
-    { stdio: ["ignore", "ignore", "pipe", "pipe", "pipe"], timeout: longestRunMs },
+    { stdio: ["ignore", "ignore", "pipe", "pipe", "pipe"], timeout: limits.runMs },
   );
 
   // Its helper processes write to the profile after it has gone. They hold stderr until they end.
@@ -65,7 +64,7 @@ function launch(folder, onEvent) {
 }
 
 async function until(what, condition) {
-  const deadline = Date.now() + longestWaitMs;
+  const deadline = Date.now() + limits.waitMs;
   while (!(await condition())) {
     if (Date.now() > deadline) throw new Error(`Gave up waiting for ${what}.`);
     await sleep(20);
@@ -150,15 +149,23 @@ class Tab {
 
   async backUp() {
     await this.click("Back up");
+    return this.takeBackup();
+  }
+
+  async takeBackup() {
     const find = () => readdirSync(this.folder).find((name) => name.endsWith(".json"));
     await until("the backup", find);
     return this.takeDownload(find());
   }
 
-  async restore(backup) {
+  async chooseBackup(backup) {
     const file = join(this.folder, "chosen");
     writeFileSync(file, backup);
     await this.chooseFiles(".backups", [file]);
+  }
+
+  async restore(backup) {
+    await this.chooseBackup(backup);
     await this.click("Replace");
   }
 }
@@ -204,4 +211,10 @@ export async function test(name, steps) {
 export function drawing(seed) {
   let state = seed;
   return (limit) => (state = (state * 48_271) % 2_147_483_647) % limit;
+}
+
+export async function timed(name, step) {
+  const start = performance.now();
+  await step();
+  console.log(`${((performance.now() - start) / 1000).toFixed(1)} s to ${name}`);
 }

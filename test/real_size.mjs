@@ -5,7 +5,7 @@ import assert from "node:assert/strict";
 import { mkdtempSync, rmSync, writeFileSync } from "node:fs";
 import { tmpdir } from "node:os";
 import { join } from "node:path";
-import { withTab } from "./chromium.mjs";
+import { timed, withTab } from "./chromium.mjs";
 
 // Letters of two, three and four bytes would show up an offset that's counted in other units.
 const stems = ["reed", "café", "don’t", "свет", "λόγος", "水", "𐌰𐌱", "tide", "marsh", "eel"];
@@ -35,12 +35,6 @@ function makeText(number) {
 const texts = Array.from({ length: 60 }, (_, number) => makeText(number));
 const lamps = texts.flatMap((text) => text.lamps);
 const summary = (count) => `${count} occurrences in 1,000,000 words, from 60 texts.`;
-
-async function timed(name, step) {
-  const start = performance.now();
-  await step();
-  console.log(`${((performance.now() - start) / 1000).toFixed(1)} s to ${name}`);
-}
 
 async function find(tab, typed, count) {
   await tab.type("Word to find", typed);
