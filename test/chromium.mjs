@@ -111,6 +111,11 @@ class Tab {
     await this.send("Page.removeScriptToEvaluateOnNewDocument", script);
   }
 
+  async runInEveryLoad(code) {
+    await this.send("Page.addScriptToEvaluateOnNewDocument", { source: `(${code})()` });
+    await this.reload();
+  }
+
   texts(selector) {
     return this.run((it) => [...document.querySelectorAll(it)].map((e) => e.innerText), selector);
   }

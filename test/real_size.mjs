@@ -36,6 +36,18 @@ const texts = Array.from({ length: 60 }, (_, number) => makeText(number));
 const lamps = texts.flatMap((text) => text.lamps);
 const summary = (count) => `${count} occurrences in 1,000,000 words, from 60 texts.`;
 
+// This runs in the page. A browser's Map or Set holds 2^24 items, and a collection can have more
+// words than that. With the limit under a million, any step here fails if it keeps one for each word.
+function shrinkMaps() {
+  for (const [{ prototype }, name] of [[Map, "set"], [Set, "add"]]) {
+    const insert = prototype[name];
+    prototype[name] = function (key, value) {
+      if (this.size >= 500_000) throw new RangeError("Map maximum size exceeded");
+      return insert.call(this, key, value);
+    };
+  }
+}
+
 async function find(tab, typed, count) {
   await tab.type("Word to find", typed);
   await tab.click("Find");
@@ -205,6 +217,7 @@ try {
   texts.forEach((text, number) => writeFileSync(files[number], text.body));
   let backup;
   await withTab(process.env.SITE, folder, async (tab) => {
+    await tab.runInEveryLoad(shrinkMaps);
     await work(tab, files);
     await timed("back up", async () => (backup = await tab.backUp()));
   });
@@ -212,6 +225,7 @@ try {
   assert.ok(texts.every((text, at) => kept[at].body === text.body), "a text isn't kept exactly");
   const elsewhere = mkdtempSync(join(folder, "elsewhere-"));
   await withTab(process.env.SITE, elsewhere, async (tab) => {
+    await tab.runInEveryLoad(shrinkMaps);
     await restore(tab, backup);
     await trim(tab);
   });
