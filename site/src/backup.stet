@@ -47,12 +47,28 @@ spec fn is_trimmed_at_words(text: Indexed) -> Bool {
     and (trim.last is none or trim.last == text.words.last()?.start)
 }
 
-fn occurrences_in(shelf: Corpus) -> Set<Text> {
-  claim every id: Text { result.has(id) == is_on_a_word(id, shelf) }
+// A Set of every occurrence would be too large, since a browser's holds only 2^24 items.
+fn labeled_words(shelf: Corpus, all: Labels) -> Set<Text> {
+  claim every id: Text { result.has(id) == (all.has(id) and is_on_a_word(id, shelf)) }
 
   var found = Set<Text>()
-  for text in shelf {
-    for word in text.words { found.add(corpus.occurrence_id(text.source.id, word.start)) }
+  for at, text in shelf {
+    invariant every id: Text {
+      found.has(id) == (all.has(id) and is_on_a_word(id, shelf[..at]))
+    }
+
+    for position, word in text.words {
+      invariant every id: Text {
+        is_in_text = any done in text.words[..position] {
+          id == corpus.occurrence_id(text.source.id, done.start)
+        }
+
+        found.has(id) == (all.has(id) and (is_in_text or is_on_a_word(id, shelf[..at])))
+      }
+
+      occurrence = corpus.occurrence_id(text.source.id, word.start)
+      if all.has(occurrence) { found.add(occurrence) }
+    }
   }
 
   found
@@ -74,7 +90,7 @@ pub fn gather(own: Corpus, samples: Corpus, set_aside: [Text], all: Labels) -> W
   }
 
   shelf = own + samples
-  occurrences = occurrences_in(shelf)
+  occurrences = labeled_words(shelf, all)
   Work {
     texts: own.map(text => text.source),
     set_aside: set_aside.filter(id => shelf.any(text => text.source.id == id)),
@@ -114,7 +130,7 @@ fn check(work: Work, shelf: Corpus) fails Flaw {
   if ids.size < shelf.size { fail Flaw.repeated_id }
   if not work.set_aside.all(id => ids.has(id)) { fail Flaw.stray_tick }
   if shelf.any(text => has_stray_trim(text)) { fail Flaw.stray_trim }
-  occurrences = occurrences_in(shelf)
+  occurrences = labeled_words(shelf, work.labels)
   if not work.labels.all((id, _) => occurrences.has(id)) { fail Flaw.stray_label }
 }
 
