@@ -88,7 +88,8 @@ class Tab {
 
   async run(code, ...values) {
     const expression = `(${code})(...${JSON.stringify(values)})`;
-    const reply = await this.send("Runtime.evaluate", { expression, returnByValue: true });
+    const options = { expression, returnByValue: true, awaitPromise: true };
+    const reply = await this.send("Runtime.evaluate", options);
     if (reply.exceptionDetails) throw new Error(reply.result.description);
     return reply.result.value;
   }

@@ -1,0 +1,68 @@
+#!/usr/bin/env node
+// Reads headings' strips back from pictures of the built page, since a bar can be there and not show.
+import assert from "node:assert/strict";
+import { test } from "./chromium.mjs";
+
+const samples = ["1-marsh", "2-ferry", "3-discourses", "4-cookery", "5-skerry", "6-letters", "7-lecture", "8-courier"];
+
+// Restoring is far quicker than opening this many files.
+async function load(tab, texts, labels = {}) {
+  const set_aside = samples.map((name) => `sample-${name}.txt`);
+  await tab.see("119 occurrences");
+  await tab.restore(JSON.stringify({ concordance_backup: { texts, set_aside, labels } }));
+  await tab.see("Restored");
+  await tab.click("Dismiss");
+  await tab.click("Headings only");
+}
+
+// Each has its hits of "light", and then 40 other words.
+function makeText(at, hits) {
+  const body = "light ".repeat(hits) + `word${at} `.repeat(40);
+  return { id: `t${at}`, title: `Text ${at + 1}`, body };
+}
+
+// This runs in the page. For each column of pixels in each strip, it gives how many are inked and how
+// many of those are the biggest contributor's red. The line that the bars stand on is one pixel.
+async function measureStrips(png) {
+  const bytes = Uint8Array.from(atob(png), (it) => it.charCodeAt(0));
+  const picture = await createImageBitmap(new Blob([bytes]));
+  const pen = new OffscreenCanvas(picture.width, picture.height).getContext("2d");
+  pen.drawImage(picture, 0, 0);
+  return [...document.querySelectorAll(".strip")].map((strip) => {
+    const { left, top, width, height } = strip.getBoundingClientRect();
+    const paper = pen.getImageData(left - 2, top, 1, 1).data;
+    return Array.from({ length: width }, (_, x) => {
+      const { data } = pen.getImageData(Math.round(left) + x, top - 1, 1, height + 3);
+      const column = { inked: 0, red: 0 };
+      for (let at = 0; at < data.length; at += 4) {
+        if (paper[1] - data[at + 1] > 30) column.inked += 1;
+        if (data[at] - data[at + 1] > 50) column.red += 1;
+      }
+      return column;
+    });
+  });
+}
+
+async function lookAtStrips(tab, width) {
+  const size = { width, height: 900, deviceScaleFactor: 1, mobile: false };
+  await tab.send("Emulation.setDeviceMetricsOverride", size);
+  const { data } = await tab.send("Page.captureScreenshot");
+  return tab.run(measureStrips, data);
+}
+
+const fullHeight = 30;
+
+await test("one text of 2,000 has a full bar, and eight have a low mark each", async (tab) => {
+  const hitsIn = (number) => (number === 501 ? 30 : number % 200 === 0 && number <= 1600 ? 1 : 0);
+  await load(tab, Array.from({ length: 2000 }, (_, at) => makeText(at, hitsIn(at + 1))));
+  assert.deepEqual(await tab.texts(".count, .spread small, .rates b, .rates cite, .verdict"), [
+    "38", "in 9 of 2,000 texts", "0.47", "0.10", "Text 501", "Mostly one text",
+  ]);
+  for (const width of [1280, 390]) {
+    const [columns] = await lookAtStrips(tab, width);
+    const shapes = columns.map((it) => (it.red >= fullHeight ? "I" : it.inked > 1 ? "." : " "));
+    assert.deepEqual(shapes.join("").match(/I+|\.+/g)?.map((run) => run[0]), [..."..I......"]);
+    assert.ok(Math.abs(shapes.indexOf("I") / shapes.length - 0.25) < 0.02);
+    assert.ok(columns.every((it) => it.inked <= 3 || it.red >= fullHeight));
+  }
+});
