@@ -1,17 +1,16 @@
 #!/usr/bin/env node
 // Reads headings' strips back from pictures of the built page, since a bar can be there and not show.
 import assert from "node:assert/strict";
-import { test } from "./chromium.mjs";
+import { drawing, test } from "./chromium.mjs";
 
 const samples = ["1-marsh", "2-ferry", "3-discourses", "4-cookery", "5-skerry", "6-letters", "7-lecture", "8-courier"];
 
 // Restoring is far quicker than opening this many files.
 async function load(tab, texts, labels = {}) {
   const set_aside = samples.map((name) => `sample-${name}.txt`);
-  await tab.see("119 occurrences");
+  await tab.see("occurrences in");
   await tab.restore(JSON.stringify({ concordance_backup: { texts, set_aside, labels } }));
   await tab.see("Restored");
-  await tab.click("Dismiss");
   await tab.click("Headings only");
 }
 
@@ -44,7 +43,7 @@ async function measureStrips(png) {
 }
 
 async function lookAtStrips(tab, width) {
-  const size = { width, height: 900, deviceScaleFactor: 1, mobile: false };
+  const size = { width, height: 1200, deviceScaleFactor: 1, mobile: false };
   await tab.send("Emulation.setDeviceMetricsOverride", size);
   const { data } = await tab.send("Page.captureScreenshot");
   return tab.run(measureStrips, data);
@@ -64,5 +63,64 @@ await test("one text of 2,000 has a full bar, and eight have a low mark each", a
     assert.deepEqual(shapes.join("").match(/I+|\.+/g)?.map((run) => run[0]), [..."..I......"]);
     assert.ok(Math.abs(shapes.indexOf("I") / shapes.length - 0.25) < 0.02);
     assert.ok(columns.every((it) => it.inked <= 3 || it.red >= fullHeight));
+  }
+});
+
+// In each spread, one contributor has most of the hits. The first two have it at an end.
+function drawSpreads(count, below) {
+  return [0, count - 1, below(count), below(count), below(count)].map((biggest) => {
+    const spread = Array(count).fill(0);
+    for (let other = 0; other < 6; other++) spread[below(count)] = 1 + below(3);
+    spread[biggest === 0 ? 1 : biggest - 1] = 12;
+    spread[biggest] = 36;
+    return spread;
+  });
+}
+
+// Gives each spread a sense. With authors, each contributor has a second text, which has no hits.
+async function loadSpreads(tab, spreads, hasAuthors) {
+  const labels = {};
+  const texts = spreads[0].flatMap((_, at) => {
+    const senses = spreads.flatMap((spread, group) => Array(spread[at]).fill(`${group}`));
+    senses.forEach((sense, nth) => (labels[`${6 * nth}@t${at}`] = { sense, note: "" }));
+    const text = makeText(at, senses.length);
+    const works = [text, makeText(at + spreads[0].length, 0)];
+    return hasAuthors ? works.map((it) => ({ ...it, author: `Author ${at}` })) : [text];
+  });
+  await load(tab, texts, labels);
+}
+
+// A bar may be up to three pixels from its own place, and a pixel or two from its own height.
+function checkStrip(columns, spread, what) {
+  const step = columns.length / spread.length;
+  const isNear = (x, at) => at * step - 3 <= x + 0.5 && x + 0.5 <= (at + 1) * step + 3;
+  const heightOf = (hits) => (hits === 0 ? 1 : Math.max(3, (fullHeight * hits) / 36));
+  spread.forEach((hits, at) => {
+    const near = columns.filter((_, x) => isNear(x, at));
+    if (hits === 36) assert.ok(near.some((it) => it.red >= fullHeight), `${what}: no full red bar`);
+    const isMarked = near.some((it) => it.inked >= Math.floor(heightOf(hits)));
+    assert.ok(hits === 0 || isMarked, `${what}: number ${at + 1} has too low a mark, or none`);
+  });
+  columns.forEach((column, x) => {
+    const most = Math.max(...spread.filter((_, at) => isNear(x, at)));
+    assert.ok(column.inked <= heightOf(most) + 2, `${what}: pixel ${x} is too tall`);
+    assert.ok(column.red === 0 || most === 36, `${what}: pixel ${x} is red`);
+  });
+}
+
+await test("however many texts or authors there are, a strip shows each one's hits", async (tab) => {
+  const below = drawing(1);
+  const counts = [2 + below(50), 60, 61, 62 + below(60), 120 + below(200), 400 + below(400)];
+  for (const [nth, count] of counts.entries()) {
+    const spreads = drawSpreads(count, below);
+    await loadSpreads(tab, spreads, nth % 2 === 0);
+    const senses = await tab.texts(".heading .name");
+    for (const width of [1280, 390]) {
+      const strips = await lookAtStrips(tab, width);
+      assert.equal(strips.length, spreads.length);
+      strips.forEach((it, at) => checkStrip(it, spreads[senses[at]], `${count} at ${width} pixels`));
+    }
+    if (count <= 60) assert.equal((await tab.texts(".strip span")).length, count * spreads.length);
+    await tab.reload();
   }
 });
