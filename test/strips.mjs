@@ -1,13 +1,14 @@
 #!/usr/bin/env node
-// Reads headings' strips back from pictures of the built page, since a bar can be there and not show.
+// Reads strips back from pictures of the built page, since a bar can be there and not show.
 import assert from "node:assert/strict";
+import { readdirSync } from "node:fs";
 import { drawing, test } from "./chromium.mjs";
 
-const samples = ["1-marsh", "2-ferry", "3-discourses", "4-cookery", "5-skerry", "6-letters", "7-lecture", "8-courier"];
+const samples = readdirSync(new URL("../site/src/samples", import.meta.url));
 
 // Restoring is far quicker than opening this many files.
 async function load(tab, texts, labels = {}) {
-  const set_aside = samples.map((name) => `sample-${name}.txt`);
+  const set_aside = samples.map((name) => `sample-${name}`);
   await tab.see("occurrences in");
   await tab.restore(JSON.stringify({ concordance_backup: { texts, set_aside, labels } }));
   await tab.see("Restored");
@@ -20,8 +21,8 @@ function makeText(at, hits) {
   return { id: `t${at}`, title: `Text ${at + 1}`, body };
 }
 
-// This runs in the page. For each column of pixels in each strip, it gives how many are inked and how
-// many of those are the biggest contributor's red. The line that the bars stand on is one pixel.
+// This runs in the page. For each column of pixels in each strip, it counts those that are inked,
+// and those in the biggest contributor's red. The line that the bars stand on is one pixel.
 async function measureStrips(png) {
   const bytes = Uint8Array.from(atob(png), (it) => it.charCodeAt(0));
   const picture = await createImageBitmap(new Blob([bytes]));
@@ -108,7 +109,7 @@ function checkStrip(columns, spread, what) {
   });
 }
 
-await test("however many texts or authors there are, a strip shows each one's hits", async (tab) => {
+await test("a strip shows each one's hits, at any number of texts or authors", async (tab) => {
   const below = drawing(1);
   const counts = [2 + below(50), 60, 61, 62 + below(60), 120 + below(200), 400 + below(400)];
   for (const [nth, count] of counts.entries()) {
@@ -118,9 +119,10 @@ await test("however many texts or authors there are, a strip shows each one's hi
     for (const width of [1280, 390]) {
       const strips = await lookAtStrips(tab, width);
       assert.equal(strips.length, spreads.length);
-      strips.forEach((it, at) => checkStrip(it, spreads[senses[at]], `${count} at ${width} pixels`));
+      strips.forEach((it, at) => checkStrip(it, spreads[senses[at]], `${count} at ${width} px`));
     }
-    if (count <= 60) assert.equal((await tab.texts(".strip span")).length, count * spreads.length);
+    const bars = await tab.texts(".strip span");
+    if (count <= 60) assert.equal(bars.length, count * spreads.length);
     await tab.reload();
   }
 });

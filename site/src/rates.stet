@@ -6,6 +6,9 @@ import ./contributors { Unit }
 // With fewer hits than this, it's no surprise if one text has most of them.
 pub const min_hits_to_judge = 5
 
+// On a phone, a strip with more bars than this would have some too narrow to be drawn.
+pub const max_bars = 60
+
 // A group's hits in some stretch of text, and the number of words in that stretch.
 pub data Rate { hits: Size, words: Size }
 
@@ -55,6 +58,51 @@ pub fn second_look(take spread: List<Rate>) -> SecondLook {
 // In a tie, leaving out the shorter text gives the lower rate, which is the harder test.
 fn biggest_contributor(spread: [Rate]) -> Size {
   spread.find_max_by(text => (text.hits, -text.words)) else panic("there are no texts")
+}
+
+// A bar of a strip stands for the texts in `from..to`, and has the height of the one at `tallest`.
+pub data Bar { from: Size, to: Size, tallest: Size }
+
+pub fn bars(spread: [Rate]) -> List<Bar> {
+  require spread.size > 0
+  claim result.size == min(spread.size, 60)
+  claim if spread.size <= 60 {
+    every at, bar in result { bar == Bar { from: at, to: at + 1, tallest: at } }
+  }
+
+  // They share out the texts in order, and each has the height of one of its own.
+  claim every bar in result { bar.from <= bar.tallest < bar.to <= spread.size }
+  claim every at in 1..result.size { result[at].from == result[at - 1].to }
+
+  // No text's hits are hidden behind a lower bar, and the biggest contributor stands for its own.
+  claim every at, text in spread {
+    any bar in result {
+      bar.from <= at < bar.to and spread[bar.tallest].hits >= text.hits
+    }
+  }
+
+  claim any bar in result { bar.tallest == biggest_contributor(spread) }
+
+  count = min(spread.size, max_bars)
+  var found = List<Bar>(), from: Size = 0
+  for at in 0..count {
+    invariant from == at * spread.size / count
+    invariant every done in 0..from {
+      any bar in found {
+        bar.from <= done < bar.to and spread[bar.tallest].hits >= spread[done].hits
+      }
+    }
+
+    invariant if biggest_contributor(spread) < from {
+      any bar in found { bar.tallest == biggest_contributor(spread) }
+    }
+
+    to = (at + 1) * spread.size / count
+    found.push(Bar { from, to, tallest: from + biggest_contributor(spread[from..to]) })
+    from = to
+  }
+
+  found
 }
 
 pub fn verdict(whole: Rate, without: Rate) -> Verdict {

@@ -43,6 +43,9 @@ cite { color: var(--left-out); font-style: normal }
   scale: 0.8 1;
 }
 
+/* A gap would blur bars this narrow, and wash out their color. */
+.strip.crowded span { scale: none }
+
 .strip i { flex: 1; min-height: 2px; background: var(--pencil) }
 .strip .biggest { --pencil: var(--left-out) }
 

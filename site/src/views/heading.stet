@@ -2,7 +2,7 @@
 import icons { Icon }
 import ../desk
 import ../outline
-import ../rates { Rate, SecondLook }
+import ../rates { Bar, Rate, SecondLook }
 import ../sections { Section }
 import ./workings
 
@@ -46,7 +46,17 @@ pub view Heading(section: Section) {
   </tr>
 }
 
-// There's a bar for each text or author, whose height is its number of hits.
+fn describe(bar: Bar, rate: Rate) -> Text {
+  own = "{outline.name_at(bar.tallest)}: {rate.hits} in {rate.words.with_noun("word", "words")}"
+  sharers = bar.to - bar.from
+  if sharers == 1 {
+    own
+  } else {
+    "{own}, the most of {sharers} {outline.unit.plural} in this bar"
+  }
+}
+
+// A bar's height is a text's or an author's number of hits.
 view Strip(look: SecondLook) {
   live unit = outline.unit
   live caption =
@@ -55,14 +65,13 @@ view Strip(look: SecondLook) {
   <div class="spread">
     <div
       class="strip"
+      class.crowded={look.spread.size > rates.max_bars}
       role="img"
       aria-label="Hits in each {@unit.noun}: {look.spread.map(it => "{it.hits}").join(", ")}"
     >
-      for at, rate in look.spread key at {
-        <span
-          class.biggest={at == look.biggest}
-          data-tip="{outline.name_at(at)}: {rate.hits} in {rate.words.with_noun("word", "words")}"
-        >
+      for at, bar in rates.bars(look.spread) key at {
+        rate = look.spread[bar.tallest]
+        <span class.biggest={bar.tallest == look.biggest} data-tip={describe(bar, rate)}>
           if rate.hits > 0 {
             <i style.height="{100 * rate.hits / look.biggest_hits()}%"></i>
           }

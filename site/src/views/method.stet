@@ -57,7 +57,8 @@ view Counting() {
       "A heading’s strip has a bar for each text’s hits. The first rate is the group’s hits per "
       "1,000 words of the whole collection. The second leaves out the text with the most hits: "
       "both its hits and its words. In a tie the shorter text goes, which is the harder test. "
-      "Filters hide rows, and never change a rate."
+      "Filters hide rows, and never change a rate. Where a strip would have over {rates.max_bars} "
+      "bars, neighbors share one, as tall as the tallest of them."
     </p>
     <p>
       "A group " <i>"leans on"</i> " a text that has more than half of its hits. It’s "
