@@ -11,7 +11,7 @@ Object.assign(limits, { waitMs: 600_000, runMs: 1_800_000 });
 const count = Number(process.argv[2] ?? 112);
 const length = 150_000;
 const summary = `${(count * length).toLocaleString("en")} words, from ${count} texts.`;
-const senses = [["Sense for word 1 of Novel 1", "first"], [`Sense for word 1 of Novel ${count}`, "last"]];
+const senses = [[1, "first"], [count, "last"]];
 const common = "The of and to a in I that was he it her with don’t café morning".split(" ");
 
 // Each begins with its one "light". Half of its other words are common ones.
@@ -27,17 +27,17 @@ function writeNovel(folder, number) {
 }
 
 // Only the rows in sight are drawn.
-async function reach(tab, field) {
+async function focusSense(tab, number) {
   await tab.click("Group by nothing");
-  await tab.run((top) => document.querySelector("#lines").scrollTo(0, top), field === senses[0][0] ? 0 : 1e6);
-  await tab.focus(field);
+  await tab.run((top) => document.querySelector("#lines").scrollTo(0, top), 28 * (number - 1));
+  await tab.focus(`Sense for word 1 of Novel ${number}`);
 }
 
 async function checkWork(tab) {
   await tab.see(summary);
   await tab.see(`2 of ${count} rows labeled`);
-  for (const [field, sense] of senses) {
-    await reach(tab, field);
+  for (const [number, sense] of senses) {
+    await focusSense(tab, number);
     assert.equal(await tab.run(() => document.activeElement.value), sense);
   }
 }
@@ -66,9 +66,9 @@ await test("a large collection is backed up, and asked about before a restore", 
     await tab.click("Close");
     await tab.see(summary);
   });
-  for (const [field, sense] of senses) {
-    await reach(tab, field);
-    await tab.type(field, sense);
+  for (const [number, sense] of senses) {
+    await focusSense(tab, number);
+    await tab.send("Input.insertText", { text: sense });
   }
   await timed("back up", async () => (backup = await backUp(tab)));
   console.log(`The file has ${Math.round(Buffer.byteLength(backup) / 1e6)} MB.`);

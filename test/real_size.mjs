@@ -37,7 +37,7 @@ const lamps = texts.flatMap((text) => text.lamps);
 const summary = (count) => `${count} occurrences in 1,000,000 words, from 60 texts.`;
 
 // This runs in the page. A browser's Map or Set holds 2^24 items, and a collection can have more
-// words than that. With the limit under a million, any step here fails if it keeps one for each word.
+// words than that. With the limit under a million, a step here fails if it keeps one for each word.
 function shrinkMaps() {
   for (const [{ prototype }, name] of [[Map, "set"], [Set, "add"]]) {
     const insert = prototype[name];
