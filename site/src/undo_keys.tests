@@ -1,6 +1,6 @@
 // The browser has one history for all of a page's fields, which only a real one shows.
-import test_tabs { BrowserTab }
-import ./helpers { open_works, three_works }
+import test_tabs { BrowserTab, css }
+import ./helpers { find_word, open_works, senses_shown, three_works }
 
 with test_tabs
 
@@ -28,15 +28,14 @@ test "Ctrl+Z in the search box takes back its letter, and no sense" {
 test "Ctrl+Z in the filter leaves a note, which Undo and Redo still reach" {
   set_time_limit(2m)
   tab = open_works(three_works)
-  note = "Note for word 4 of Dawn"
-  write(tab, note, "check this")
+  write(tab, note(4), "check this")
   tab.type("Filter rows", "l")
   for _ in 0..2 { tab.press("ctrl+z") }
-  expect [tab.value("Filter rows"), tab.value(note)] == ["", "check this"]
+  expect [tab.value("Filter rows"), tab.value(note(4))] == ["", "check this"]
   tab.click("Undo")
-  expect tab.value(note) == ""
+  expect tab.value(note(4)) == ""
   tab.click("Redo")
-  expect tab.value(note) == "check this"
+  expect tab.value(note(4)) == "check this"
 }
 
 // Leaves typing in `field` for the browser to undo, or to redo, and then presses those keys in
@@ -84,4 +83,84 @@ test "a box and a row still undo and redo their own typing" {
       expect tab.value(field) == before + added
     }
   }
+}
+
+const bar = "Sense for many rows"
+
+fn sense(word: Int) -> Text { "Sense for word {word} of Dawn" }
+
+fn note(word: Int) -> Text { "Note for word {word} of Dawn" }
+
+fn senses(tab: BrowserTab, words: [Int]) -> List<Text> { words.map(it => tab.value(sense(it))) }
+
+fn news(tab: BrowserTab) -> Text { tab.texts(css(".news")).join("") }
+
+test "Ctrl+Z in a row takes back its typing, and then does what Undo does" {
+  set_time_limit(2m)
+  tab = open_works(three_works)
+  write(tab, sense(4), "glow")
+  write(tab, sense(13), "weight")
+  tab.type(sense(16), "x")
+  for (key, first, second, said) in [
+    ("ctrl+z", "glow", "weight", ""),
+    ("ctrl+z", "glow", "", "Undone: edited 1 row"),
+    ("ctrl+z", "", "", "Undone: edited 1 row"),
+    ("ctrl+shift+z", "glow", "", "Redone: edited 1 row"),
+    ("ctrl+shift+z", "glow", "weight", "Redone: edited 1 row"),
+  ] {
+    tab.press(key)
+    expect senses(tab, [4, 13, 16]) == [first, second, ""] and news(tab) == said
+    expect tab.is_focused(sense(16))
+  }
+
+  tab.reload()
+  expect senses(tab, [4, 13, 16]) == ["glow", "weight", ""]
+}
+
+test "the Redo button brings back a note that Ctrl+Z took from another row" {
+  set_time_limit(2m)
+  tab = open_works(three_works)
+  write(tab, note(4), "check this")
+  tab.type(note(9), "x")
+  for _ in 0..2 { tab.press("ctrl+z") }
+  expect [tab.value(note(4)), tab.value(note(9))] == ["", ""]
+  tab.click("Redo")
+  expect [tab.value(note(4)), tab.value(note(9))] == ["check this", ""]
+}
+
+test "Ctrl+Z in a row goes on to undo a bulk label whole" {
+  set_time_limit(2m)
+  tab = open_works(three_works)
+  write(tab, sense(4), "glow")
+  write(tab, sense(9), "weight")
+  tab.type(bar, "pale")
+  tab.click("Label 9 visible rows")
+  tab.press_in(sense(16), "end")
+  tab.press("x")
+  expect tab.value(sense(16)) == "palex"
+  for _ in 0..2 { tab.press("ctrl+z") }
+  expect news(tab) == "Undone: labeled 9 rows “pale”" and tab.is_focused(sense(16))
+  expect senses(tab, [4, 9]) == ["glow", "weight"]
+  expect senses_shown(tab).count(it => it.is_empty()) == 7
+}
+
+test "Ctrl+Z in a row leaves the filter and the search box alone" {
+  set_time_limit(2m)
+  tab = open_works(three_works)
+  (box, typed) = each(("Filter rows", "boat"), ("Word to find", "light, boat"))
+  if box == "Filter rows" { tab.type(box, typed) } else { find_word(tab, typed) }
+  tab.type(sense(13), "x")
+  for _ in 0..3 { tab.press("ctrl+z") }
+  expect [tab.value(sense(13)), tab.value(box)] == ["", typed] and tab.is_focused(sense(13))
+}
+
+test "Ctrl+Z on a sense that's waiting in the bar leaves the rows alone" {
+  set_time_limit(2m)
+  tab = open_works(three_works)
+  tab.type(bar, "pale")
+  write(tab, sense(4), "glow")
+  tab.press_in(bar, "ctrl+z")
+  expect tab.is_focused(bar) and [tab.value(bar), tab.value(sense(4))] == ["", "glow"]
+  tab.reload()
+  expect tab.value(sense(4)) == "glow"
 }
