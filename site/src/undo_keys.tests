@@ -1,5 +1,5 @@
 // The browser has one history for all of a page's fields, which only a real one shows.
-import test_tabs { BrowserTab, css }
+import test_tabs { BrowserTab, css, role }
 import ./helpers { find_word, open_works, senses_shown, three_works }
 
 with test_tabs
@@ -163,4 +163,35 @@ test "Ctrl+Z on a sense that's waiting in the bar leaves the rows alone" {
   expect tab.is_focused(bar) and [tab.value(bar), tab.value(sense(4))] == ["", "glow"]
   tab.reload()
   expect tab.value(sense(4)) == "glow"
+}
+
+test "undoing and redoing a pick gives the sense that she picked" {
+  set_time_limit(2m)
+  field = each(sense(9), "{bar}")
+  tab = open_works(three_works)
+  write(tab, sense(4), "glow")
+  tab.type(field, "g")
+  tab.click(role(:option, "glow"))
+  for key in ["ctrl+z", "ctrl+shift+z"] { tab.press(key) }
+  expect [tab.value(field), tab.value(sense(4))] == ["glow", "glow"]
+  if field == bar { return }
+  tab.press("enter")
+  expect senses(tab, [4, 9]) == ["glow", "glow"]
+  expect tab.texts(css(".name, .heading .count")) == ["glow", "2", "No sense yet", "7"]
+}
+
+test "a pick that's been kept is undone and redone whole, from another row" {
+  set_time_limit(2m)
+  tab = open_works(three_works)
+  write(tab, sense(4), "glow")
+  tab.type(sense(9), "g")
+  for key in ["down", "enter"] { tab.press(key) }
+  tab.type(sense(13), "x")
+  for _ in 0..2 { tab.press("ctrl+z") }
+  expect senses(tab, [4, 9, 13]) == ["glow", "", ""]
+  tab.press("ctrl+shift+z")
+  for _ in 0..2 {
+    expect senses(tab, [4, 9, 13]) == ["glow", "glow", ""]
+    tab.reload()
+  }
 }
