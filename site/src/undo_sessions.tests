@@ -1,7 +1,7 @@
 // Drawn sessions of real keys, in which every press of an undo or a redo key is judged by what the
 // page showed before it. How much typing one press takes back is left open.
 import random { Rng }
-import test_tabs { BrowserTab, css }
+import test_tabs { BrowserTab, css, role }
 import ./helpers { open_works, three_works }
 
 with test_tabs
@@ -155,6 +155,59 @@ test "the keys change only what she's typing in, or else do what the buttons do"
 
   tab.reload()
   expect shown(tab)[..label_count] == session.versions[session.at]
+}
+
+// Each but the first two leaves the field with something other than what her keys put there.
+type Change = letter | paste | click | arrow | escape | tidy
+
+fn Session.make(edit self, tab: BrowserTab, change: Change) {
+  field = fields[@focus]
+  match change {
+    :letter => tab.press("o")
+    :paste => tab.paste(field, "é水")
+    :click | :arrow => {
+      for _ in 0..tab.value(field).char_count() { @edit_with(tab, "backspace") }
+      @edit_with(tab, "g")
+      if change == :click {
+        tab.click(role(:option, "glow"))
+      } else {
+        tab.press("down")
+        @press_enter(tab)
+      }
+    }
+    :escape => for _ in 0..2 { tab.press("escape") }
+    :tidy => {
+      for key in ["space", "space", "o"] { @edit_with(tab, key) }
+      @press_enter(tab)
+    }
+  }
+
+  @undone.clear()
+  @seen.push(shown(tab))
+}
+
+// Enter keeps a row's typing, and leaves the focus there if it's the last row.
+fn Session.press_enter(edit self, tab: BrowserTab) {
+  tab.press("enter")
+  if @focus != bar { @leave(tab) }
+}
+
+test "the keys show only what a field has shown, and redo retraces undo, however it got there" {
+  set_time_limit(5m)
+  (field, first) = (each(4, bar), Change.all[each(0..Change.all.size)])
+  tab = open_works(three_works[1..2])
+  tab.click("Group by nothing")
+  var session = Session {}
+  tab.type(fields[0], "glow")
+  session.go_to(tab, field)
+  for second in Change.all {
+    // In the bar, that Enter would label every row.
+    for change in [first, second] {
+      if field != bar or change != :tidy { session.make(tab, change) }
+    }
+
+    for key in ["ctrl+z", "ctrl+shift+z"] { session.press(tab, key) }
+  }
 }
 
 // A dialog hides its keys from the page, and leaves them to the browser.
