@@ -3,6 +3,7 @@ import site
 import widgets/dialog
 import widgets/toasts
 import widgets/tooltips
+import ./bursts
 import ./labeling
 import ./library
 import ./views/cautions { Cautions }
@@ -46,6 +47,9 @@ view Page() {
     tabindex="-1"
     on.mousedown={labeling.hold_rows_still()}
     on.focusin={labeling.move_to(none)}
+    on.focusout={bursts.end()}
+    on.beforeinput={bursts.hear_before_edit(event)}
+    on.input={bursts.hear_after_edit(event)}
     on.keydown={
       footer.hear_bulk_key(event)
       if not event.in_text_field { labeling.hear_undo_keys(event) }

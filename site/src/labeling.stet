@@ -6,6 +6,7 @@ import storage
 import widgets/shortcuts
 import ./labels { Label, Labels, Notebook }
 import ./samples
+import ./typing { Direction, Typing }
 
 // A restore takes effect in the one write that saves its labels, so that write also says which
 // texts and ticks go with them. See `library.restore`.
@@ -16,7 +17,7 @@ Saved is Json
 
 // What's typed in a row isn't kept until the focus leaves that row. Otherwise a new sense would
 // move the row to another group, or out of a filter, before its note could be written.
-pub data Draft { occurrence: Text, label: Label }
+pub data Draft { occurrence: Text, typing: Typing<Label> }
 
 live saved = storage.slot(
   "labels",
@@ -61,17 +62,19 @@ fn start_over(stored: Saved) {
 // This forgets the history, since an undo would take back the other tab's work as well.
 fn merge(stored: Labels) {
   if stored == @last_stored { return }
+  @notebook = Notebook(labels.with_changes(@notebook.labels(), @last_stored, stored))
   if edit @draft is some(typed) {
     before = labels.label_of(@last_stored, typed.occurrence)
     theirs = labels.label_of(stored, typed.occurrence)
 
     // Only typing that hasn't been saved yet can be newer than theirs.
     if theirs != before {
-      typed.label = theirs.with_changes(before, typed.label.tidied())
+      merged = theirs.with_changes(before, typed.typing.shown.tidied())
+      typed.typing = Typing(@notebook.get(typed.occurrence))
+      typed.typing.write(merged, false)
     }
   }
 
-  @notebook = Notebook(labels.with_changes(@notebook.labels(), @last_stored, stored))
   @last_stored = stored
   @news = ""
 }
@@ -99,7 +102,10 @@ fn look_for_restore() {
 // The draft is saved too, in case the tab is closed in the middle of a note.
 fn save() {
   var all: Labels = @notebook.labels()
-  if @draft is some(typed) { labels.put(edit all, typed.occurrence, typed.label.tidied()) }
+  if @draft is some(typed) {
+    labels.put(edit all, typed.occurrence, typed.typing.shown.tidied())
+  }
+
   if all == @saved.value.labels and not @saved.has_failed { return }
   if @is_unreadable { @has_saved_over_unreadable = true }
   @saved.set(Saved { labels: all, last_restore: @last_restore })
@@ -133,17 +139,20 @@ task ask_while_unsaved {
 }
 
 pub fn shown_label(occurrence: Str) -> Label {
-  if @draft is some(typed) and typed.occurrence == occurrence { return typed.label }
+  if @draft is some(typed) and typed.occurrence == occurrence { return typed.typing.shown }
   @notebook.get(occurrence)
 }
 
-pub fn write_draft(occurrence: Str, label: Label) {
+pub fn write_draft(occurrence: Str, label: Label, is_same_burst: Bool) {
   drawn = shown_label(occurrence)
   @focused = occurrence
   keep_draft_if_left()
 
+  var typed = @draft.take() else Draft { occurrence, typing: Typing(@notebook.get(occurrence)) }
+
   // Catching up may have changed the field that isn't being typed in.
-  @draft = Draft { occurrence, label: shown_label(occurrence).with_changes(drawn, label) }
+  typed.typing.write(typed.typing.shown.with_changes(drawn, label), is_same_burst)
+  @draft = typed
   save_after_pause()
 }
 
@@ -168,7 +177,7 @@ fn keep_draft_if_left() {
 pub fn keep_draft() {
   catch_up()
   typed = replace(edit @draft, none) else return
-  @notebook.set(typed.occurrence, typed.label.tidied(), "edited 1 row")
+  @notebook.set(typed.occurrence, typed.typing.shown.tidied(), "edited 1 row")
   @news = ""
   save()
 }
@@ -222,12 +231,29 @@ pub fn redo() {
   save()
 }
 
-pub fn hear_undo_keys(event: KeyEvent) {
-  match shortcuts.keys_of(event) else "" {
-    "mod+z" => undo()
-    "mod+shift+z" | "mod+y" => redo()
-    else => return
+// Undoes or redoes a row's typing, and does what the buttons do once the row shows none.
+pub fn step(direction: Direction) {
+  catch_up()
+  if edit @draft is some(typed) {
+    is_unkept = typed.typing.shown != @notebook.get(typed.occurrence)
+    if is_unkept or (direction == :redo and typed.typing.can_redo()) {
+      typed.typing.step(direction)
+      return save_after_pause()
+    }
   }
 
+  if direction == :undo { undo() } else { redo() }
+}
+
+pub fn direction_of(event: KeyEvent) -> Direction? {
+  match shortcuts.keys_of(event) else "" {
+    "mod+z" => :undo
+    "mod+shift+z" | "mod+y" => :redo
+    else => none
+  }
+}
+
+pub fn hear_undo_keys(event: KeyEvent) {
+  step(direction_of(event) else return)
   event.prevent_default()
 }

@@ -21,6 +21,8 @@ pub fn Typing.write<T: Copy + Equal>(edit self, take value: T, is_same_burst: Bo
   @shown = value
 }
 
+pub fn Typing.can_redo(self) -> Bool { @history.can_redo() }
+
 // Returns false if there's no step to take.
 pub fn Typing.step(edit self, direction: Direction) -> ignorable Bool {
   match direction {

@@ -195,3 +195,65 @@ test "a pick that's been kept is undone and redone whole, from another row" {
     tab.reload()
   }
 }
+
+// Each is a key, and what the field then shows.
+fn expect_after_keys(tab: BrowserTab, field: Str, presses: [(Str, Str)]) {
+  for (key, expected) in presses {
+    tab.press(key)
+    expect (key, tab.value(field)) == (key, expected)
+  }
+}
+
+test "one press takes back a burst of typing, and leaves the caret where that was" {
+  set_time_limit(2m)
+  field = each(sense(4), note(4))
+  tab = open_works(three_works[..1])
+  tab.type(field, "é cd")
+  for key in ["backspace", "backspace", "e", "f", "left", "left", "g", "h"] { tab.press(key) }
+  expect_after_keys(tab, field, [("ctrl+z", "é ef"), ("x", "é xef"), ("ctrl+z", "é ef")])
+  expect_after_keys(tab, field, [("ctrl+z", "é cd"), ("ctrl+y", "é ef"), ("ctrl+y", "é xef")])
+  expect_after_keys(tab, field, [("y", "é xyef"), ("ctrl+a", "é xyef"), ("o", "o"), ("h", "oh")])
+  expect_after_keys(tab, field, [("ctrl+z", "é xyef"), ("ctrl+y", "oh"), ("ctrl+y", "oh")])
+}
+
+test "the keys take back a row's typing from anywhere in that row, even if it's only a space" {
+  set_time_limit(2m)
+  tab = open_works(three_works[..1])
+  write(tab, sense(4), "glow")
+  write(tab, sense(9), "weight")
+  tab.press_in(sense(4), "end")
+  tab.press("space")
+  for control in [note(4), "Select word 4 of Dawn"] {
+    tab.focus(control)
+    expect_after_keys(tab, sense(4), [("ctrl+z", "glow"), ("ctrl+shift+z", "glow ")])
+    expect tab.is_focused(control) and tab.value(sense(9)) == "weight"
+  }
+}
+
+test "typing that she has deleted by hand holds up neither Undo nor Redo" {
+  set_time_limit(2m)
+  tab = open_works(three_works[..1])
+  write(tab, sense(4), "glow")
+  for (key, expected) in [("ctrl+z", ""), ("ctrl+y", "glow")] {
+    tab.type(sense(9), "x")
+    tab.press("backspace")
+    tab.press(key)
+    expect senses(tab, [4, 9]) == [expected, ""]
+  }
+}
+
+test "Ctrl+Z takes back her own typing, and not another tab's note on that row" {
+  set_time_limit(2m)
+  first = open_works(three_works[..1])
+  second = test_tabs.open_tab("/")
+  first.type(sense(4), "glow")
+  test_tabs.wait(1s)
+  write(second, note(4), "check this")
+  for (key, expected) in [("ctrl+z", ""), ("ctrl+y", "glow"), ("ctrl+z", ""), ("ctrl+z", "")] {
+    first.press(key)
+    test_tabs.wait(1s)
+    for tab in [first, second] {
+      expect [tab.value(sense(4)), tab.value(note(4))] == [expected, "check this"]
+    }
+  }
+}

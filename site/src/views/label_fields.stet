@@ -1,26 +1,40 @@
 // The two fields in each row, and the keys that move between rows.
 import widgets/combobox
+import ../bursts
 import ../desk
 import ../labeling
 import ../labels { Label }
 import ../outline
 import ../rows { Row }
+import ../typing
 
 type Field = sense | note
 
 fn Field.id_in(self, row: Row) -> HtmlName { "field-{@name}-{row.hit.text}-{row.hit.word}" }
 
+fn Field.text_in(self, row: Row) -> Text {
+  label = labeling.shown_label(row.id)
+  if self == :sense { label.sense } else { label.note }
+}
+
 pub view SenseField(row: Row) {
   live label = labeling.shown_label(row.id)
   live offered = desk.senses_like(@label.sense)
-  live list = combobox.choices(@offered, on.pick: write(value))
+  live list = combobox.choices(@offered, on.pick: write(value, false))
 
-  fn write(sense: Str) { labeling.write_draft(row.id, Label { ..@label, sense }) }
+  fn write(sense: Str, is_same_burst: Bool) {
+    labeling.write_draft(row.id, Label { ..@label, sense }, is_same_burst)
+  }
 
   // Enter picks the suggestion, if one is active, and goes on to the next row either way.
   fn hear(event: KeyEvent) {
     was_taken = @list.is_showing and @list.press(event)
     if not was_taken or event.key == "Enter" { press(event, row, :sense) }
+
+    // The suggestion that was active was for other letters.
+    if labeling.direction_of(event) is not none {
+      if labeling.draft is none { @list.close() } else { @list.start_over() }
+    }
   }
 
   <input
@@ -37,7 +51,7 @@ pub view SenseField(row: Row) {
     spellcheck="false"
     value={@label.sense}
     on.input={
-      write(value)
+      write(value, bursts.is_going_on)
       @list.start_over()
     }
     on.keydown={hear(event)}
@@ -59,7 +73,7 @@ pub view NoteField(row: Row) {
     placeholder="note"
     autocomplete="off"
     value={@label.note}
-    on.input={labeling.write_draft(row.id, Label { ..@label, note: value })}
+    on.input={labeling.write_draft(row.id, Label { ..@label, note: value }, bursts.is_going_on)}
     on.keydown={press(event, row, :note)}
   />
 }
@@ -70,12 +84,17 @@ fn press(event: KeyEvent, row: Row, field: Field) {
     "ArrowDown" => step(row, field, 1)
     "ArrowUp" => step(row, field, -1)
     "Escape" => labeling.drop_draft()
-    // While there's a draft, the undo keys belong to the field.
-    _ if labeling.draft is none => return labeling.hear_undo_keys(event)
-    else => return
+    else => undo_or_redo(row, field, labeling.direction_of(event) else return)
   }
 
   event.prevent_default()
+}
+
+fn undo_or_redo(row: Row, field: Field, direction: typing.Direction) {
+  before = field.text_in(row)
+  labeling.step(direction)
+  after = field.text_in(row)
+  if after != before { Window.place_caret(field.id_in(row), typing.through_change(before, after)) }
 }
 
 fn step(row: Row, field: Field, distance: Int) {
