@@ -206,7 +206,7 @@ fn expect_after_keys(tab: BrowserTab, field: Str, presses: [(Str, Str)]) {
 
 test "one press takes back a burst of typing, and leaves the caret where that was" {
   set_time_limit(2m)
-  field = each(sense(4), note(4))
+  field = each(sense(4), note(4), "{bar}")
   tab = open_works(three_works[..1])
   tab.type(field, "é cd")
   for key in ["backspace", "backspace", "e", "f", "left", "left", "g", "h"] { tab.press(key) }
@@ -256,4 +256,38 @@ test "Ctrl+Z takes back her own typing, and not another tab's note on that row" 
       expect [tab.value(sense(4)), tab.value(note(4))] == [expected, "check this"]
     }
   }
+}
+
+test "once the bar's field is empty, the keys do what the buttons do" {
+  set_time_limit(2m)
+  tab = open_works(three_works[..1])
+  write(tab, sense(4), "glow")
+  tab.type(bar, "pale")
+  for (key, expected) in [("ctrl+z", "glow"), ("ctrl+z", ""), ("ctrl+shift+z", "glow")] {
+    tab.press(key)
+    expect [tab.value(bar), tab.value(sense(4))] == ["", expected] and tab.is_focused(bar)
+  }
+}
+
+test "a pick into the bar's empty field is still there after undo and redo" {
+  set_time_limit(2m)
+  tab = open_works(three_works[..1])
+  write(tab, sense(4), "glow")
+  tab.click(bar)
+  tab.click(role(:option, "glow"))
+  expect_after_keys(tab, bar, [("ctrl+z", "glow"), ("ctrl+shift+z", "glow")])
+  expect tab.value(sense(4)) == "glow"
+}
+
+test "Enter after Ctrl+Z doesn't pick a suggestion that she hadn't chosen" {
+  set_time_limit(2m)
+
+  // The bar's list stays on the one that she chose, and a row's starts over.
+  (field, expected) = each((sense(13), ""), ("{bar}", "glow"))
+  tab = open_works(three_works[..1])
+  write(tab, sense(4), "dim")
+  write(tab, sense(9), "glow")
+  tab.type(field, "g")
+  for key in ["down", "ctrl+z", "enter"] { tab.press(key) }
+  expect tab.value(field) == expected
 }

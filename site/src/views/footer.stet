@@ -3,19 +3,43 @@ import icons { Icon }
 import widgets/combobox
 import widgets/shortcuts
 import ../bulk
+import ../bursts
 import ../desk
 import ../labeling
 import ../labels
 import ../outline
+import ../typing { Direction, Typing }
 
 const bulk_field_id: HtmlName = "bulk-sense"
 const bulk_keys: shortcuts.Keys = "mod+b"
+
+var typed = Typing<Text>("")
+live sense = @typed.shown
 
 // This only moves the focus, so typing and ticks fare as they do after a click.
 pub fn hear_bulk_key(event: KeyEvent) {
   if shortcuts.keys_of(event) != bulk_keys { return }
   event.prevent_default()
   Window.focus(bulk_field_id)
+}
+
+// With nothing in the field, the undo and redo keys do what the buttons do.
+fn undo_or_redo(direction: Direction) {
+  if @sense.is_empty() { return labeling.step(direction) }
+  before = copy @sense
+  if @typed.step(direction) {
+    Window.place_caret(bulk_field_id, typing.through_change(before, @sense))
+  }
+}
+
+fn hear_undo_keys(event: KeyEvent) {
+  undo_or_redo(labeling.direction_of(event) else return)
+  event.prevent_default()
+}
+
+// A pick into an empty field isn't a step. If it were undone, no key would bring it back.
+fn pick(chosen: Str) {
+  if @sense.is_empty() { @typed = Typing<Text>(chosen) } else { @typed.write(chosen, false) }
 }
 
 pub view Footer() {
@@ -52,7 +76,6 @@ pub view Footer() {
 }
 
 view BulkForm() {
-  var sense = ""
   live is_ticking = not desk.table.selected.is_empty()
   live targets = bulk.targets(outline.groups, desk.all_rows, desk.table.selected)
   live kind = if @is_ticking { "ticked" } else { "visible" }
@@ -61,7 +84,7 @@ view BulkForm() {
   fn give(chosen: Str) {
     labeling.set_senses(@targets, chosen)
     desk.table.clear_selection()
-    @sense = ""
+    @typed = Typing<Text>("")
   }
 
   // If a button took the focus from a row that's being typed in, that row could leave the filter,
@@ -82,9 +105,9 @@ view BulkForm() {
       autocapitalize="none"
       text={@sense}
       options={desk.senses_like(@sense)}
-      on.input={@sense = value}
-      on.pick={@sense = value}
-      on.keydown={if @sense.is_empty() { labeling.hear_undo_keys(event) }}
+      on.input={@typed.write(value, bursts.is_going_on)}
+      on.pick={pick(value)}
+      on.keydown={hear_undo_keys(event)}
     >
       view row(option) { {option} }
     </combobox.Combobox>

@@ -31,7 +31,7 @@ pub view SenseField(row: Row) {
     was_taken = @list.is_showing and @list.press(event)
     if not was_taken or event.key == "Enter" { press(event, row, :sense) }
 
-    // The suggestion that was active was for other letters.
+    // The suggestions follow undone typing as they do any other.
     if labeling.direction_of(event) is not none {
       if labeling.draft is none { @list.close() } else { @list.start_over() }
     }
