@@ -6,6 +6,7 @@ import widgets/tooltips
 import ./bursts
 import ./labeling
 import ./library
+import ./typing { Direction }
 import ./views/cautions { Cautions }
 import ./views/concordance { Concordance }
 import ./views/footer { Footer }
@@ -30,14 +31,22 @@ claim before labeling.replace_all(_, _) { dialog.confirm returned true }
 claim before labeling.replace_all(_, _) { library.store_ahead returned true }
 claim before library.keep_only(_) { labeling.replace_all returned true }
 
-// The browser has one history for all of the fields, so Ctrl+Z in one would go on to erase what was
-// typed in the others. Only a row and the bar are meant to take back a label.
+// The browser has one history for all of the fields, so its undo in one would go on to erase what
+// was typed in the others. The rows and the bar have their own, even for the browser's menu.
 task keep_undo_in_its_field {
   document.on_beforeinput(event => {
-    if event.input_type is not "historyUndo" | "historyRedo" { return }
+    direction: Direction = match event.input_type {
+      "historyUndo" => :undo
+      "historyRedo" => :redo
+      else => return
+    }
+
     focused = document.active_element else return
-    is_plain_field = focused.matches(":is(input, textarea):not(.occurrence *, footer *)")
-    if is_plain_field and event.target != focused { event.prevent_default() }
+    is_for_label = event.target?.as<Element>()?.matches(".occurrence *, footer *") == true
+    is_for_other_field = focused.matches("input, textarea") and event.target != focused
+    if is_for_label or is_for_other_field { event.prevent_default() }
+    if focused.matches(".occurrence input") { labeling.step(direction) }
+    if focused.matches("footer input") { footer.undo_or_redo(direction) }
   })
 }
 
@@ -48,6 +57,7 @@ view Page() {
     on.mousedown={labeling.hold_rows_still()}
     on.focusin={labeling.move_to(none)}
     on.focusout={bursts.end()}
+    on.compositionstart={bursts.end()}
     on.beforeinput={bursts.hear_before_edit(event)}
     on.input={bursts.hear_after_edit(event)}
     on.keydown={

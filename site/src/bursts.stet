@@ -1,5 +1,5 @@
 // Which edits make one step for the undo key. As in a browser's own undo, a burst of typing ends
-// when she moves the caret, pastes, leaves the field or starts deleting.
+// when she moves the caret, pastes, leaves the field, or starts deleting or composing.
 
 // The kind of a burst's latest edit, and where that left the caret.
 data Stroke { kind: Text, selection: (Int, Int)? }
@@ -9,18 +9,24 @@ var last: Stroke? = none
 // Whether the edit that's being made belongs with the one before it.
 pub var is_going_on = false
 
-fn is_letter(kind: Str) -> Bool { kind is "insertText" | "insertCompositionText" }
-
 pub fn hear_before_edit(event: TextEvent) {
-  @is_going_on = @last is some(last)
-    and event.selection == last.selection
-    and (event.input_type == last.kind or is_letter(event.input_type))
+  @is_going_on = @last is some(stroke) and carries_on(stroke, event)
+}
+
+fn carries_on(stroke: Stroke, event: TextEvent) -> Bool {
+  match event.input_type {
+    // An input method selects what it's composing, which is one step from its start to its end.
+    "insertCompositionText" => true
+    "insertText" => event.selection == stroke.selection
+    else => event.selection == stroke.selection and event.input_type == stroke.kind
+  }
 }
 
 pub fn hear_after_edit(event: TextEvent) {
   end()
-  if is_letter(event.input_type) or event.input_type.starts_with("deleteContent") {
-    @last = Stroke { kind: event.input_type, selection: event.selection }
+  kind = event.input_type
+  if kind is "insertText" | "insertCompositionText" or kind.starts_with("deleteContent") {
+    @last = Stroke { kind, selection: event.selection }
   }
 }
 

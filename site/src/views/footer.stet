@@ -24,7 +24,7 @@ pub fn hear_bulk_key(event: KeyEvent) {
 }
 
 // With nothing in the field, the undo and redo keys do what the buttons do.
-fn undo_or_redo(direction: Direction) {
+pub fn undo_or_redo(direction: Direction) {
   if @sense.is_empty() { return labeling.step(direction) }
   before = copy @sense
   if @typed.step(direction) {

@@ -94,7 +94,9 @@ fn undo_or_redo(row: Row, field: Field, direction: typing.Direction) {
   before = field.text_in(row)
   labeling.step(direction)
   after = field.text_in(row)
-  if after != before { Window.place_caret(field.id_in(row), typing.through_change(before, after)) }
+  if after != before {
+    Window.place_caret(field.id_in(row), typing.through_change(before, after))
+  }
 }
 
 fn step(row: Row, field: Field, distance: Int) {
