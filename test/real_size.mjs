@@ -155,6 +155,18 @@ async function work(tab, files) {
     await tab.click("Undo");
     await tab.see("1,000 of 41,200 rows labeled");
   });
+  await timed("redo that from a row, type there, and undo both by key", async () => {
+    const pressControl = (key) =>
+      tab.send("Input.dispatchKeyEvent", { type: "rawKeyDown", key, modifiers: 2 });
+    await tab.run(() => document.querySelector(".occurrence .note").focus());
+    await pressControl("y");
+    await tab.see("41,200 of 41,200 rows labeled");
+    await tab.send("Input.insertText", { text: "a slip" });
+    await pressControl("z");
+    await pressControl("z");
+    await tab.see("Undone: labeled 41,200 rows");
+    await tab.see("1,000 of 41,200 rows labeled");
+  });
   await find(tab, "lamp", "1,200");
   await checkRows(tab);
   await writeNote(tab, lamps[6], "typed just before the reload");

@@ -291,3 +291,23 @@ test "Enter after Ctrl+Z doesn't pick a suggestion that she hadn't chosen" {
   for key in ["down", "ctrl+z", "enter"] { tab.press(key) }
   expect tab.value(field) == expected
 }
+
+test "the focus stays with a row that the keys send far away, and never goes to another" {
+  set_time_limit(2m)
+  tab = test_tabs.open_tab("/")
+  field = tab.name_of(helpers.sense_in(1))
+  write(tab, field, "pale")
+  tab.click("Undo")
+  tab.focus(field)
+  for (key, expected) in [("ctrl+y", "pale"), ("ctrl+z", "insight")] {
+    tab.press(key)
+    expect tab.is_focused(field) and tab.value(field) == expected
+  }
+
+  // This time the row leaves the filter, and the keys still work.
+  helpers.filter_by(tab, "Sense", "insight")
+  tab.press_in(field, "ctrl+y")
+  expect not tab.is_visible(field) and tab.count(css("input:focus, .occurrence :focus")) == 0
+  tab.press("ctrl+z")
+  expect tab.value(field) == "insight"
+}
