@@ -253,3 +253,14 @@ test "a long sense is cut short in its heading, and leaves the strip clear" {
   tab.click("Group by sense")
   expect not tab.bounding_boxes(css(".name"))[0].overlaps(tab.bounding_boxes(css(".strip"))[0])
 }
+
+test "Shift+Enter keeps a sense and goes up a row, and stays in the first" {
+  set_time_limit(2m)
+  tab = helpers.open_works(helpers.three_works)
+  tab.click("Group by nothing")
+  tab.type("Sense for word 9 of Dawn", "glow")
+  for _ in 0..2 {
+    tab.press("shift+enter")
+    expect tab.is_focused("Sense for word 4 of Dawn") and tab.is_visible("1 of 9 rows labeled")
+  }
+}

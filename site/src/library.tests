@@ -379,3 +379,30 @@ test "a refused file is named until she dismisses that, however long it takes" {
 
   expect tab.count(css(".refused")) == 0
 }
+
+test "a blank title is taken back, and a blank author is none" {
+  set_time_limit(2m)
+  tab = open_works(three_works)
+  tab.click("Your texts")
+  for (field, expected) in [("Title of Dawn", "Dawn"), ("Author of Dawn", "")] {
+    tab.type(field, "  ")
+    tab.press("enter")
+    expect tab.value(field) == expected
+  }
+
+  tab.reload()
+  expect tab.texts(css(".whole b, .without")) == ["187.50", "160.00 without Dawn (no author)"]
+}
+
+test "Escape takes back what's typed after a pick, and leaves the pick" {
+  set_time_limit(2m)
+  tab = open_works(three_works)
+  tab.click("Your texts")
+  pick_author(tab, "Dusk", "Bell")
+  tab.press("x")
+  expect tab.value("Author of Dusk") == "Bellx"
+  tab.press("escape")
+  expect tab.count(css("dialog[open]")) == 0
+  expect headings(tab) == ["9, in 2 of 2 authors, 187.50, 160.00 without Ames, Leans on one author"]
+  expect authors_listed(tab) == ["Ames", "Bell", "Bell"]
+}

@@ -91,3 +91,48 @@ test "a new grouping or a new search starts from the top" {
   find_word(tab, "the")
   expect tab.texts(css(".name")) == ["Every occurrence"]
 }
+
+test "the sentence over the table names three groups, and counts the rest" {
+  set_time_limit(2m)
+  tab = open_tab("/")
+  helpers.add_texts(tab, [
+    ("List", "light ash light bay light cod light dew ".repeat(5)),
+    ("Tide", helpers.three_works[2].2),
+  ])
+
+  tab.click("Group by word after")
+  expect tab.texts(css(".summary"))
+    == ["21 occurrences in 55 words, from 2 texts. Worth a second look: ash, bay, cod and 1 more."]
+  tab.click("Headings only")
+  expect tab.texts(css(".name")) == ["ash", "bay", "cod", "dew", "boat"]
+  expect helpers.headings(tab)[..4]
+    == List<Text>.filled(4, "5, in 1 of 2 texts, 90.91, 0.00 without List, Mostly one text")
+}
+
+test "with 61 texts, two share the last bar, and the arithmetic has each once on three pages" {
+  set_time_limit(2m)
+  tab = open_tab("/")
+  titles = List.filled_by(61, at => "Work {at + 1}")
+  names = titles.map(title => "{title}.txt")
+  for at, name in names {
+    body = "{"light ".repeat(if at == 60 { 2 } else { 1 })}w{at + 1}"
+    tab.add_file(name, "text/plain", body.bytes)
+  }
+
+  tab.click("Your texts")
+  tab.drop_files(css(".drop-zone"), names.map(name => name[..]))
+  tab.click("Close")
+  expect tab.texts(css(".whole b, .without")) == ["504.07", "500.00 without Work 61"]
+  expect tab.count(css(".strip span")) == 60
+  expect tab.attribute(css(".strip span:first-child"), "data-tip") == "Work 1: 1 in 2 words"
+  expect tab.attribute(css(".strip span:last-child"), "data-tip")
+    == "Work 61: 2 in 3 words, the most of 2 texts in this bar"
+  tab.click(css(".verdict"))
+  pages = List.filled_by(3, page => {
+    if page > 0 { tab.click("Next page") }
+    tab.texts(css("dialog td:first-child"))
+  })
+
+  expect pages.map(page => page.size) == [25, 25, 11] and pages[0][0] == "Work 61"
+  expect pages.flat_map(page => page).sorted() == titles.sorted()
+}

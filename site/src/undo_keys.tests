@@ -311,3 +311,19 @@ test "the focus stays with a row that the keys send far away, and never goes to 
   tab.press("ctrl+z")
   expect tab.value(field) == "insight"
 }
+
+test "the keys go through a row's sense and note in the order that they were typed" {
+  set_time_limit(2m)
+  tab = open_works(three_works)
+  tab.type(sense(4), "glow")
+  tab.type(note(4), "why")
+  for (key, expected) in [
+    ("ctrl+z", ["glow", ""]),
+    ("ctrl+z", ["", ""]),
+    ("ctrl+shift+z", ["glow", ""]),
+    ("ctrl+shift+z", ["glow", "why"]),
+  ] {
+    tab.press(key)
+    expect [tab.value(sense(4)), tab.value(note(4))] == expected and news(tab) == ""
+  }
+}
