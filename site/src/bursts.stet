@@ -1,5 +1,6 @@
 // Which edits make one step for the undo key. As in a browser's own undo, a burst of typing ends
 // when she moves the caret, pastes, leaves the field, or starts deleting or composing.
+import ./typing { Burst }
 
 // The kind of a burst's latest edit, and where that left the caret.
 data Stroke { kind: Text, selection: (Int, Int)? }
@@ -7,10 +8,11 @@ data Stroke { kind: Text, selection: (Int, Int)? }
 var last: Stroke? = none
 
 // Whether the edit that's being made belongs with the one before it.
-pub var is_going_on = false
+pub var current = Burst.new_burst
 
 pub fn hear_before_edit(event: TextEvent) {
-  @is_going_on = @last is some(stroke) and carries_on(stroke, event)
+  is_going_on = @last is some(stroke) and carries_on(stroke, event)
+  @current = if is_going_on { :same_burst } else { :new_burst }
 }
 
 fn carries_on(stroke: Stroke, event: TextEvent) -> Bool {
@@ -32,5 +34,5 @@ pub fn hear_after_edit(event: TextEvent) {
 
 pub fn end() {
   @last = none
-  @is_going_on = false
+  @current = :new_burst
 }

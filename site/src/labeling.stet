@@ -6,7 +6,7 @@ import storage
 import widgets/shortcuts
 import ./labels { Label, Labels, Notebook }
 import ./samples
-import ./typing { Direction, Typing }
+import ./typing { Burst, Direction, Typing }
 
 // A restore takes effect in the one write that saves its labels, so that write also says which
 // texts and ticks go with them. See `library.restore`.
@@ -71,7 +71,7 @@ fn merge(stored: Labels) {
     if theirs != before {
       merged = theirs.with_changes(before, typed.typing.shown.tidied())
       typed.typing = Typing(@notebook.get(typed.occurrence))
-      typed.typing.write(merged, false)
+      typed.typing.write(merged, :new_burst)
     }
   }
 
@@ -143,7 +143,7 @@ pub fn shown_label(occurrence: Str) -> Label {
   @notebook.get(occurrence)
 }
 
-pub fn write_draft(occurrence: Str, label: Label, is_same_burst: Bool) {
+pub fn write_draft(occurrence: Str, label: Label, burst: Burst) {
   drawn = shown_label(occurrence)
   @focused = occurrence
   keep_draft_if_left()
@@ -151,7 +151,7 @@ pub fn write_draft(occurrence: Str, label: Label, is_same_burst: Bool) {
   var typed = @draft.take() else Draft { occurrence, typing: Typing(@notebook.get(occurrence)) }
 
   // Catching up may have changed the field that isn't being typed in.
-  typed.typing.write(typed.typing.shown.with_changes(drawn, label), is_same_burst)
+  typed.typing.write(typed.typing.shown.with_changes(drawn, label), burst)
   @draft = typed
   save_after_pause()
 }

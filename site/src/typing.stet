@@ -5,6 +5,9 @@ import extra/undo
 
 pub type Direction = undo | redo
 
+// One press of the undo key takes back a whole burst of edits.
+pub type Burst = new_burst | same_burst
+
 pub type Typing<T> { pub readonly shown: T, history: undo.History<T> }
   claim @history.max_steps > 0
 
@@ -13,10 +16,10 @@ pub fn Typing.new<T>(take start: T) -> Typing<T> {
   Typing { shown: start, history: undo.History<T>.new(Size.max_items()) }
 }
 
-// With `is_same_burst`, this is part of the latest step, unless that has been undone.
-pub fn Typing.write<T: Copy + Equal>(edit self, take value: T, is_same_burst: Bool) {
+// In the same burst, this is part of the latest step, unless that has been undone.
+pub fn Typing.write<T: Copy + Equal>(edit self, take value: T, burst: Burst) {
   if value == @shown { return }
-  joins = is_same_burst and @history.can_undo() and not @history.can_redo()
+  joins = burst == :same_burst and @history.can_undo() and not @history.can_redo()
   if not joins { @history.record(@shown) }
   @shown = value
 }
@@ -42,7 +45,7 @@ pub fn write_undo_and_redo(edit typing: Typing<Text>, value: Text) -> Text {
   require value != typing.shown
   claim result == old typing.shown and typing.shown == value
 
-  typing.write(value, false)
+  typing.write(value, :new_burst)
   typing.step(:undo)
   undone = copy typing.shown
   typing.step(:redo)

@@ -1,15 +1,15 @@
 type Word = blank | g | glow
-type Edit = write(Word, is_same_burst: Bool) | step(Direction)
+type Edit = write(Word, Burst) | step(Direction)
 
 test "the keys go through exactly the values that ended a step" (edits: List<Edit>) {
   var typing = Typing(Word.blank), at = 0
   var values: List<Word> = [:blank]
   for change in edits {
     match change {
-      :write(word, is_same_burst) => {
-        typing.write(word, is_same_burst)
+      :write(word, burst) => {
+        typing.write(word, burst)
         if word == values[at] { continue }
-        if not is_same_burst or at == 0 or at < values.size - 1 { at += 1 }
+        if burst == :new_burst or at == 0 or at < values.size - 1 { at += 1 }
         values = values[..at] + [word]
       }
       :step(direction) => {
@@ -25,7 +25,7 @@ test "the keys go through exactly the values that ended a step" (edits: List<Edi
 
 test "undo gets back to the start, however many steps there are" {
   var typing = Typing(0)
-  for value in 1..=5000 { typing.write(value, false) }
+  for value in 1..=5000 { typing.write(value, :new_burst) }
   while typing.step(:undo) {}
   expect typing.shown == 0
 }

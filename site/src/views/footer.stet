@@ -39,7 +39,7 @@ fn hear_undo_keys(event: KeyEvent) {
 
 // A pick into an empty field isn't a step. If it were undone, no key would bring it back.
 fn pick(chosen: Str) {
-  if @sense.is_empty() { @typed = Typing<Text>(chosen) } else { @typed.write(chosen, false) }
+  if @sense.is_empty() { @typed = Typing<Text>(chosen) } else { @typed.write(chosen, :new_burst) }
 }
 
 pub view Footer() {
@@ -105,7 +105,7 @@ view BulkForm() {
       autocapitalize="none"
       text={@sense}
       options={desk.senses_like(@sense)}
-      on.input={@typed.write(value, bursts.is_going_on)}
+      on.input={@typed.write(value, bursts.current)}
       on.pick={pick(value)}
       on.keydown={hear_undo_keys(event)}
     >

@@ -6,7 +6,7 @@ import ../labeling
 import ../labels { Label }
 import ../outline
 import ../rows { Row }
-import ../typing
+import ../typing { Burst }
 
 type Field = sense | note
 
@@ -20,10 +20,10 @@ fn Field.text_in(self, row: Row) -> Text {
 pub view SenseField(row: Row) {
   live label = labeling.shown_label(row.id)
   live offered = desk.senses_like(@label.sense)
-  live list = combobox.choices(@offered, on.pick: write(value, false))
+  live list = combobox.choices(@offered, on.pick: write(value, :new_burst))
 
-  fn write(sense: Str, is_same_burst: Bool) {
-    labeling.write_draft(row.id, Label { ..@label, sense }, is_same_burst)
+  fn write(sense: Str, burst: Burst) {
+    labeling.write_draft(row.id, Label { ..@label, sense }, burst)
   }
 
   // Enter picks the suggestion, if one is active, and goes on to the next row either way.
@@ -51,7 +51,7 @@ pub view SenseField(row: Row) {
     spellcheck="false"
     value={@label.sense}
     on.input={
-      write(value, bursts.is_going_on)
+      write(value, bursts.current)
       @list.start_over()
     }
     on.keydown={hear(event)}
@@ -73,16 +73,16 @@ pub view NoteField(row: Row) {
     placeholder="note"
     autocomplete="off"
     value={@label.note}
-    on.input={labeling.write_draft(row.id, Label { ..@label, note: value }, bursts.is_going_on)}
+    on.input={labeling.write_draft(row.id, Label { ..@label, note: value }, bursts.current)}
     on.keydown={press(event, row, :note)}
   />
 }
 
 fn press(event: KeyEvent, row: Row, field: Field) {
   match event.key {
-    "Enter" => step(row, field, if event.shift { -1 } else { 1 })
-    "ArrowDown" => step(row, field, 1)
-    "ArrowUp" => step(row, field, -1)
+    "Enter" => move_by(row, field, if event.shift { -1 } else { 1 })
+    "ArrowDown" => move_by(row, field, 1)
+    "ArrowUp" => move_by(row, field, -1)
     "Escape" => labeling.drop_draft()
     else => undo_or_redo(row, field, labeling.direction_of(event) else return)
   }
@@ -99,7 +99,7 @@ fn undo_or_redo(row: Row, field: Field, direction: typing.Direction) {
   }
 }
 
-fn step(row: Row, field: Field, distance: Int) {
+fn move_by(row: Row, field: Field, distance: Int) {
   // The next row is found first, since keeping the draft may move this one.
   next = outline.row_from(row.id, distance)
   labeling.keep_draft()
