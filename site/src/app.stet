@@ -1,4 +1,3 @@
-import browser
 import site
 import widgets/dialog
 import widgets/toasts
@@ -6,7 +5,7 @@ import widgets/tooltips
 import ./bursts
 import ./labeling
 import ./library
-import ./typing { Direction }
+import ./undo_keys
 import ./views/cautions { Cautions }
 import ./views/concordance { Concordance }
 import ./views/footer { Footer }
@@ -31,25 +30,6 @@ claim before labeling.replace_all(_, _) { dialog.confirm returned true }
 claim before labeling.replace_all(_, _) { library.store_ahead returned true }
 claim before library.keep_only(_) { labeling.replace_all returned true }
 
-// The browser has one history for all of the fields, so its undo in one would go on to erase what
-// was typed in the others. The rows and the bar have their own, even for the browser's menu.
-task keep_undo_in_its_field {
-  document.on_beforeinput(event => {
-    direction: Direction = match event.input_type {
-      "historyUndo" => :undo
-      "historyRedo" => :redo
-      else => return
-    }
-
-    focused = document.active_element else return
-    is_for_label = event.target?.as<Element>()?.matches(".occurrence *, footer *") == true
-    is_for_other_field = focused.matches("input, textarea") and event.target != focused
-    if is_for_label or is_for_other_field { event.prevent_default() }
-    if focused.matches(".occurrence input") { labeling.step(direction) }
-    if focused.matches("footer input") { footer.undo_or_redo(direction) }
-  })
-}
-
 view Page() {
   <div
     class="page"
@@ -62,7 +42,7 @@ view Page() {
     on.input={bursts.hear_after_edit(event)}
     on.keydown={
       footer.hear_bulk_key(event)
-      if not event.in_text_field { labeling.hear_undo_keys(event) }
+      undo_keys.hear_outside_fields(event)
     }
   >
     <Masthead/>

@@ -3,7 +3,6 @@ import browser
 import json { Json }
 import router
 import storage
-import widgets/shortcuts
 import ./labels { Label, Labels, Notebook }
 import ./samples
 import ./typing { Burst, Direction, Typing }
@@ -156,6 +155,11 @@ pub fn write_draft(occurrence: Str, label: Label, burst: Burst) {
   save_after_pause()
 }
 
+pub fn step_draft(direction: Direction) {
+  if edit @draft is some(typed) { typed.typing.step(direction) }
+  save_after_pause()
+}
+
 pub fn move_to(occurrence: Text?) {
   @focused = occurrence
   if not hold_rows_still.running { keep_draft_if_left() }
@@ -229,31 +233,4 @@ pub fn redo() {
   @notebook.redo()
   @news = "Redone: {@notebook.last_change()}"
   save()
-}
-
-// Undoes or redoes a row's typing, and does what the buttons do once the row shows none.
-pub fn step(direction: Direction) {
-  catch_up()
-  if edit @draft is some(typed) {
-    is_unkept = typed.typing.shown != @notebook.get(typed.occurrence)
-    if is_unkept or (direction == :redo and typed.typing.can_redo()) {
-      typed.typing.step(direction)
-      return save_after_pause()
-    }
-  }
-
-  if direction == :undo { undo() } else { redo() }
-}
-
-pub fn direction_of(event: KeyEvent) -> Direction? {
-  match shortcuts.keys_of(event) else "" {
-    "mod+z" => :undo
-    "mod+shift+z" | "mod+y" => :redo
-    else => none
-  }
-}
-
-pub fn hear_undo_keys(event: KeyEvent) {
-  step(direction_of(event) else return)
-  event.prevent_default()
 }

@@ -1,6 +1,6 @@
-// What's being typed in a row or the bar, and how to take it back. The browser's own undo won't do.
-// It has one history for all of a page's fields, and replays keystrokes on whatever text is there
-// by then. This keeps whole values, so it can only give back one that was shown.
+// What's being typed in a row or the bar, and how to take it back. The browser's own undo replays
+// keystrokes on whatever text is there by then. This keeps whole values, so it can only give back
+// one that was shown.
 import extra/undo
 
 pub type Direction = undo | redo

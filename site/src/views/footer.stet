@@ -3,49 +3,27 @@ import icons { Icon }
 import widgets/combobox
 import widgets/shortcuts
 import ../bulk
+import ../bulk_field
 import ../bursts
 import ../desk
 import ../labeling
 import ../labels
 import ../outline
-import ../typing { Direction, Typing }
+import ../undo_keys
 
-const bulk_field_id: HtmlName = "bulk-sense"
 const bulk_keys: shortcuts.Keys = "mod+b"
-
-var typed = Typing<Text>("")
-live sense = @typed.shown
 
 // This only moves the focus, so typing and ticks fare as they do after a click.
 pub fn hear_bulk_key(event: KeyEvent) {
   if shortcuts.keys_of(event) != bulk_keys { return }
   event.prevent_default()
-  Window.focus(bulk_field_id)
-}
-
-// With nothing in the field, the undo and redo keys do what the buttons do.
-pub fn undo_or_redo(direction: Direction) {
-  if @sense.is_empty() { return labeling.step(direction) }
-  before = copy @sense
-  if @typed.step(direction) {
-    Window.place_caret(bulk_field_id, typing.through_change(before, @sense))
-  }
-}
-
-fn hear_undo_keys(event: KeyEvent) {
-  undo_or_redo(labeling.direction_of(event) else return)
-  event.prevent_default()
-}
-
-// A pick into an empty field isn't a step. If it were undone, no key would bring it back.
-fn pick(chosen: Str) {
-  if @sense.is_empty() { @typed = Typing<Text>(chosen) } else { @typed.write(chosen, :new_burst) }
+  Window.focus(bulk_field.id)
 }
 
 pub view Footer() {
   live labeled = desk.all_rows.count(row => not row.sense.is_empty())
 
-  <footer>
+  <footer class={undo_keys.bar_class}>
     <p class="progress muted">
       "{@labeled.with_commas()} of {desk.all_rows.size.with_noun("row", "rows")} labeled"
       if not desk.table.selected.is_empty() {
@@ -84,7 +62,7 @@ view BulkForm() {
   fn give(chosen: Str) {
     labeling.set_senses(@targets, chosen)
     desk.table.clear_selection()
-    @typed = Typing<Text>("")
+    bulk_field.clear()
   }
 
   // If a button took the focus from a row that's being typed in, that row could leave the filter,
@@ -93,27 +71,27 @@ view BulkForm() {
     if labeling.draft is not none { event.prevent_default() }
   }
 
-  <form on.submit={give(copy @sense)}>
+  <form on.submit={give(copy bulk_field.sense)}>
     <span class="bulk-key wide-only" data-tip="Jumps here from the table">
       <shortcuts.KeyCaps keys={bulk_keys}/>
     </span>
     <combobox.Combobox
-      id={bulk_field_id}
+      id={bulk_field.id}
       aria-label="Sense for many rows"
       aria-keyshortcuts="Control+B Meta+B"
       placeholder="One sense for many rows"
       autocapitalize="none"
-      text={@sense}
-      options={desk.senses_like(@sense)}
-      on.input={@typed.write(value, bursts.current)}
-      on.pick={pick(value)}
-      on.keydown={hear_undo_keys(event)}
+      text={bulk_field.sense}
+      options={desk.senses_like(bulk_field.sense)}
+      on.input={bulk_field.write(value, bursts.current)}
+      on.pick={bulk_field.pick(value)}
+      on.keydown={undo_keys.hear_in_bar(event)}
     >
       view row(option) { {option} }
     </combobox.Combobox>
     <button
       class="primary"
-      disabled={labels.tidy_sense(@sense).is_empty() or @targets.is_empty()}
+      disabled={labels.tidy_sense(bulk_field.sense).is_empty() or @targets.is_empty()}
       on.mousedown={leave_focus(event)}
     >
       "Label {@which}"

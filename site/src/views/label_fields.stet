@@ -7,6 +7,7 @@ import ../labels { Label }
 import ../outline
 import ../rows { Row }
 import ../typing { Burst }
+import ../undo_keys
 
 type Field = sense | note
 
@@ -32,7 +33,7 @@ pub view SenseField(row: Row) {
     if not was_taken or event.key == "Enter" { press(event, row, :sense) }
 
     // The suggestions follow undone typing as they do any other.
-    if labeling.direction_of(event) is not none {
+    if undo_keys.direction_of(event) is not none {
       if labeling.draft is none { @list.close() } else { @list.start_over() }
     }
   }
@@ -84,19 +85,10 @@ fn press(event: KeyEvent, row: Row, field: Field) {
     "ArrowDown" => move_by(row, field, 1)
     "ArrowUp" => move_by(row, field, -1)
     "Escape" => labeling.drop_draft()
-    else => undo_or_redo(row, field, labeling.direction_of(event) else return)
+    else => return undo_keys.hear_in_row(event, field.id_in(row), () => field.text_in(row))
   }
 
   event.prevent_default()
-}
-
-fn undo_or_redo(row: Row, field: Field, direction: typing.Direction) {
-  before = field.text_in(row)
-  labeling.step(direction)
-  after = field.text_in(row)
-  if after != before {
-    Window.place_caret(field.id_in(row), typing.through_change(before, after))
-  }
 }
 
 fn move_by(row: Row, field: Field, distance: Int) {

@@ -3,6 +3,7 @@ import extra/data_table
 import ../desk
 import ../labeling
 import ../rows { Row }
+import ../undo_keys
 import ./label_fields { NoteField, SenseField }
 import ./passage
 
@@ -10,7 +11,7 @@ pub view Occurrence(row: Row) {
   live listed = data_table.Row { id: row.id, label: row.place(), record: row }
 
   <tr
-    class="occurrence"
+    class="occurrence {undo_keys.row_class}"
     class.ticked={desk.table.selected.has(row.id)}
     on.focusin={enter(event, row)}
   >
