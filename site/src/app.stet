@@ -5,6 +5,7 @@ import widgets/tooltips
 import ./bursts
 import ./labeling
 import ./library
+import ./saved_labels
 import ./undo_keys
 import ./views/cautions { Cautions }
 import ./views/concordance { Concordance }
@@ -24,11 +25,11 @@ claim before library.set_trim(_, _) { dialog.confirm returned true }
 
 // Nor can a restore.
 claim before library.restore(_) { dialog.confirm returned true }
-claim before labeling.replace_all(_, _) { dialog.confirm returned true }
+claim before saved_labels.replace_all(_, _) { dialog.confirm returned true }
 
 // Its labels are saved only after its texts, and the earlier texts go only after that.
-claim before labeling.replace_all(_, _) { library.store_ahead returned true }
-claim before library.keep_only(_) { labeling.replace_all returned true }
+claim before saved_labels.replace_all(_, _) { library.store_ahead returned true }
+claim before library.keep_only(_) { saved_labels.replace_all returned true }
 
 view Page() {
   <div

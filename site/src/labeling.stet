@@ -1,141 +1,19 @@
-// The labels as they stand, and the one that's being typed. They're saved in the browser.
+// The labels as they stand in this tab, the one that's being typed, and each way to change them.
 import browser
-import json { Json }
-import router
-import storage
 import ./labels { Label, Labels, Notebook }
-import ./samples
+import ./saved_labels { catch_up }
 import ./typing { Burst, Direction, Typing }
-
-// A restore takes effect in the one write that saves its labels, so that write also says which
-// texts and ticks go with them. See `library.restore`.
-pub data Restore { id: Text, set_aside: List<Text> }
-
-data Saved { labels: Labels, last_restore: Restore? = none }
-Saved is Json
 
 // What's typed in a row isn't kept until the focus leaves that row. Otherwise a new sense would
 // move the row to another group, or out of a filter, before its note could be written.
 pub data Draft { occurrence: Text, typing: Typing<Label> }
 
-live saved = storage.slot(
-  "labels",
-  Saved { labels: samples.first_labels },
-  area: :unsent,
-  on.outside_change: take_in_saved(),
-)
-
-var has_saved_over_unreadable = false
-
-pub live is_unreadable = @saved.is_unreadable
-pub live is_incomplete = @is_unreadable or @has_saved_over_unreadable
-
-pub var notebook = Notebook(@saved.value.labels)
-pub var last_restore = @saved.value.last_restore
+pub var notebook = Notebook(saved_labels.last_stored)
 pub var draft: Draft? = none
 pub var news = ""
 
 // The occurrence whose row has the focus.
 var focused: Text? = none
-
-// What the browser had when this tab last read or wrote it. Any difference is another tab's work.
-var last_stored: Labels = @saved.value.labels
-
-fn take_in(stored: Saved) {
-  if stored.last_restore == @last_restore { merge(stored.labels) } else { start_over(stored) }
-}
-
-// Nothing from before a restore is merged into it, even if it's unsaved or still being typed.
-fn start_over(stored: Saved) {
-  @last_restore = stored.last_restore
-  @notebook = Notebook(stored.labels)
-  @last_stored = stored.labels
-  @draft = none
-  @news = ""
-
-  // Otherwise the slot would go on holding the labels that it couldn't save.
-  if @saved.has_failed { save() }
-  @has_saved_over_unreadable = false
-}
-
-// This forgets the history, since an undo would take back the other tab's work as well.
-fn merge(stored: Labels) {
-  if stored == @last_stored { return }
-  @notebook = Notebook(labels.with_changes(@notebook.labels(), @last_stored, stored))
-  if edit @draft is some(typed) {
-    before = labels.label_of(@last_stored, typed.occurrence)
-    theirs = labels.label_of(stored, typed.occurrence)
-
-    // Only typing that hasn't been saved yet can be newer than theirs.
-    if theirs != before {
-      merged = theirs.with_changes(before, typed.typing.shown.tidied())
-      typed.typing = Typing(@notebook.get(typed.occurrence))
-      typed.typing.write(merged, :new_burst)
-    }
-  }
-
-  @last_stored = stored
-  @news = ""
-}
-
-fn take_in_saved() { take_in(@saved.value) }
-
-// A tab that was frozen, or left by Back, hasn't heard of other tabs' edits. Each change begins
-// with this, or it would save over them.
-pub fn catch_up() {
-  if not @saved.has_failed { return @saved.read_again() }
-  if read_past_slot() is some(stored) { take_in(stored) }
-}
-
-// After a failed save, the slot no longer takes other tabs' values.
-fn read_past_slot() -> Saved? { json.try_decode<Saved>(try Storage.get(:unsent, "labels")) }
-
-live other_tabs = storage.watch("labels", on.outside_change: look_for_restore())
-
-fn look_for_restore() {
-  if not @saved.has_failed { return }
-  stored = read_past_slot() else return
-  if stored.last_restore != @last_restore { start_over(stored) }
-}
-
-// The draft is saved too, in case the tab is closed in the middle of a note.
-fn save() {
-  var all: Labels = @notebook.labels()
-  if @draft is some(typed) {
-    labels.put(edit all, typed.occurrence, typed.typing.shown.tidied())
-  }
-
-  if all == @saved.value.labels and not @saved.has_failed { return }
-  if @is_unreadable { @has_saved_over_unreadable = true }
-  @saved.set(Saved { labels: all, last_restore: @last_restore })
-  if not @saved.has_failed { @last_stored = all }
-}
-
-fn save_now() {
-  catch_up()
-  save()
-}
-
-action save_after_pause() {
-  restart if running
-
-  await sleep(400ms)
-  save_now()
-}
-
-// A reload doesn't wait for the pause, and a hidden tab may never run again.
-task save_on_leaving {
-  run while @draft is not none or @saved.has_failed
-
-  window.on_pagehide(_ => save_now())
-  document.on_visibilitychange(_ => save_now())
-}
-
-task ask_while_unsaved {
-  run while @saved.has_failed
-
-  await router.ask_before_leaving("Leave, and lose the labels that couldn’t be saved?")
-}
 
 pub fn shown_label(occurrence: Str) -> Label {
   if @draft is some(typed) and typed.occurrence == occurrence { return typed.typing.shown }
@@ -210,15 +88,6 @@ pub fn forget_text(source_id: Str) {
   save()
 }
 
-// Returns false, with nothing changed, if they can't be stored. It goes round the slot, which would
-// keep them and try again.
-pub fn replace_all(restored: Labels, restore: Restore) -> Bool {
-  text = json.encode(Saved { labels: restored, last_restore: restore })
-  if not Storage.set(:unsent, "labels", text) { return false }
-  catch_up()
-  true
-}
-
 pub fn undo() {
   keep_draft()
   if not @notebook.can_undo() { return }
@@ -233,4 +102,57 @@ pub fn redo() {
   @notebook.redo()
   @news = "Redone: {@notebook.last_change()}"
   save()
+}
+
+pub fn start_over(restored: Labels) {
+  @notebook = Notebook(restored)
+  @draft = none
+  @news = ""
+}
+
+// Takes in another tab's edits. This forgets the history, since an undo would take those back too.
+pub fn merge(before: Labels, after: Labels) {
+  @notebook = Notebook(labels.with_changes(@notebook.labels(), before, after))
+  @news = ""
+  if edit @draft is some(typed) {
+    earlier = labels.label_of(before, typed.occurrence)
+    theirs = labels.label_of(after, typed.occurrence)
+
+    // Only typing that hasn't been saved yet can be newer than theirs.
+    if theirs != earlier {
+      merged = theirs.with_changes(earlier, typed.typing.shown.tidied())
+      typed.typing = Typing(@notebook.get(typed.occurrence))
+      typed.typing.write(merged, :new_burst)
+    }
+  }
+}
+
+// The draft is saved too, in case the tab is closed in the middle of a note.
+fn save() {
+  var all: Labels = @notebook.labels()
+  if @draft is some(typed) {
+    labels.put(edit all, typed.occurrence, typed.typing.shown.tidied())
+  }
+
+  saved_labels.save(all)
+}
+
+fn save_now() {
+  catch_up()
+  save()
+}
+
+action save_after_pause() {
+  restart if running
+
+  await sleep(400ms)
+  save_now()
+}
+
+// A reload doesn't wait for the pause, and a hidden tab may never run again.
+task save_on_leaving {
+  run while @draft is not none or saved_labels.has_failed
+
+  window.on_pagehide(_ => save_now())
+  document.on_visibilitychange(_ => save_now())
 }

@@ -7,8 +7,9 @@ import text_search
 import ./authors
 import ./backup { Work }
 import ./corpus { Corpus, Source, Trim }
-import ./labeling { Restore }
+import ./labeling
 import ./samples
+import ./saved_labels { Restore }
 
 data OwnText { title: Text, body: Text, order: Int, author: Text? = none, trim: Trim? = none }
 OwnText is Json
@@ -27,7 +28,7 @@ fn SetAside.after(self, last_restore: Restore?) -> SetAside {
 
 live own = storage.records<OwnText>("texts", on.outside_change: index_own())
 live set_aside = storage.slot("set-aside", SetAside {})
-live unticked = @set_aside.value.after(labeling.last_restore)
+live unticked = @set_aside.value.after(saved_labels.last_restore)
 pub live restore_id = @unticked.restore_id
 
 pub live sample_texts: Corpus = samples.sources.map(source => corpus.index(source))
@@ -95,7 +96,7 @@ fn index_own() {
 // A tab that slept through a restore would save a text or a tick among those that were replaced.
 fn catch_up() {
   before = @restore_id
-  labeling.catch_up()
+  saved_labels.catch_up()
   @set_aside.read_again()
   if @restore_id != before { index_own() }
 }
@@ -120,7 +121,7 @@ pub fn is_included(id: Str) -> Bool { not @unticked.ids.has(id) }
 
 pub fn include(ids: [Text], is_wanted: Bool) {
   catch_up()
-  last_restore = labeling.last_restore
+  last_restore = saved_labels.last_restore
   @set_aside.change(aside => {
     aside = aside.after(last_restore)
     aside.ids.retain(id => not ids.has(id))
@@ -200,7 +201,7 @@ pub fn restore(work: Work) -> Bool {
     }
   }
 
-  if await store_ahead(records) and labeling.replace_all(work.labels, next) {
+  if await store_ahead(records) and saved_labels.replace_all(work.labels, next) {
     keep_only(records)
     return true
   }

@@ -8,6 +8,7 @@ import browser
 import widgets/shortcuts
 import ./bulk_field
 import ./labeling
+import ./saved_labels
 import ./typing { Direction }
 
 // Each row and the bar wear these classes, to say that they keep their own history.
@@ -63,7 +64,7 @@ task hear_browser_undo {
 
 // Undoes or redoes a row's typing, and does what the buttons do once the row shows none.
 fn step_in_rows(direction: Direction) {
-  labeling.catch_up()
+  saved_labels.catch_up()
   if labeling.draft is some(draft) {
     is_unkept = draft.typing.shown != labeling.notebook.get(draft.occurrence)
     if is_unkept or (direction == :redo and draft.typing.can_redo()) {

@@ -6,8 +6,8 @@ import uploads
 import widgets/dialog
 import widgets/toasts
 import ../backup { Work }
-import ../labeling
 import ../library
+import ../saved_labels
 
 pub view BackupButtons() {
   var chosen: File? = none
@@ -38,7 +38,7 @@ fn gaps() -> List<Text> {
   var found = List<Text>()
   if library.is_loading { found.push("Your saved texts haven’t loaded yet.") }
   if library.is_incomplete { found.push("Some of your saved texts couldn’t be read.") }
-  if labeling.is_incomplete { found.push("Some of your saved labels couldn’t be read.") }
+  if saved_labels.is_incomplete { found.push("Some of your saved labels couldn’t be read.") }
   found
 }
 

@@ -1,7 +1,7 @@
 // Reasons not to trust the figures, which show whether or not there are any rows.
 import ../desk
-import ../labeling
 import ../library
+import ../saved_labels
 import ./refused_files { RefusedFiles }
 
 pub view Cautions() {
@@ -11,7 +11,7 @@ pub view Cautions() {
       "Some of your saved texts couldn’t be read, so they aren’t counted. Try reloading."
     </Caution>
   }
-  if labeling.is_unreadable {
+  if saved_labels.is_unreadable {
     <Caution>"Your saved labels couldn’t be read. Try reloading before you add any."</Caution>
   }
   if library.copied_text is some((first, later)) {
