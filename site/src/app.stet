@@ -6,6 +6,7 @@ import ./bursts
 import ./labeling
 import ./library
 import ./saved_labels
+import ./saved_texts
 import ./undo_keys
 import ./views/cautions { Cautions }
 import ./views/concordance { Concordance }
@@ -18,6 +19,7 @@ const config = site.Config { base: "./" }
 
 // Deleting a text can't be undone, so no handler does it unasked.
 claim before library.remove(_) { dialog.confirm returned true }
+claim before saved_texts.remove(_) { dialog.confirm returned true }
 claim before labeling.forget_text(_) { dialog.confirm returned true }
 
 // Nor can a trim.
@@ -30,6 +32,7 @@ claim before saved_labels.replace_all(_, _) { dialog.confirm returned true }
 // Its labels are saved only after its texts, and the earlier texts go only after that.
 claim before saved_labels.replace_all(_, _) { library.store_ahead returned true }
 claim before library.keep_only(_) { saved_labels.replace_all returned true }
+claim before saved_texts.keep_only(_) { saved_labels.replace_all returned true }
 
 view Page() {
   <div

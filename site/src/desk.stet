@@ -10,6 +10,7 @@ import ./repeats
 import ./rows { Neighbor, Row }
 import ./samples
 import ./search
+import ./text_ticks
 
 // `unlisted` counts the hits of a search that has too many to give them rows.
 data Found { rows: List<Row> = [], unlisted: Size = 0 }
@@ -60,7 +61,7 @@ task clear_filters_for_new_texts {
 }
 
 task clear_after_restore {
-  restart on library.restore_id
+  restart on text_ticks.restore_id
 
   clear_filters()
   @table.clear_selection()

@@ -8,6 +8,7 @@ import widgets/toasts
 import ../backup { Work }
 import ../library
 import ../saved_labels
+import ../saved_texts
 
 pub view BackupButtons() {
   var chosen: File? = none
@@ -36,8 +37,8 @@ pub view BackupButtons() {
 // A sentence for each kind of saved work that the page doesn't have.
 fn gaps() -> List<Text> {
   var found = List<Text>()
-  if library.is_loading { found.push("Your saved texts haven’t loaded yet.") }
-  if library.is_incomplete { found.push("Some of your saved texts couldn’t be read.") }
+  if saved_texts.is_loading { found.push("Your saved texts haven’t loaded yet.") }
+  if saved_texts.is_incomplete { found.push("Some of your saved texts couldn’t be read.") }
   if saved_labels.is_incomplete { found.push("Some of your saved labels couldn’t be read.") }
   found
 }
@@ -85,7 +86,7 @@ action restore(file: File) {
 
   text = await Files.read_text(file) else return refuse(file, "can’t be read as a whole backup")
   work = backup.read(text, library.sample_texts) catch flaw { return refuse(file, flaw.reason) }
-  await until not library.is_loading
+  await until not saved_texts.is_loading
   question = "Replace all your texts and labels?"
   detail = what_would_change(work)
   if not await dialog.confirm(question, detail, accept: "Replace", is_destructive: true) { return }

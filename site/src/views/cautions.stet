@@ -2,11 +2,12 @@
 import ../desk
 import ../library
 import ../saved_labels
+import ../saved_texts
 import ./refused_files { RefusedFiles }
 
 pub view Cautions() {
   <RefusedFiles class="caution"/>
-  if library.is_incomplete {
+  if saved_texts.is_incomplete {
     <Caution>
       "Some of your saved texts couldn’t be read, so they aren’t counted. Try reloading."
     </Caution>

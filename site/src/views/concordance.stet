@@ -4,6 +4,7 @@ import ../desk
 import ../library
 import ../outline
 import ../rows
+import ../saved_texts
 import ./column_heads { ColumnHead }
 import ./heading { Heading }
 import ./occurrence { Occurrence }
@@ -12,7 +13,9 @@ import ./toolbar { Toolbar }
 
 pub view Concordance() {
   match desk.problem {
-    _ if library.is_loading => <Notice title="One moment">"Your texts are being opened."</Notice>
+    _ if saved_texts.is_loading => <Notice title="One moment">
+      "Your texts are being opened."
+    </Notice>
     _ if library.texts.is_empty() => <Notice title="No texts to search">
       "Press “Your texts” to paste your own, or to tick the samples."
     </Notice>

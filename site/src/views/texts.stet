@@ -8,6 +8,7 @@ import ../authors
 import ../labeling
 import ../library
 import ../samples
+import ../text_ticks
 import ./panel { Panel }
 import ./refused_files { RefusedFiles }
 
@@ -110,7 +111,7 @@ view AddForm() {
 }
 
 view Shelf() {
-  live uses_samples = samples.ids.any(id => library.is_included(id))
+  live uses_samples = samples.ids.any(id => text_ticks.is_ticked(id))
 
   <section>
     <h3>
@@ -165,7 +166,7 @@ view Entry(id: Text, name: Text, author: Text?, length: Size) {
     <input
       type="checkbox"
       aria-label="Include {name}"
-      checked={library.is_included(id)}
+      checked={text_ticks.is_ticked(id)}
       on.change={library.include([id], checked)}
     />
     if samples.ids.has(id) {
