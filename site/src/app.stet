@@ -5,6 +5,7 @@ import widgets/tooltips
 import ./bursts
 import ./labeling
 import ./library
+import ./restoring
 import ./saved_labels
 import ./saved_texts
 import ./undo_keys
@@ -26,12 +27,12 @@ claim before labeling.forget_text(_) { dialog.confirm returned true }
 claim before library.set_trim(_, _) { dialog.confirm returned true }
 
 // Nor can a restore.
-claim before library.restore(_) { dialog.confirm returned true }
+claim before restoring.restore(_) { dialog.confirm returned true }
 claim before saved_labels.replace_all(_, _) { dialog.confirm returned true }
 
 // Its labels are saved only after its texts, and the earlier texts go only after that.
-claim before saved_labels.replace_all(_, _) { library.store_ahead returned true }
-claim before library.keep_only(_) { saved_labels.replace_all returned true }
+claim before saved_labels.replace_all(_, _) { restoring.store_ahead returned true }
+claim before restoring.keep_only(_) { saved_labels.replace_all returned true }
 claim before saved_texts.keep_only(_) { saved_labels.replace_all returned true }
 
 view Page() {

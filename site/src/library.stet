@@ -2,16 +2,15 @@
 import page
 import text_search
 import ./authors
-import ./backup { Work }
+import ./backup
 import ./corpus { Corpus, Source, Trim }
-import ./labeling
 import ./samples
-import ./saved_labels { Restore }
-import ./saved_texts { Batch }
+import ./saved_labels
+import ./saved_texts
 import ./text_ticks
 
 pub live sample_texts: Corpus = samples.sources.map(source => corpus.index(source))
-var own_texts: Corpus = []
+pub var own_texts: Corpus = []
 
 pub live shelf: Corpus = @own_texts + @sample_texts
 pub live texts: Corpus = @shelf.filter(text => text_ticks.is_ticked(text.source.id))
@@ -59,7 +58,7 @@ pub fn index_own() {
 }
 
 // A tab that slept through a restore would save a text or a tick among those that were replaced.
-fn catch_up() {
+pub fn catch_up() {
   before = text_ticks.restore_id
   saved_labels.catch_up()
   text_ticks.read_again()
@@ -134,41 +133,5 @@ pub fn set_trim(seen: Source, trim: Trim) -> Bool {
 
 pub fn remove(id: Str) {
   saved_texts.remove(id)
-  index_own()
-}
-
-pub fn gather_work() -> Work {
-  catch_up()
-  labeling.keep_draft()
-  backup.gather(@own_texts, @sample_texts, text_ticks.unticked, labeling.notebook.labels())
-}
-
-// The browser can't save texts, ticks and labels in one step. So the new texts are stored beside
-// the old ones, where they count for nothing until the labels are saved. Wherever this fails or is
-// cut off, the browser has all of the earlier work or all of the restored.
-pub fn restore(work: Work) -> Bool {
-  next = Restore { id: page.uuid(), set_aside: work.set_aside }
-  batch = saved_texts.batch_of(work.texts, next.id)
-  if await store_ahead(batch) and saved_labels.replace_all(work.labels, next) {
-    keep_only(batch)
-    return true
-  }
-
-  await saved_texts.discard_batch(batch)
-  false
-}
-
-pub fn store_ahead(batch: Batch) -> Bool {
-  before = text_ticks.restore_id
-  if not await saved_texts.store_batch(batch) { return false }
-
-  // If another tab has restored meanwhile, it may have cleared these away.
-  catch_up()
-  text_ticks.restore_id == before
-}
-
-pub fn keep_only(batch: Batch) {
-  saved_texts.keep_only(batch)
-  text_ticks.save()
   index_own()
 }

@@ -5,14 +5,12 @@ import router
 import storage
 import ./labeling
 import ./labels { Labels }
+import ./restoring { Restore }
 import ./samples
 
 const name = "labels"
 
-// A restore takes effect in the one write that saves its labels, so that write also says which
-// texts and ticks go with them. See `library.restore`.
-pub data Restore { id: Text, set_aside: List<Text> }
-
+// A restore takes effect in the one write that saves its labels.
 data Saved { labels: Labels, last_restore: Restore? = none }
 Saved is Json
 

@@ -1,7 +1,8 @@
 // Which texts and samples are ticked, and so are in the collection that's searched.
 import json { Json }
 import storage
-import ./saved_labels { Restore }
+import ./restoring { Restore }
+import ./saved_labels
 
 data SetAside { ids: List<Text> = [], restore_id: Text? = none }
 SetAside is Json

@@ -7,6 +7,7 @@ import widgets/dialog
 import widgets/toasts
 import ../backup { Work }
 import ../library
+import ../restoring
 import ../saved_labels
 import ../saved_texts
 
@@ -58,7 +59,7 @@ action back_up() {
   }
 
   today = locale.local_date(Clock.now()) else panic("the clock is outside the calendar")
-  Files.download(File([backup.write(library.gather_work())], "concordance-backup-{today}.json"))
+  Files.download(File([backup.write(restoring.gather_work())], "concordance-backup-{today}.json"))
 }
 
 fn counts_of(work: Work) -> Text {
@@ -68,7 +69,7 @@ fn counts_of(work: Work) -> Text {
 
 fn what_would_change(restored: Work) -> Text {
   var sentences: List<Text> = [
-    "You now have {counts_of(library.gather_work())}.",
+    "You now have {counts_of(restoring.gather_work())}.",
     "The file has {counts_of(restored)}.",
     "Both count the labels on the samples.",
   ]
@@ -90,7 +91,7 @@ action restore(file: File) {
   question = "Replace all your texts and labels?"
   detail = what_would_change(work)
   if not await dialog.confirm(question, detail, accept: "Replace", is_destructive: true) { return }
-  if await library.restore(work) {
+  if await restoring.restore(work) {
     toasts.show("Restored {counts_of(work)}.", kind: :success)
   } else {
     refuse(file, "wasn’t restored, because this browser failed to store it")
