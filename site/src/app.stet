@@ -8,6 +8,7 @@ import ./library
 import ./restoring
 import ./saved_labels
 import ./saved_texts
+import ./trimming
 import ./undo_keys
 import ./views/cautions { Cautions }
 import ./views/concordance { Concordance }
@@ -24,7 +25,7 @@ claim before saved_texts.remove(_) { dialog.confirm returned true }
 claim before labeling.forget_text(_) { dialog.confirm returned true }
 
 // Nor can a trim.
-claim before library.set_trim(_, _) { dialog.confirm returned true }
+claim before trimming.set_trim(_, _) { dialog.confirm returned true }
 
 // Nor can a restore.
 claim before restoring.restore(_) { dialog.confirm returned true }

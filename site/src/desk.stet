@@ -3,6 +3,7 @@ import storage
 import text_search
 import extra/data_table { Column, FilterOption, Sort, column }
 import ./authors
+import ./authorship
 import ./corpus { Corpus }
 import ./labeling
 import ./library
@@ -11,6 +12,7 @@ import ./rows { Neighbor, Row }
 import ./samples
 import ./search
 import ./text_ticks
+import ./trimming
 
 // `unlisted` counts the hits of a search that has too many to give them rows.
 data Found { rows: List<Row> = [], unlisted: Size = 0 }
@@ -37,7 +39,7 @@ live sense_choices =
 live text_choices =
   library.texts.map(text => FilterOption { value: text.source.id, label: text.source.title })
 
-live author_choices = author_options(library.ticked_authors, library.authorless_count > 0)
+live author_choices = author_options(authorship.ticked_authors, authorship.authorless_count > 0)
 live all_columns = columns(@sense_choices, @text_choices, @author_choices)
 
 pub live table = data_table.table(
@@ -55,7 +57,7 @@ pub live sorted_neighbor = Neighbor.from_name(@table.sort?.field else "")
 
 // A filter for a text or an author that has gone would hide every row, and couldn't be unticked.
 task clear_filters_for_new_texts {
-  restart on @text_choices, library.attributions, library.trims
+  restart on @text_choices, authorship.attributions, trimming.trims
 
   clear_filters()
 }

@@ -1,9 +1,8 @@
 // The samples and the reader's own texts, and which of them are in the collection that's searched.
 import page
-import text_search
 import ./authors
 import ./backup
-import ./corpus { Corpus, Source, Trim }
+import ./corpus { Corpus, Source }
 import ./samples
 import ./saved_labels
 import ./saved_texts
@@ -14,23 +13,10 @@ pub var own_texts: Corpus = []
 
 pub live shelf: Corpus = @own_texts + @sample_texts
 pub live texts: Corpus = @shelf.filter(text => text_ticks.is_ticked(text.source.id))
-pub live lengths: List<Size> = @texts.map(text => text.words.size)
-pub live word_count = @lengths.sum()
+pub live word_count = @texts.sum(text => text.words.size)
 pub live copied_text = corpus.find_copy(@texts)
 pub live sample_count = @texts.count(text => samples.ids.has(text.source.id))
-pub live authorless_count = @texts.count(text => text.source.author is none)
-pub live has_authors = @authorless_count < @texts.size
 pub live has_own_texts = not @own_texts.is_empty()
-
-// Each author once, spelled as on their first ticked text if they have one.
-pub live ticked_authors = authors.distinct(@texts.filter_map(text => text.source.author))
-live all_authors = authors.distinct(@ticked_authors + @shelf.filter_map(text => text.source.author))
-
-// The author of each text that has one, by the text's id.
-pub live attributions = @shelf.filter_map(text => (text.source.id, try text.source.author))
-
-// The trim of each text that has one, by the text's id.
-pub live trims = @shelf.filter_map(text => (text.source.id, try text.source.trim))
 
 // A heading, a filter and a row that's copied out all name a text by its title alone.
 tested claim Set.of(@shelf.map(text => text.source.title)).size == @shelf.size
@@ -67,15 +53,6 @@ pub fn catch_up() {
 
 pub fn title_at(position: Size) -> Text { @texts[position].source.title }
 
-// Returns the authors that could be meant by what's been typed.
-pub fn authors_like(typed: Str) -> List<Text> {
-  @all_authors.filter(name => name != typed and text_search.contains(name, typed.trim()))
-}
-
-pub fn author_at(position: Size) -> Text? {
-  @ticked_authors.first_where(name => authors.key_of(name) == @texts[position].author_key)
-}
-
 fn title_for(id: Str, typed: Str) -> Text {
   others = @shelf.filter(text => text.source.id != id)
   corpus.free_title(typed.trim(), others.map(text => text.source.title))
@@ -106,29 +83,6 @@ pub fn rename(id: Str, title: Str) {
   name = title_for(id, title)
   saved_texts.change(id, text => text.title = name)
   index_own()
-}
-
-pub fn set_author(id: Str, typed: Str) {
-  author = authors.tidy(typed)
-  saved_texts.change(id, text => text.author = author)
-  index_own()
-}
-
-// This is false once the text has been trimmed, deleted or restored with other words.
-pub fn still_has(seen: Source) -> Bool {
-  @shelf.any(text => {
-    text.source.id == seen.id and text.source.trim == seen.trim and text.source.body == seen.body
-  })
-}
-
-// Returns false if the text is no longer as she saw it, since her yes was for those words. Labels
-// aren't touched, so none is lost if this can't be saved and a reload brings the words back.
-pub fn set_trim(seen: Source, trim: Trim) -> Bool {
-  catch_up()
-  if not still_has(seen) { return false }
-  saved_texts.change(seen.id, text => text.trim = trim)
-  index_own()
-  true
 }
 
 pub fn remove(id: Str) {

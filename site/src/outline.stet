@@ -1,6 +1,7 @@
 // How the desk's rows are grouped, what a heading leaves out, and which groups are folded away.
 import storage
 import extra/data_table/showing { Group, Line }
+import ./authorship
 import ./contributors { Unit }
 import ./desk
 import ./library
@@ -15,7 +16,7 @@ pub var grouping = Grouping.sense
 var folded = Set<Text>()
 
 live chosen_unit = storage.slot("leave-out", Unit.author)
-pub live unit: Unit = if library.has_authors { @chosen_unit.value } else { :text }
+pub live unit: Unit = if authorship.has_authors { @chosen_unit.value } else { :text }
 pub live among = contributors.gather(library.texts, @unit)
 
 pub live parts = sections.arrange(desk.all_rows, desk.table.positions, @grouping, @among, @folded)

@@ -72,9 +72,9 @@ test "a text is ended at a word, which then has no neighbor after it" {
 test "both ends are trimmed, in either order" {
   set_time_limit(2m)
   tab = open_works(three_works)
-  trims = [("Start", "morning"), ("End", "rose")]
+  ends = [("Start", "morning"), ("End", "rose")]
   first = each(0, 1)
-  for (verb, word) in [trims[first], trims[1 - first]] { trim(tab, verb, word) }
+  for (verb, word) in [ends[first], ends[1 - first]] { trim(tab, verb, word) }
   open_passage(tab, "morning")
   expect tab.texts(css(".passage, .foot small"))
     == ["Morning light fell on the light boat, and light winds rose", "Word 1 of 11"]

@@ -3,8 +3,8 @@ import icons { Icon }
 import extra/data_table/clipboard_text
 import widgets/menus { Menu, MenuItem }
 import widgets/toasts
+import ../authorship
 import ../desk
-import ../library
 import ../outline
 import ../report { Sheet }
 import ../rows { Row }
@@ -33,7 +33,7 @@ pub view CopyMenu() {
   </Menu>
 }
 
-fn sheet_of(rows: [Row]) -> Sheet { report.of_rows(rows, library.has_authors) }
+fn sheet_of(rows: [Row]) -> Sheet { report.of_rows(rows, authorship.has_authors) }
 
 fn row_sheet() -> Sheet { sheet_of(desk.table.rows_at(outline.visible)) }
 

@@ -2,10 +2,12 @@
 // texts are trimmed from here.
 import widgets/dialog
 import widgets/toasts
+import ../authorship
 import ../corpus { Indexed, Matter, Passage }
 import ../library
 import ../rows { Row }
 import ../samples
+import ../trimming
 import ./panel { Panel }
 
 const reach = 90
@@ -17,7 +19,7 @@ var reading: Reading? = none
 
 // Otherwise it would go on showing words that another tab has cut.
 task close_when_outdated {
-  run while @reading is some(reading) and not library.still_has(reading.text.source)
+  run while @reading is some(reading) and not trimming.still_has(reading.text.source)
 
   @reading = none
 }
@@ -28,7 +30,7 @@ pub fn open(row: Row) {
   if row.hit.word > reach { passage.before = "… {passage.before}" }
   if row.hit.word + reach + 1 < text.words.size { passage.after.add(" …") }
   place = "Word {(row.hit.word + 1).with_commas()} of {text.words.size.with_commas()}"
-  author = library.author_at(row.hit.text)
+  author = authorship.author_at(row.hit.text)
   @reading = Reading { text, position: row.hit.word, author, place, passage }
   Window.scroll_into_view(word_id)
 }
@@ -50,7 +52,7 @@ action cut(asked: Reading, matter: Matter) {
   }
 
   @reading = none
-  if not library.set_trim(source, asked.text.trim_at(asked.position, matter)) {
+  if not trimming.set_trim(source, asked.text.trim_at(asked.position, matter)) {
     notice = "“{source.title}” was changed in another tab, so nothing was cut here."
     toasts.show(notice, kind: :error, duration: 0s)
   }

@@ -1,4 +1,5 @@
 // The sentence over the table, which names the groups that depend on one text or author.
+import ../authorship
 import ../desk
 import ../library
 import ../outline
@@ -31,7 +32,7 @@ pub view Summary() {
     "{desk.all_rows.size.with_noun("occurrence", "occurrences")} in "
     "{library.word_count.with_noun("word", "words")}, "
     "from {describe_texts(library.texts.size, library.sample_count)}."
-    if outline.unit == :author { " {describe_authorless(library.authorless_count)}" }
+    if outline.unit == :author { " {describe_authorless(authorship.authorless_count)}" }
     if not @suspects.is_empty() {
       " Worth a second look: "
       for i, part in @suspects.first_items(max_named) key part.group.name {

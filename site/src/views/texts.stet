@@ -5,6 +5,7 @@ import uploads
 import widgets/combobox
 import widgets/dialog
 import ../authors
+import ../authorship
 import ../labeling
 import ../library
 import ../samples
@@ -199,7 +200,7 @@ view EntryAuthor(id: Text, title: Text, saved: Text?) {
   }
 
   fn keep() {
-    if @typed.take() is some(name) { library.set_author(id, name) }
+    if @typed.take() is some(name) { authorship.set_author(id, name) }
   }
 
   <AuthorField
@@ -220,7 +221,7 @@ view EntryAuthor(id: Text, title: Text, saved: Text?) {
 view AuthorField(text: Str, on.input: Text, on.pick: Text, ...input) {
   <combobox.Combobox
     text={text}
-    options={library.authors_like(text)}
+    options={authorship.authors_like(text)}
     no_options=""
     popup_label="Authors in use"
     on.input={on.input(value)}

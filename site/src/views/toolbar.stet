@@ -1,20 +1,20 @@
 import icons { Icon }
 import extra/data_table
+import ../authorship
 import ../contributors { Unit }
 import ../desk
-import ../library
 import ../outline
 import ../sections { Grouping }
 
 pub view Toolbar() {
   <div class="toolbar">
     <Groupings/>
-    if library.has_authors { <LeaveOut/> }
+    if authorship.has_authors { <LeaveOut/> }
     <div class="row filters">
       <data_table.Search table={desk.table} label="Filter rows"/>
       <data_table.Filter table={desk.table} field="sense_tag"/>
       <data_table.Filter table={desk.table} field="source_id"/>
-      if library.has_authors { <data_table.Filter table={desk.table} field="author_tag"/> }
+      if authorship.has_authors { <data_table.Filter table={desk.table} field="author_tag"/> }
       <button
         class="ghost icon"
         aria-label="Show all"
