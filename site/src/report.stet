@@ -1,6 +1,7 @@
 // The results as tables of text, for a spreadsheet.
 import csv
 import ./contributors { Contributors, Unit }
+import ./figures
 import ./rates { Rate }
 import ./rows { Row }
 import ./sections { Section }
@@ -76,7 +77,7 @@ pub fn of_headings(parts: [Section], among: Contributors, unit: Unit) -> Sheet {
   sheet
 }
 
-fn cells_of(rate: Rate) -> List<Text> { ["{rate.hits}", "{rate.words}", rate.figure()] }
+fn cells_of(rate: Rate) -> List<Text> { ["{rate.hits}", "{rate.words}", figures.of(rate)] }
 
 // Excel needs the byte order mark to read accents.
 pub fn to_csv(sheet: Sheet) -> Text {

@@ -12,7 +12,7 @@
 }
 
 .figures { --left-out: var(--quiet-ink) }
-.figures:has(.leans, .one_text) { --left-out: var(--primary-text) }
+.figures:has(.leans, .mostly_one) { --left-out: var(--primary-text) }
 .heading:not(.folded) .figures { margin-bottom: 0.35rem }
 
 .title { display: flex; align-items: center; gap: 0.6rem }
@@ -62,8 +62,8 @@ cite { color: var(--left-out); font-style: normal }
 
 .verdict { justify-self: end; color: var(--muted-foreground); font: italic 1rem var(--serif) }
 .verdict { text-decoration: underline dotted var(--pencil); text-underline-offset: 0.25em }
-.verdict.leans, .verdict.one_text { color: var(--primary-text) }
-.verdict.one_text { font-weight: 700 }
+.verdict.leans, .verdict.mostly_one { color: var(--primary-text) }
+.verdict.mostly_one { font-weight: 700 }
 
 @media (width < 70rem) {
   .figures { grid-template-columns: minmax(0, 1fr) 6.5rem 19rem 9rem }

@@ -1,9 +1,11 @@
 // A group's heading: its count, its spread across the texts or authors, and its two rates.
 import icons { Icon }
 import ../desk
+import ../figures
 import ../outline
-import ../rates { Bar, Rate, SecondLook }
+import ../rates { Rate, SecondLook }
 import ../sections { Section }
+import ../strip { Bar }
 import ./workings
 
 pub view Heading(section: Section) {
@@ -56,20 +58,20 @@ fn describe(bar: Bar, rate: Rate) -> Text {
   }
 }
 
-// A bar's height is a text's or an author's number of hits.
+// A bar's height is a contributor's number of hits.
 view Strip(look: SecondLook) {
   live unit = outline.unit
   live caption =
-    "in {look.texts_with_hits()} of {look.spread.size.with_noun(@unit.noun, @unit.plural)}"
+    "in {look.contributors_with_hits()} of {look.spread.size.with_noun(@unit.noun, @unit.plural)}"
 
   <div class="spread">
     <div
       class="strip"
-      class.crowded={look.spread.size > rates.max_bars}
+      class.crowded={look.spread.size > strip.max_bars}
       role="img"
       aria-label="Hits in each {@unit.noun}: {look.spread.map(it => "{it.hits}").join(", ")}"
     >
-      for at, bar in rates.bars(look.spread) key at {
+      for at, bar in strip.bars(look.spread) key at {
         rate = look.spread[bar.tallest]
         <span class.biggest={bar.tallest == look.biggest} data-tip={describe(bar, rate)}>
           if rate.hits > 0 {
@@ -100,7 +102,7 @@ view RateLine(rate: Rate, scale: F64, children: view(), ...div) {
 
   <div ...>
     <span class="gauge"><i style.width="{@percent}%"></i></span>
-    <b>{rate.figure()}</b>
+    <b>{figures.of(rate)}</b>
     <small>children()</small>
   </div>
 }

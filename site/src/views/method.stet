@@ -1,6 +1,7 @@
 // How the page splits words and counts them, for someone who has to defend the figures.
 import ../rates
 import ../rows
+import ../strip
 import ../words
 import ./panel { Panel }
 
@@ -57,7 +58,7 @@ view Counting() {
       "A heading’s strip has a bar for each text’s hits. The first rate is the group’s hits per "
       "1,000 words of the whole collection. The second leaves out the text with the most hits: "
       "both its hits and its words. In a tie the shorter text goes, which is the harder test. "
-      "Filters hide rows, and never change a rate. Where a strip would have over {rates.max_bars} "
+      "Filters hide rows, and never change a rate. Where a strip would have over {strip.max_bars} "
       "bars, neighbors share one, as tall as the tallest of them."
     </p>
     <p>

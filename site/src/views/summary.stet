@@ -26,7 +26,7 @@ fn describe_authorless(count: Int) -> Text {
 
 pub view Summary() {
   live suspects =
-    outline.parts.filter(part => is_finding(part) and part.look.verdict() is :leans | :one_text)
+    outline.parts.filter(part => is_finding(part) and part.look.verdict() is :leans | :mostly_one)
 
   <p class="summary">
     "{desk.all_rows.size.with_noun("occurrence", "occurrences")} in "

@@ -2,6 +2,7 @@
 import fields
 import extra/data_table { column }
 import ../contributors { Unit }
+import ../figures
 import ../library
 import ../outline
 import ../rates { Rate, SecondLook }
@@ -37,7 +38,7 @@ pub fn open(section: Section) {
 }
 
 fn share_of(position: Size, name: Text, rate: Rate) -> Share {
-  Share { position, name, hits: rate.hits, words: rate.words, rate: rate.figure() }
+  Share { position, name, hits: rate.hits, words: rate.words, rate: figures.of(rate) }
 }
 
 // A text with no author already has a line of its own.
@@ -59,7 +60,7 @@ fn meaning(verdict: rates.Verdict, unit: Unit) -> Text {
     :shared => "No {unit.noun} has more than half of them."
     :leans =>
       "That’s most of them, though the other {unit.plural} keep up at least half of the rate."
-    :one_text => {
+    :mostly_one => {
       left_out = if unit == :author { "that author" } else { "it" }
       "Without {left_out} the rate falls by more than half, so this may be one {unit.noun}’s habit."
     }
@@ -88,7 +89,7 @@ pub view WorkingsDialog() {
 view Sum(label: Str, rate: Rate) {
   <div>
     <dt>{label}</dt>
-    <dd><b>{rate.figure()}</b> " per 1,000"</dd>
+    <dd><b>{figures.of(rate)}</b> " per 1,000"</dd>
     <dd class="sum">
       "{rate.hits.with_noun("hit", "hits")} in {rate.words.with_noun("word", "words")}"
     </dd>
