@@ -1,8 +1,5 @@
-textarea { height: 10rem; field-sizing: fixed; font: 1rem/1.4 var(--serif) }
-p, form :global(.refused) { margin: 0; font-size: 0.82rem }
+p { margin: 0; font-size: 0.82rem }
 small { color: var(--muted-foreground); font: 0.75rem var(--font-sans) }
-
-.names { display: grid; grid-template-columns: 1fr 1fr; align-items: start; gap: 0.75rem }
 
 ul {
   max-height: 19rem;
