@@ -22,7 +22,7 @@ pub view Shelf() {
       for text in library.shelf key text.source.id {
         <Entry
           id={text.source.id}
-          name={text.source.title}
+          title={text.source.title}
           author={text.source.author}
           length={text.words.size}
         />
@@ -37,26 +37,12 @@ pub view Shelf() {
   </section>
 }
 
-// Its fields can't wait for `on.change`. A browser sends none if one ends as it began, though a
-// pick or another tab may have saved something else in between.
-view Entry(id: Text, name: Text, author: Text?, length: Size) {
-  var new_title: Text? = none
-
-  task ask_while_retitling {
-    run while @new_title is not none
-
-    await router.ask_before_leaving("Leave, and lose the title that you’re typing?")
-  }
-
-  fn keep_title() {
-    if @new_title.take() is some(typed) { library.rename(id, typed) }
-  }
-
+view Entry(id: Text, title: Text, author: Text?, length: Size) {
   action delete() {
     skip if running
 
     detail = "Its senses and notes go with it. This can’t be undone, and it clears Undo’s history."
-    if await dialog.confirm("Delete “{name}”?", detail, accept: "Delete", is_destructive: true) {
+    if await dialog.confirm("Delete “{title}”?", detail, accept: "Delete", is_destructive: true) {
       labeling.forget_text(id)
       library.remove(id)
     }
@@ -65,23 +51,15 @@ view Entry(id: Text, name: Text, author: Text?, length: Size) {
   <li>
     <input
       type="checkbox"
-      aria-label="Include {name}"
+      aria-label="Include {title}"
       checked={text_ticks.is_ticked(id)}
       on.change={library.include([id], checked)}
     />
     if samples.ids.has(id) {
-      <span class="text-title">{name} " " <small>"sample"</small></span>
+      <span class="text-title">{title} " " <small>"sample"</small></span>
     } else {
-      <input
-        class="text-title"
-        aria-label="Title of {name}"
-        value={@new_title else name}
-        on.input={@new_title = if value == name { none } else { value }}
-        on.keydown={if event.key == "Enter" { keep_title() }}
-        on.blur={keep_title()}
-      />
-      <EntryAuthor id={id} title={name} saved={author}/>
-      <button class="ghost icon small" aria-label="Delete {name}" on.click={delete()}>
+      <TitleAndAuthor id={id} title={title} author={author}/>
+      <button class="ghost icon small" aria-label="Delete {title}" on.click={delete()}>
         <Icon name={icons.trash_2}/>
       </button>
     }
@@ -89,30 +67,76 @@ view Entry(id: Text, name: Text, author: Text?, length: Size) {
   </li>
 }
 
-view EntryAuthor(id: Text, title: Text, saved: Text?) {
-  var typed: Text? = none
+view TitleAndAuthor(id: Text, title: Text, author: Text?) {
+  live title_editor = editor(id, :title, title)
+  live author_editor = editor(id, :author, author else "")
 
-  task ask_while_typing {
-    run while @typed is some(name) and authors.tidy(name) != saved
-
-    await router.ask_before_leaving("Leave, and lose the author that you’re typing?")
-  }
-
-  fn keep() {
-    if @typed.take() is some(name) { authorship.set_author(id, name) }
-  }
-
+  <input
+    class="text-title"
+    aria-label="Title of {title}"
+    value={@title_editor.shown}
+    on.input={@title_editor.write(value)}
+    on.keydown={@title_editor.hear_key(event)}
+    on.blur={@title_editor.keep()}
+  />
   <AuthorField
     class="text-author"
     aria-label="Author of {title}"
     placeholder="author"
-    text={@typed else saved else ""}
-    on.input={@typed = if value == (saved else "") { none } else { value }}
-    on.pick={
-      @typed = value
-      keep()
-    }
-    on.keydown={if event.key == "Enter" { keep() }}
-    on.blur={keep()}
+    text={@author_editor.shown}
+    on.input={@author_editor.write(value)}
+    on.pick={@author_editor.pick(value)}
+    on.keydown={@author_editor.hear_key(event)}
+    on.blur={@author_editor.keep()}
   />
+}
+
+// The two are edited alike, but for these two functions and an author's suggestions.
+type Detail = title | author
+
+// A blank title is ignored, and a blank author is none.
+fn Detail.save(self, id: Str, typed: Str) {
+  match self {
+    :title => library.rename(id, typed)
+    :author => authorship.set_author(id, typed)
+  }
+}
+
+// Whether leaving the page has to ask first. A stray space in an author isn't worth a question.
+fn Detail.would_be_lost(self, typed: Str, saved: Str) -> Bool {
+  match self {
+    :title => true
+    :author => (authors.tidy(typed) else "") != saved
+  }
+}
+
+// Holds what's typed until Enter, or until the field is left. It can't wait for `on.change`. A
+// browser sends none if a field ends as it began, though a pick or another tab may have saved
+// something else in between.
+helper editor(id: Text, detail: Detail, saved: Text) {
+  var typed: Text? = none
+  pub live shown: Text = @typed else saved
+
+  task ask_while_typing {
+    run while @typed is some(text) and detail.would_be_lost(text, saved)
+
+    await router.ask_before_leaving("Leave, and lose the {detail.name} that you’re typing?")
+  }
+
+  pub fn write(text: Str) {
+    @typed = if text == saved { none } else { text }
+  }
+
+  pub fn pick(text: Str) {
+    @typed = text
+    keep()
+  }
+
+  pub fn hear_key(event: KeyEvent) {
+    if event.key == "Enter" { keep() }
+  }
+
+  pub fn keep() {
+    if @typed.take() is some(text) { detail.save(id, text) }
+  }
 }
