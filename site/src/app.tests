@@ -1,5 +1,5 @@
 import test_tabs { css, open_tab }
-import ./helpers { add_texts, keywords, find_word }
+import ./helpers { add_texts, find_word, keywords }
 
 with test_tabs
 

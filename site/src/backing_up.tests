@@ -4,8 +4,9 @@ import test_tabs { BrowserTab, css, open_blank_tab, open_tab }
 import ./backup { Work }
 import ./corpus
 import ./helpers {
-  add_texts, authors_listed, count_light, filter_by, find_word, give_senses, headings, senses_shown,
-  toggle_texts, trim, without_ames, without_dawn,
+  add_texts, authors_listed, bar_field, count_light, filter_by, find_word, five_works, give_senses,
+  headings, open_candles, open_five_works, open_passage, open_works, sense_in, senses_shown,
+  set_authors, three_works, toggle_texts, trim, without_ames, without_dawn,
 }
 import ./labels { Label }
 import ./samples
@@ -47,7 +48,7 @@ fn restore(tab: BrowserTab, file: Str) {
 }
 
 fn label_all(tab: BrowserTab, sense: Str) {
-  tab.type("Sense for many rows", sense)
+  tab.type(bar_field, sense)
   tab.press("enter")
 }
 
@@ -254,7 +255,7 @@ test "a restore replaces work that couldn't be saved or read, and its warnings" 
 }
 
 test "a restore keeps the search, and clears the filters, the ticked rows and Undo" {
-  tab = helpers.open_candles()
+  tab = open_candles()
   file = back_up(tab)
   find_word(tab, "eels")
   give_senses(tab, ["fish"])
@@ -312,9 +313,9 @@ test "another tab takes up a restore, and doesn't save its older labels over it"
 
 test "a tab that slept through a restore drops its typing, and keeps what it does next" {
   set_time_limit(2m)
-  tab = helpers.open_candles()
+  tab = open_candles()
   next = each("typing", "ticking", "adding")
-  if next == "typing" { tab.type(helpers.sense_in(1), "older") } else { tab.click("Your texts") }
+  if next == "typing" { tab.type(sense_in(1), "older") } else { tab.click("Your texts") }
   if next == "ticking" { tab.focus("Include A Marsh Journal") }
   if next == "adding" {
     tab.type("Its words", "candle")
@@ -336,10 +337,10 @@ test "a tab that slept through a restore drops its typing, and keeps what it doe
 
 test "a backup gives back every author, in each tab and in a fresh browser" {
   set_time_limit(3m)
-  first = helpers.open_five_works()
+  first = open_five_works()
   file = back_up(first)
   second = open_tab("/")
-  helpers.set_authors(first, [("Dusk", "Cole")])
+  set_authors(first, [("Dusk", "Cole")])
   for tab in [first, second] { expect tab.texts(css(".without")) == ["125.00 without Cole"] }
   restore(first, file)
   fresh = open_tab("/", browser: "fresh")
@@ -354,7 +355,7 @@ test "a backup gives back every author, in each tab and in a fresh browser" {
 
 // This is how Back up wrote those five texts before they could have authors.
 fn file_without_authors() -> Text {
-  texts = helpers.five_works.map(((title, _, body)) => {
+  texts = five_works.map(((title, _, body)) => {
     json.fill(`{"id":?,"title":?,"body":?}`, title.lower_ascii(), title, body)
   })
 
@@ -364,7 +365,7 @@ fn file_without_authors() -> Text {
 
 test "a backup from before there were authors is restored, and leaves none" {
   set_time_limit(2m)
-  tab = helpers.open_five_works()
+  tab = open_five_works()
   restore(tab, file_without_authors())
   expect headings(tab) == [without_dawn] and not tab.is_visible("Leave out author")
   expect authors_listed(tab) == ["", "", "", "", ""] and back_up(tab) == file_without_authors()
@@ -372,7 +373,7 @@ test "a backup from before there were authors is restored, and leaves none" {
 
 test "what to leave out is her choice, which no restore changes" {
   set_time_limit(2m)
-  tab = helpers.open_five_works()
+  tab = open_five_works()
   file = back_up(tab)
   tab.click("Leave out text")
   restore(tab, file_without_authors())
@@ -384,7 +385,7 @@ test "what to leave out is her choice, which no restore changes" {
 
 test "trims reach another tab and a backup, and an earlier backup brings the words back" {
   set_time_limit(3m)
-  first = helpers.open_works(helpers.three_works)
+  first = open_works(three_works)
   first.type("Sense for word 4 of Dawn", "lamp")
   first.type("Sense for word 9 of Dawn", "sun")
   whole = back_up(first)
@@ -414,11 +415,11 @@ test "trims reach another tab and a backup, and an earlier backup brings the wor
 
 test "a yes doesn't cut words that a restore has brought back since the question" {
   set_time_limit(2m)
-  first = helpers.open_works(helpers.three_works)
+  first = open_works(three_works)
   whole = back_up(first)
   trim(first, "Start", "morning")
   second = open_tab("/")
-  helpers.open_passage(second, "fell")
+  open_passage(second, "fell")
   second.click("Start the text here")
   restore(first, whole)
   second.click("Cut 2 words")

@@ -1,9 +1,8 @@
 import ./corpus { Trim }
+import ./helpers { text_of }
 import ./labels { Label }
 
-fn shelf_of(id: Str, body: Str) -> Corpus { [corpus.index(Source { id, title: id, body })] }
-
-fn one_sample() -> Corpus { shelf_of("sample", "A light load") }
+fn one_sample() -> Corpus { [text_of("A light load", name: "sample")] }
 
 // This is what's in people's files, so it has to go on meaning the same.
 const first_file = `{"concordance_backup":{"texts":[{"id":"a","title":"Ames","body":"É light"}],`
@@ -49,7 +48,7 @@ test "any text and label come back exactly" (title: Text, author: Text?, rest: T
 
 test "labels and ticks that have outlived their text don't spoil a backup" {
   all: Labels = Map.of(["0@gone", "0@a", "1@a", "2@sample"], id => (id, Label { sense: "sun" }))
-  file = write(gather(shelf_of("a", "light"), one_sample(), ["gone", "sample"], all))
+  file = write(gather([text_of("light", name: "a")], one_sample(), ["gone", "sample"], all))
   work = read(file, one_sample())
   expect work.labels.keys() == ["0@a", "2@sample"] and work.set_aside == ["sample"]
 }

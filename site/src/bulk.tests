@@ -1,11 +1,9 @@
 import test_tabs { css, open_tab }
 import ./helpers {
-  filter_by, give_senses, note_in, open_candles, press_slowly, sense_in, senses_shown,
+  bar_field, filter_by, give_senses, note_in, open_candles, press_slowly, sense_in, senses_shown,
 }
 
 with test_tabs
-
-const field = "Sense for many rows"
 
 fn tick_in(row: Int) -> Text { css("tr:nth-child({row} of .occurrence) [type=checkbox]") }
 
@@ -14,7 +12,7 @@ test "a bulk label skips filtered rows, and one undo gives each row its own sens
   tab.type(note_in(1), "a signal")
   give_senses(tab, ["a", "", "c", "d"])
   filter_by(tab, "Text", "A Marsh Journal")
-  tab.type(field, "wax")
+  tab.type(bar_field, "wax")
   tab.click("Label 2 visible rows")
   tab.click("Show all")
   expect senses_shown(tab) == ["wax", "wax", "c", "d", ""]
@@ -31,7 +29,7 @@ test "a folded group isn't labeled, even where it's ticked" {
   tab.click("Group by sense")
   tab.click("Tick the rows of b")
   tab.click("Rows of b")
-  tab.type(field, "wax")
+  tab.type(bar_field, "wax")
   expect tab.is_disabled("Label 0 ticked rows")
   tab.click("Untick all")
   tab.click("Label 3 visible rows")
@@ -48,7 +46,7 @@ test "Shift ticks a run of rows as they're drawn, and the keys undo their label"
   tab.click(tick_in(3))
   tab.key_up("shift")
   tab.click("Group by nothing")
-  tab.type(field, "wax")
+  tab.type(bar_field, "wax")
   tab.press("enter")
   tab.press("enter")
   expect senses_shown(tab) == ["wax", "b", "wax", "b", "wax"]
@@ -67,7 +65,7 @@ test "a double click on the eraser clears only what was ticked" {
 test "merging one sense into another keeps the filter, and changes the figures" {
   tab = open_tab("/")
   filter_by(tab, "Sense", "beacon")
-  tab.type(field, "illumination")
+  tab.type(bar_field, "illumination")
   tab.click("Label 8 visible rows")
   expect tab.is_visible("Label 0 visible rows")
   tab.click("Show all")
@@ -79,7 +77,7 @@ test "merging one sense into another keeps the filter, and changes the figures" 
 
 test "rows that are only scrolled out of sight are labeled too" {
   tab = open_tab("/")
-  tab.type(field, "any")
+  tab.type(bar_field, "any")
   tab.click("Label 119 visible rows")
   expect tab.is_visible("119 of 119 rows labeled")
 }
@@ -89,7 +87,7 @@ test "a filter clears the ticks, so a ticked row that it hides isn't labeled" {
   tab.click(tick_in(1))
   tab.click(tick_in(3))
   filter_by(tab, "Text", "A Marsh Journal")
-  tab.type(field, "wax")
+  tab.type(bar_field, "wax")
   expect not tab.is_checked(tick_in(1))
   tab.click("Label 2 visible rows")
   tab.click("Show all")
@@ -100,7 +98,7 @@ test "a run of ticks follows the rows to their new groups" {
   tab = open_candles()
   tab.click("Group by sense")
   tab.click(tick_in(5))
-  tab.type(field, "a")
+  tab.type(bar_field, "a")
   tab.press("enter")
   tab.click(tick_in(1))
   tab.key_down("shift")
@@ -123,7 +121,7 @@ test "a button for one ticked row doesn't label the others when that row leaves 
   tab = open_candles()
   filter_by(tab, "Sense", "No sense yet")
   tab.click(tick_in(2))
-  tab.type(field, "wax")
+  tab.type(bar_field, "wax")
   tab.type(sense_in(2), "b")
   press_slowly(tab, "Label 1 ticked row")
   tab.click("Show all")
@@ -138,7 +136,7 @@ test "each bulk button changes the rows that it stood for when it was pressed" {
   filter_by(tab, "Sense", "a")
   for row in 0..ticks { tab.click(tick_in(row + 1)) }
 
-  tab.type(field, sense)
+  tab.type(bar_field, sense)
   tab.type(sense_in(1), "b")
   press_slowly(tab, if sense.is_empty() { "Clear their senses" } else { css("footer .primary") })
   tab.click("Show all")
@@ -160,8 +158,8 @@ test "the key at the bar goes there from a note, and keeps the note and the tick
   tab.click(tick_in(2))
   tab.type(note_in(1), "early")
   tab.press("ctrl+b")
-  expect tab.is_focused(field) and tab.is_visible("Label 2 ticked rows")
-  tab.type(field, "dawn")
+  expect tab.is_focused(bar_field) and tab.is_visible("Label 2 ticked rows")
+  tab.type(bar_field, "dawn")
   tab.press("enter")
   after = senses_shown(tab)
   expect after[..2] == ["dawn", "dawn"] and after[2..] == before[2..]
@@ -178,8 +176,8 @@ test "the key does what a click does, even if the typed row then leaves the filt
 
     // This opens the suggestions too.
     tab.type(sense_in(1), "ins")
-    if tab == keyed { tab.press("ctrl+b") } else { tab.click(field) }
-    expect tab.is_focused(field) and tab.is_visible("Label 1 ticked row")
+    if tab == keyed { tab.press("ctrl+b") } else { tab.click(bar_field) }
+    expect tab.is_focused(bar_field) and tab.is_visible("Label 1 ticked row")
   }
 
   // A click also opens the field's suggestions.
@@ -192,6 +190,6 @@ test "the key works from every kind of control in the table" {
   word = css("tr:nth-child(1 of .occurrence) .keyword")
   for start in [tick_in(1), word, sense_in(1), css(".fold"), css(".verdict"), "Sort by sense"] {
     tab.press_in(start, "ctrl+b")
-    expect tab.is_focused(field)
+    expect tab.is_focused(bar_field)
   }
 }

@@ -1,8 +1,8 @@
 // Leaving out a whole author, on the page. The figures were worked out by hand.
 import test_tabs { BrowserTab, css }
 import ./helpers {
-  copied_cells, filter_by, headings, open_five_works, set_authors, toggle_texts, without_ames,
-  without_dawn,
+  authors_listed, bar_field, copied_cells, filter_by, five_works, headings, open_five_works,
+  senses_shown, set_authors, toggle_texts, without_ames, without_dawn,
 }
 
 with test_tabs
@@ -118,7 +118,7 @@ test "files that are dropped together get one author, and a copy among them is r
   tab = open_five_works()
   tab.add_file("Eve.txt", "text/plain", "One light more.".bytes)
   tab.add_file("Morn.txt", "text/plain", "No light yet.".bytes)
-  tab.add_file("Copy.txt", "text/plain", helpers.five_works[3].2.bytes)
+  tab.add_file("Copy.txt", "text/plain", five_works[3].2.bytes)
   tab.click("Your texts")
   tab.type("Author", "Dunn")
   tab.drop_files(css(".drop-zone"), ["Eve.txt", "Morn.txt", "Copy.txt"])
@@ -160,7 +160,7 @@ test "an author's rows are filtered for and labeled, and a new author leaves lab
   tab = open_five_works()
   filter_by(tab, "Author", "Ames")
   expect headings(tab) == ["6 of {without_ames}"]
-  tab.type("Sense for many rows", "sun")
+  tab.type(bar_field, "sun")
   tab.click("Label 6 visible rows")
   tab.click("Show all")
   expect headings(tab) == [
@@ -171,12 +171,12 @@ test "an author's rows are filtered for and labeled, and a new author leaves lab
   expect tab.texts(css(".summary button")) == ["sun"]
   set_authors(tab, [("Dusk", "Bell")])
   expect headings(tab)[0] == "6, in 2 of 3 authors, 120.00, 85.71 without Ames, No author dominates"
-  expect helpers.senses_shown(tab) == List<Text>.filled(6, "sun") + ["", ""]
+  expect senses_shown(tab) == List<Text>.filled(6, "sun") + ["", ""]
   expect tab.texts(css(".source"))[..6] == ["Dawn", "Dawn", "Dawn", "Dusk", "Dusk", "Dusk"]
   expect tab.texts(css(".summary button")) == []
   tab.click("Undo")
-  expect helpers.senses_shown(tab) == List<Text>.filled(8, "") and tab.is_disabled("Undo")
-  expect helpers.authors_listed(tab)[1] == "Bell"
+  expect senses_shown(tab) == List<Text>.filled(8, "") and tab.is_disabled("Undo")
+  expect authors_listed(tab)[1] == "Bell"
 }
 
 test "she can filter for no author, or any name, and each change of author clears the filters" {

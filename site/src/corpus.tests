@@ -1,3 +1,5 @@
+import ./helpers { text_of }
+
 test "a passage has whole words, and stops at the ends of its text" {
   text = index(Source { id: "a", title: "A", body: "“One, two; thrée four five.”" })
   expect text.passage(2, 1) == Passage { before: "two; ", word: "thrée", after: " four" }
@@ -5,8 +7,6 @@ test "a passage has whole words, and stops at the ends of its text" {
   expect text.passage(4, 9)
     == Passage { before: "“One, two; thrée four ", word: "five", after: ".”" }
 }
-
-fn text_of(body: Str) -> Frozen<Indexed> { index(Source { id: body, title: "Emma", body }) }
 
 const original = "A light step,\nand the café’s door."
 

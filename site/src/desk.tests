@@ -1,7 +1,7 @@
 import csv
 import random
 import test_tabs { css, open_tab }
-import ./helpers { filter_by, keywords, find_word }
+import ./helpers { filter_by, find_word, keywords }
 
 with test_tabs
 

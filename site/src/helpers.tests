@@ -1,15 +1,21 @@
 import csv
+import random { Rng }
 import test_tabs { BrowserTab, css }
-import ./corpus { Corpus, Source }
+import ./corpus { Corpus, Indexed, Source }
 import ./rows { Row }
 import ./search
 
-pub fn texts_of(bodies: [Str]) -> Corpus {
-  bodies.map(body => corpus.index(Source { id: body, title: "", body }))
+// `name` is both its id and its title.
+pub fn text_of(body: Str, name: Str = "Emma") -> Frozen<Indexed> {
+  corpus.index(Source { id: name, title: name, body })
 }
+
+pub fn texts_of(bodies: [Str]) -> Corpus { bodies.map(body => text_of(body, name: body)) }
 
 // The rows that a search for "light" finds in these texts.
 pub fn rows_in(bodies: [Str]) -> List<Row> { rows.find(texts_of(bodies), search.parse("light")) }
+
+pub fn one_of<T: Copy>(edit rng: Rng, choices: [T]) -> T { choices[rng.below(choices.size)] }
 
 pub fn find_word(tab: BrowserTab, typed: Str) {
   tab.type("Word to find", typed)
@@ -33,7 +39,14 @@ pub fn open_candles() -> BrowserTab {
   tab
 }
 
-// Rows count from 1, as they're drawn.
+pub const bar_field = "Sense for many rows"
+
+// A row's fields, by its word's number in its text. Dawn is the first of `three_works`.
+pub fn sense_at(word: Int, title: Str = "Dawn") -> Text { "Sense for word {word} of {title}" }
+
+pub fn note_at(word: Int, title: Str = "Dawn") -> Text { "Note for word {word} of {title}" }
+
+// The same by the row's number, which counts from 1 as they're drawn.
 pub fn sense_in(row: Int) -> Text { css("tr:nth-child({row} of .occurrence) .sense") }
 
 pub fn note_in(row: Int) -> Text { css("tr:nth-child({row} of .occurrence) .note") }
@@ -42,21 +55,32 @@ pub fn senses_shown(tab: BrowserTab) -> List<Text> {
   List.filled_by(keywords(tab).size, i => tab.value(sense_in(i + 1)))
 }
 
+pub fn enter(tab: BrowserTab, field: Str, text: Str) {
+  tab.type(field, text)
+  tab.press("enter")
+}
+
 pub fn give_senses(tab: BrowserTab, senses: [Str]) {
   for i, sense in senses { tab.type(sense_in(i + 1), sense) }
   tab.press("enter")
 }
 
-// Adds texts, each as its title and its words.
-pub fn add_texts(tab: BrowserTab, texts: [(Str, Str)]) {
+// Pastes in texts, each as its title, its author and its words.
+pub fn add_works(tab: BrowserTab, works: [(Str, Str, Str)]) {
   tab.click("Your texts")
-  for (title, body) in texts {
+  for (title, author, body) in works {
     tab.type("Title", title)
+    if not author.is_empty() { tab.type("Author", author) }
     tab.type("Its words", body)
     tab.click("Add text")
   }
 
   tab.click("Close")
+}
+
+// The same with no authors.
+pub fn add_texts(tab: BrowserTab, texts: [(Str, Str)]) {
+  add_works(tab, texts.map(((title, body)) => (title, "", body)))
 }
 
 // A real press takes a moment, in which the page is drawn again.
@@ -85,25 +109,14 @@ pub fn open_five_works() -> BrowserTab { open_works(five_works) }
 
 pub fn open_works(works: [(Str, Str, Str)]) -> BrowserTab {
   tab = test_tabs.open_tab("/")
-  tab.click("Your texts")
-  for (title, author, body) in works {
-    tab.type("Title", title)
-    if not author.is_empty() { tab.type("Author", author) }
-    tab.type("Its words", body)
-    tab.click("Add text")
-  }
-
-  tab.click("Close")
+  add_works(tab, works)
   tab
 }
 
 // Each pair is a title and its new author.
 pub fn set_authors(tab: BrowserTab, changes: [(Str, Str)]) {
   tab.click("Your texts")
-  for (title, author) in changes {
-    tab.type("Author of {title}", author)
-    tab.press("enter")
-  }
+  for (title, author) in changes { enter(tab, "Author of {title}", author) }
 
   tab.click("Close")
 }

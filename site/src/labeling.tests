@@ -1,6 +1,7 @@
 import test_tabs { css, open_tab, role, wait }
 import ./helpers {
-  filter_by, find_word, give_senses, note_in, open_candles, press_slowly, sense_in, senses_shown,
+  filter_by, find_word, give_senses, note_in, open_candles, open_works, press_slowly, sense_in,
+  senses_shown, three_works,
 }
 
 with test_tabs
@@ -256,7 +257,7 @@ test "a long sense is cut short in its heading, and leaves the strip clear" {
 
 test "Shift+Enter keeps a sense and goes up a row, and stays in the first" {
   set_time_limit(2m)
-  tab = helpers.open_works(helpers.three_works)
+  tab = open_works(three_works)
   tab.click("Group by nothing")
   tab.type("Sense for word 9 of Dawn", "glow")
   for _ in 0..2 {

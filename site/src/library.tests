@@ -1,7 +1,7 @@
 import test_tabs { BrowserTab, css, open_tab }
 import ./helpers {
   add_texts, authors_listed, filter_by, find_word, give_senses, headings, open_five_works,
-  open_works, senses_shown, three_works, set_authors,
+  open_works, senses_shown, set_authors, three_works,
 }
 import ./samples
 

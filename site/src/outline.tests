@@ -1,7 +1,7 @@
 // The figures here were counted from the samples' files by another program. The texts have 285,
 // 302, 346, 290, 280, 287, 300 and 272 words, which is 2,362 in all.
-import test_tabs { BrowserTab, css, in_row, open_tab }
-import ./helpers { filter_by, find_word, keywords }
+import test_tabs { BrowserTab, css, open_tab }
+import ./helpers { add_texts, filter_by, find_word, headings, keywords, three_works }
 
 with test_tabs
 
@@ -95,9 +95,9 @@ test "a new grouping or a new search starts from the top" {
 test "the sentence over the table names three groups, and counts the rest" {
   set_time_limit(2m)
   tab = open_tab("/")
-  helpers.add_texts(tab, [
+  add_texts(tab, [
     ("List", "light ash light bay light cod light dew ".repeat(5)),
-    ("Tide", helpers.three_works[2].2),
+    ("Tide", three_works[2].2),
   ])
 
   tab.click("Group by word after")
@@ -105,7 +105,7 @@ test "the sentence over the table names three groups, and counts the rest" {
     == ["21 occurrences in 55 words, from 2 texts. Worth a second look: ash, bay, cod and 1 more."]
   tab.click("Headings only")
   expect tab.texts(css(".name")) == ["ash", "bay", "cod", "dew", "boat"]
-  expect helpers.headings(tab)[..4]
+  expect headings(tab)[..4]
     == List<Text>.filled(4, "5, in 1 of 2 texts, 90.91, 0.00 without List, Mostly one text")
 }
 

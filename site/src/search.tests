@@ -1,9 +1,8 @@
 import unicode
-import ./corpus { Source }
+import ./helpers { texts_of }
 
 fn hits_of(typed: Str, bodies: [Str]) -> List<(Size, Size)> {
-  texts = bodies.map(body => corpus.index(Source { id: body, title: "", body }))
-  find(texts, parse(typed)).map(hit => (hit.text, hit.word))
+  find(texts_of(bodies), parse(typed)).map(hit => (hit.text, hit.word))
 }
 
 test "a search finds whole words, in any case, in every text" {

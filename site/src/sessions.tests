@@ -2,7 +2,9 @@
 import csv
 import random { Rng }
 import test_tabs { BrowserTab, css, open_tab }
-import ./helpers { add_texts, filter_by, find_word }
+import ./helpers {
+  add_texts, bar_field, filter_by, find_word, note_at, one_of, sense_at, set_authors,
+}
 import ./model { Filters, Mark, Model, places }
 
 with test_tabs
@@ -27,8 +29,6 @@ type Step =
   | trim(Int, is_start: Bool)
 
 type Filtering = by_sense(Int) | by_text(Int) | by_author(Int) | by_note | show_all
-
-fn one_of(edit rng: Rng, choices: [Str]) -> Text { choices[rng.below(choices.size)] }
 
 // Edits are common and reloads are rare, so that there's a history to undo.
 fn draw_step(edit rng: Rng) -> Step {
@@ -122,9 +122,10 @@ fn bulk_button(state: Model) -> Text {
   "Label {state.targets().size.with_noun("{kind} row", "{kind} rows")}"
 }
 
-fn write(tab: BrowserTab, edit state: Model, row: Int, mark: Mark, ending: Ending) {
-  tab.type("Sense for {name_of(state, row)}", mark.sense)
-  tab.type("Note for {name_of(state, row)}", mark.note)
+fn write_in_row(tab: BrowserTab, edit state: Model, row: Int, mark: Mark, ending: Ending) {
+  (word, title) = (state.words_before(row) + 1, places[row].title)
+  tab.type(sense_at(word, title: title), mark.sense)
+  tab.type(note_at(word, title: title), mark.note)
 
   // `type` empties a field without a key, which would leave the old note's tooltip to take Escape.
   if mark.note.is_empty() { tab.press("backspace") }
@@ -144,7 +145,7 @@ fn write(tab: BrowserTab, edit state: Model, row: Int, mark: Mark, ending: Endin
 
 fn label_many(tab: BrowserTab, edit state: Model, sense: Str) {
   if state.targets().is_empty() or (sense.is_empty() and state.ticked.is_empty()) { return }
-  tab.type("Sense for many rows", sense)
+  tab.type(bar_field, sense)
   tab.click(if sense.is_empty() { "Clear their senses" } else { bulk_button(state) })
   var marks = state.marks()
   for row in state.targets() { marks[row].sense = sense }
@@ -185,11 +186,12 @@ fn filter(tab: BrowserTab, edit state: Model, filtering: Filtering) {
 }
 
 // The last text stays whole, so that no search comes up empty.
-fn trim(tab: BrowserTab, edit state: Model, number: Int, is_start: Bool) {
+fn trim_at_row(tab: BrowserTab, edit state: Model, number: Int, is_start: Bool) {
   row = pick(state.visible().filter(it => places[it].title != "Cole"), number) else return
   count = if is_start { state.words_before(row) } else { state.words_after(row) }
   button = if is_start { "Start the text here" } else { "End the text here" }
-  tab.click(css("tr:has([aria-label='Sense for {name_of(state, row)}']) .keyword"))
+  field = sense_at(state.words_before(row) + 1, title: places[row].title)
+  tab.click(css("tr:has([aria-label='{field}']) .keyword"))
   expect tab.is_visible(button) == (count > 0)
   if count == 0 { return tab.click("Close") }
   tab.click(button)
@@ -205,7 +207,7 @@ fn take_step(tab: BrowserTab, edit state: Model, step: Step) {
     :write(number, sense, has_note, ending) => {
       row = pick(state.visible(), number) else return
       mark = Mark { sense: sense, note: if has_note { "odd" } else { "" } }
-      write(tab, edit state, row, mark, ending)
+      write_in_row(tab, edit state, row, mark, ending)
     }
     :label_many(sense) => label_many(tab, edit state, sense)
     :undo(times) => for _ in 0..min(times, state.at) {
@@ -252,7 +254,7 @@ fn take_step(tab: BrowserTab, edit state: Model, step: Step) {
     }
     :set_author(number, name) => {
       title: Text = model.texts[number].0
-      helpers.set_authors(tab, [(title, name)])
+      set_authors(tab, [(title, name)])
       if name != (state.authors.get(title) else "") { state.set_filters(Filters {}) }
       state.authors[title] = name
     }
@@ -260,7 +262,7 @@ fn take_step(tab: BrowserTab, edit state: Model, step: Step) {
       tab.click("Leave out {unit}")
       state.leaves_out = unit
     }
-    :trim(number, is_start) => trim(tab, edit state, number, is_start)
+    :trim(number, is_start) => trim_at_row(tab, edit state, number, is_start)
   }
 }
 

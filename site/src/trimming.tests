@@ -1,8 +1,8 @@
 // Trimming a text from its passage, on the page. The figures were worked out by hand.
 import test_tabs { BrowserTab, css, open_tab }
 import ./helpers {
-  agree_to_cut, authors_listed, copied_cells, count_light, find_word, headings, open_passage,
-  open_works, senses_shown, three_works, trim,
+  agree_to_cut, authors_listed, copied_cells, count_light, filter_by, find_word, give_senses,
+  headings, open_passage, open_works, senses_shown, set_authors, three_works, trim,
 }
 
 with test_tabs
@@ -140,7 +140,7 @@ test "a button that would cut no word is absent, and a sample has neither" {
 test "a yes clears the filters" {
   set_time_limit(2m)
   tab = open_works(three_works)
-  helpers.filter_by(tab, "Text", "Dawn")
+  filter_by(tab, "Text", "Dawn")
   tab.type("Filter rows", "freely")
   tab.click(css("tr:nth-child(1 of .occurrence) .keyword"))
   tab.click("End the text here")
@@ -151,7 +151,7 @@ test "a yes clears the filters" {
 
 fn label_each_row(tab: BrowserTab) {
   tab.click("Group by nothing")
-  helpers.give_senses(tab, ["a", "b", "c", "d", "e", "f"])
+  give_senses(tab, ["a", "b", "c", "d", "e", "f"])
 }
 
 test "the words that are left keep their labels, and Undo brings back no word" {
@@ -239,7 +239,7 @@ test "a trim keeps an author that was set during its question, and outlasts a ne
   second = open_tab("/")
   open_passage(second, "rose")
   second.click("End the text here")
-  helpers.set_authors(first, [("Dawn", "Cole")])
+  set_authors(first, [("Dawn", "Cole")])
   agree_to_cut(second)
   first.click("Your texts")
   first.type("Title of Dawn", "Daybreak")

@@ -1,20 +1,18 @@
 // The browser has one history for all of a page's fields, which only a real one shows.
 import test_tabs { BrowserTab, css, role }
-import ./helpers { find_word, open_works, senses_shown, three_works }
+import ./helpers {
+  bar_field, enter, filter_by, find_word, note_at, open_works, sense_at, sense_in, senses_shown,
+  three_works,
+}
 
 with test_tabs
-
-fn write(tab: BrowserTab, field: Str, text: Str) {
-  tab.type(field, text)
-  tab.press("enter")
-}
 
 test "Ctrl+Z in the search box takes back its letter, and no sense" {
   set_time_limit(2m)
   tab = open_works(three_works)
-  (first, second) = ("Sense for word 4 of Dawn", "Sense for word 13 of Dawn")
-  write(tab, first, "glow")
-  write(tab, second, "weight")
+  (first, second) = (sense_at(4), sense_at(13))
+  enter(tab, first, "glow")
+  enter(tab, second, "weight")
   tab.press_in("Word to find", "end")
   tab.press("x")
   expect tab.value("Word to find") == "lightx"
@@ -28,14 +26,14 @@ test "Ctrl+Z in the search box takes back its letter, and no sense" {
 test "Ctrl+Z in the filter leaves a note, which Undo and Redo still reach" {
   set_time_limit(2m)
   tab = open_works(three_works)
-  write(tab, note(4), "check this")
+  enter(tab, note_at(4), "check this")
   tab.type("Filter rows", "l")
   for _ in 0..2 { tab.press("ctrl+z") }
-  expect [tab.value("Filter rows"), tab.value(note(4))] == ["", "check this"]
+  expect [tab.value("Filter rows"), tab.value(note_at(4))] == ["", "check this"]
   tab.click("Undo")
-  expect tab.value(note(4)) == ""
+  expect tab.value(note_at(4)) == ""
   tab.click("Redo")
-  expect tab.value(note(4)) == "check this"
+  expect tab.value(note_at(4)) == "check this"
 }
 
 // Leaves typing in `field` for the browser to undo, or to redo, and then presses those keys in
@@ -57,7 +55,7 @@ test "the undo and redo keys in a box change no other field, whichever was typed
   set_time_limit(2m)
   tab = open_works(three_works[2..])
   boxes = ["Word to find", "Filter rows"]
-  labels = ["Sense for word 2 of Tide", "Note for word 2 of Tide", "Sense for many rows"]
+  labels = [sense_at(2, title: "Tide"), note_at(2, title: "Tide"), bar_field]
   for box in boxes {
     for field in labels + boxes.filter(it => it != box) { expect_keys_stay_in(tab, box, field) }
   }
@@ -75,7 +73,7 @@ test "nor do they in the dialog of texts" {
 test "a box and a row still undo and redo their own typing" {
   set_time_limit(2m)
   tab = open_works(three_works[2..])
-  for field in ["Word to find", "Filter rows", "Note for word 2 of Tide"] {
+  for field in ["Word to find", "Filter rows", note_at(2, title: "Tide")] {
     tab.press_in(field, "end")
     before = tab.value(field)
     for (key, added) in [("l", "l"), ("ctrl+z", ""), ("ctrl+shift+z", "l")] {
@@ -85,22 +83,16 @@ test "a box and a row still undo and redo their own typing" {
   }
 }
 
-const bar = "Sense for many rows"
-
-fn sense(word: Int) -> Text { "Sense for word {word} of Dawn" }
-
-fn note(word: Int) -> Text { "Note for word {word} of Dawn" }
-
-fn senses(tab: BrowserTab, words: [Int]) -> List<Text> { words.map(it => tab.value(sense(it))) }
+fn senses(tab: BrowserTab, words: [Int]) -> List<Text> { words.map(it => tab.value(sense_at(it))) }
 
 fn news(tab: BrowserTab) -> Text { tab.texts(css(".news")).join("") }
 
 test "Ctrl+Z in a row takes back its typing, and then does what Undo does" {
   set_time_limit(2m)
   tab = open_works(three_works)
-  write(tab, sense(4), "glow")
-  write(tab, sense(13), "weight")
-  tab.type(sense(16), "x")
+  enter(tab, sense_at(4), "glow")
+  enter(tab, sense_at(13), "weight")
+  tab.type(sense_at(16), "x")
   for (key, first, second, said) in [
     ("ctrl+z", "glow", "weight", ""),
     ("ctrl+z", "glow", "", "Undone: edited 1 row"),
@@ -110,7 +102,7 @@ test "Ctrl+Z in a row takes back its typing, and then does what Undo does" {
   ] {
     tab.press(key)
     expect senses(tab, [4, 13, 16]) == [first, second, ""] and news(tab) == said
-    expect tab.is_focused(sense(16))
+    expect tab.is_focused(sense_at(16))
   }
 
   tab.reload()
@@ -120,26 +112,26 @@ test "Ctrl+Z in a row takes back its typing, and then does what Undo does" {
 test "the Redo button brings back a note that Ctrl+Z took from another row" {
   set_time_limit(2m)
   tab = open_works(three_works)
-  write(tab, note(4), "check this")
-  tab.type(note(9), "x")
+  enter(tab, note_at(4), "check this")
+  tab.type(note_at(9), "x")
   for _ in 0..2 { tab.press("ctrl+z") }
-  expect [tab.value(note(4)), tab.value(note(9))] == ["", ""]
+  expect [tab.value(note_at(4)), tab.value(note_at(9))] == ["", ""]
   tab.click("Redo")
-  expect [tab.value(note(4)), tab.value(note(9))] == ["check this", ""]
+  expect [tab.value(note_at(4)), tab.value(note_at(9))] == ["check this", ""]
 }
 
 test "Ctrl+Z in a row goes on to undo a bulk label whole" {
   set_time_limit(2m)
   tab = open_works(three_works)
-  write(tab, sense(4), "glow")
-  write(tab, sense(9), "weight")
-  tab.type(bar, "pale")
+  enter(tab, sense_at(4), "glow")
+  enter(tab, sense_at(9), "weight")
+  tab.type(bar_field, "pale")
   tab.click("Label 9 visible rows")
-  tab.press_in(sense(16), "end")
+  tab.press_in(sense_at(16), "end")
   tab.press("x")
-  expect tab.value(sense(16)) == "palex"
+  expect tab.value(sense_at(16)) == "palex"
   for _ in 0..2 { tab.press("ctrl+z") }
-  expect news(tab) == "Undone: labeled 9 rows “pale”" and tab.is_focused(sense(16))
+  expect news(tab) == "Undone: labeled 9 rows “pale”" and tab.is_focused(sense_at(16))
   expect senses(tab, [4, 9]) == ["glow", "weight"]
   expect senses_shown(tab).count(it => it.is_empty()) == 7
 }
@@ -149,32 +141,33 @@ test "Ctrl+Z in a row leaves the filter and the search box alone" {
   tab = open_works(three_works)
   (box, typed) = each(("Filter rows", "boat"), ("Word to find", "light, boat"))
   if box == "Filter rows" { tab.type(box, typed) } else { find_word(tab, typed) }
-  tab.type(sense(13), "x")
+  tab.type(sense_at(13), "x")
   for _ in 0..3 { tab.press("ctrl+z") }
-  expect [tab.value(sense(13)), tab.value(box)] == ["", typed] and tab.is_focused(sense(13))
+  expect [tab.value(sense_at(13)), tab.value(box)] == ["", typed] and tab.is_focused(sense_at(13))
 }
 
 test "Ctrl+Z on a sense that's waiting in the bar leaves the rows alone" {
   set_time_limit(2m)
   tab = open_works(three_works)
-  tab.type(bar, "pale")
-  write(tab, sense(4), "glow")
-  tab.press_in(bar, "ctrl+z")
-  expect tab.is_focused(bar) and [tab.value(bar), tab.value(sense(4))] == ["", "glow"]
+  tab.type(bar_field, "pale")
+  enter(tab, sense_at(4), "glow")
+  tab.press_in(bar_field, "ctrl+z")
+  expect tab.is_focused(bar_field)
+    and [tab.value(bar_field), tab.value(sense_at(4))] == ["", "glow"]
   tab.reload()
-  expect tab.value(sense(4)) == "glow"
+  expect tab.value(sense_at(4)) == "glow"
 }
 
 test "undoing and redoing a pick gives the sense that she picked" {
   set_time_limit(2m)
-  field = each(sense(9), "{bar}")
+  field = each(sense_at(9), "{bar_field}")
   tab = open_works(three_works)
-  write(tab, sense(4), "glow")
+  enter(tab, sense_at(4), "glow")
   tab.type(field, "g")
   tab.click(role(:option, "glow"))
   for key in ["ctrl+z", "ctrl+shift+z"] { tab.press(key) }
-  expect [tab.value(field), tab.value(sense(4))] == ["glow", "glow"]
-  if field == bar { return }
+  expect [tab.value(field), tab.value(sense_at(4))] == ["glow", "glow"]
+  if field == bar_field { return }
   tab.press("enter")
   expect senses(tab, [4, 9]) == ["glow", "glow"]
   expect tab.texts(css(".name, .heading .count")) == ["glow", "2", "No sense yet", "7"]
@@ -183,10 +176,10 @@ test "undoing and redoing a pick gives the sense that she picked" {
 test "a pick that's been kept is undone and redone whole, from another row" {
   set_time_limit(2m)
   tab = open_works(three_works)
-  write(tab, sense(4), "glow")
-  tab.type(sense(9), "g")
+  enter(tab, sense_at(4), "glow")
+  tab.type(sense_at(9), "g")
   for key in ["down", "enter"] { tab.press(key) }
-  tab.type(sense(13), "x")
+  tab.type(sense_at(13), "x")
   for _ in 0..2 { tab.press("ctrl+z") }
   expect senses(tab, [4, 9, 13]) == ["glow", "", ""]
   tab.press("ctrl+shift+z")
@@ -206,7 +199,7 @@ fn expect_after_keys(tab: BrowserTab, field: Str, presses: [(Str, Str)]) {
 
 test "one press takes back a burst of typing, and leaves the caret where that was" {
   set_time_limit(2m)
-  field = each(sense(4), note(4), "{bar}")
+  field = each(sense_at(4), note_at(4), "{bar_field}")
   tab = open_works(three_works[..1])
   tab.type(field, "é cd")
   for key in ["backspace", "backspace", "e", "f", "left", "left", "g", "h"] { tab.press(key) }
@@ -219,23 +212,23 @@ test "one press takes back a burst of typing, and leaves the caret where that wa
 test "the keys take back a row's typing from anywhere in that row, even if it's only a space" {
   set_time_limit(2m)
   tab = open_works(three_works[..1])
-  write(tab, sense(4), "glow")
-  write(tab, sense(9), "weight")
-  tab.press_in(sense(4), "end")
+  enter(tab, sense_at(4), "glow")
+  enter(tab, sense_at(9), "weight")
+  tab.press_in(sense_at(4), "end")
   tab.press("space")
-  for control in [note(4), "Select word 4 of Dawn"] {
+  for control in [note_at(4), "Select word 4 of Dawn"] {
     tab.focus(control)
-    expect_after_keys(tab, sense(4), [("ctrl+z", "glow"), ("ctrl+shift+z", "glow ")])
-    expect tab.is_focused(control) and tab.value(sense(9)) == "weight"
+    expect_after_keys(tab, sense_at(4), [("ctrl+z", "glow"), ("ctrl+shift+z", "glow ")])
+    expect tab.is_focused(control) and tab.value(sense_at(9)) == "weight"
   }
 }
 
 test "typing that she has deleted by hand holds up neither Undo nor Redo" {
   set_time_limit(2m)
   tab = open_works(three_works[..1])
-  write(tab, sense(4), "glow")
+  enter(tab, sense_at(4), "glow")
   for (key, expected) in [("ctrl+z", ""), ("ctrl+y", "glow")] {
-    tab.type(sense(9), "x")
+    tab.type(sense_at(9), "x")
     tab.press("backspace")
     tab.press(key)
     expect senses(tab, [4, 9]) == [expected, ""]
@@ -246,14 +239,14 @@ test "Ctrl+Z takes back her own typing, and not another tab's note on that row" 
   set_time_limit(2m)
   first = open_works(three_works[..1])
   second = test_tabs.open_tab("/")
-  first.type(sense(4), "glow")
+  first.type(sense_at(4), "glow")
   test_tabs.wait(1s)
-  write(second, note(4), "check this")
+  enter(second, note_at(4), "check this")
   for (key, expected) in [("ctrl+z", ""), ("ctrl+y", "glow"), ("ctrl+z", ""), ("ctrl+z", "")] {
     first.press(key)
     test_tabs.wait(1s)
     for tab in [first, second] {
-      expect [tab.value(sense(4)), tab.value(note(4))] == [expected, "check this"]
+      expect [tab.value(sense_at(4)), tab.value(note_at(4))] == [expected, "check this"]
     }
   }
 }
@@ -261,32 +254,33 @@ test "Ctrl+Z takes back her own typing, and not another tab's note on that row" 
 test "once the bar's field is empty, the keys do what the buttons do" {
   set_time_limit(2m)
   tab = open_works(three_works[..1])
-  write(tab, sense(4), "glow")
-  tab.type(bar, "pale")
+  enter(tab, sense_at(4), "glow")
+  tab.type(bar_field, "pale")
   for (key, expected) in [("ctrl+z", "glow"), ("ctrl+z", ""), ("ctrl+shift+z", "glow")] {
     tab.press(key)
-    expect [tab.value(bar), tab.value(sense(4))] == ["", expected] and tab.is_focused(bar)
+    expect [tab.value(bar_field), tab.value(sense_at(4))] == ["", expected]
+      and tab.is_focused(bar_field)
   }
 }
 
 test "a pick into the bar's empty field is still there after undo and redo" {
   set_time_limit(2m)
   tab = open_works(three_works[..1])
-  write(tab, sense(4), "glow")
-  tab.click(bar)
+  enter(tab, sense_at(4), "glow")
+  tab.click(bar_field)
   tab.click(role(:option, "glow"))
-  expect_after_keys(tab, bar, [("ctrl+z", "glow"), ("ctrl+shift+z", "glow")])
-  expect tab.value(sense(4)) == "glow"
+  expect_after_keys(tab, bar_field, [("ctrl+z", "glow"), ("ctrl+shift+z", "glow")])
+  expect tab.value(sense_at(4)) == "glow"
 }
 
 test "Enter after Ctrl+Z doesn't pick a suggestion that she hadn't chosen" {
   set_time_limit(2m)
 
   // The bar's list stays on the one that she chose, and a row's starts over.
-  (field, expected) = each((sense(13), ""), ("{bar}", "glow"))
+  (field, expected) = each((sense_at(13), ""), ("{bar_field}", "glow"))
   tab = open_works(three_works[..1])
-  write(tab, sense(4), "dim")
-  write(tab, sense(9), "glow")
+  enter(tab, sense_at(4), "dim")
+  enter(tab, sense_at(9), "glow")
   tab.type(field, "g")
   for key in ["down", "ctrl+z", "enter"] { tab.press(key) }
   expect tab.value(field) == expected
@@ -295,8 +289,8 @@ test "Enter after Ctrl+Z doesn't pick a suggestion that she hadn't chosen" {
 test "the focus stays with a row that the keys send far away, and never goes to another" {
   set_time_limit(2m)
   tab = test_tabs.open_tab("/")
-  field = tab.name_of(helpers.sense_in(1))
-  write(tab, field, "pale")
+  field = tab.name_of(sense_in(1))
+  enter(tab, field, "pale")
   tab.click("Undo")
   tab.focus(field)
   for (key, expected) in [("ctrl+y", "pale"), ("ctrl+z", "insight")] {
@@ -305,7 +299,7 @@ test "the focus stays with a row that the keys send far away, and never goes to 
   }
 
   // This time the row leaves the filter, and the keys still work.
-  helpers.filter_by(tab, "Sense", "insight")
+  filter_by(tab, "Sense", "insight")
   tab.press_in(field, "ctrl+y")
   expect not tab.is_visible(field) and tab.count(css("input:focus, .occurrence :focus")) == 0
   tab.press("ctrl+z")
@@ -315,8 +309,8 @@ test "the focus stays with a row that the keys send far away, and never goes to 
 test "the keys go through a row's sense and note in the order that they were typed" {
   set_time_limit(2m)
   tab = open_works(three_works)
-  tab.type(sense(4), "glow")
-  tab.type(note(4), "why")
+  tab.type(sense_at(4), "glow")
+  tab.type(note_at(4), "why")
   for (key, expected) in [
     ("ctrl+z", ["glow", ""]),
     ("ctrl+z", ["", ""]),
@@ -324,6 +318,6 @@ test "the keys go through a row's sense and note in the order that they were typ
     ("ctrl+shift+z", ["glow", "why"]),
   ] {
     tab.press(key)
-    expect [tab.value(sense(4)), tab.value(note(4))] == expected and news(tab) == ""
+    expect [tab.value(sense_at(4)), tab.value(note_at(4))] == expected and news(tab) == ""
   }
 }
