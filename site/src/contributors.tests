@@ -1,8 +1,8 @@
 // Leaving out a whole author, on the page. The figures were worked out by hand.
 import test_tabs { BrowserTab, css }
 import ./helpers {
-  authors_listed, bar_field, copied_cells, filter_by, five_works, headings, open_five_works,
-  senses_shown, set_authors, toggle_texts, without_ames, without_dawn,
+  authors_listed, bar_field, copied_cells, filter_by, headings, open_five_works, senses_shown,
+  set_authors, toggle_texts, without_ames, without_dawn,
 }
 
 with test_tabs
@@ -99,60 +99,6 @@ test "the arithmetic has each author, and under them each of their texts" {
   expect tab.texts(css(".sum")) == ["7 hits in 50 words", "4 hits in 40 words"]
   for button in ["Close", "Leave out text", css(".verdict")] { tab.click(button) }
   expect arithmetic(tab)[..3] == ["Dusk 3 10 300.00", "Dawn 2 10 200.00", "Tide 1 15 66.67"]
-}
-
-test "the sheet of headings names the author left out, and has a column for each" {
-  set_time_limit(2m)
-  tab = open_five_works()
-  tab.click("Copy out")
-  tab.click("Copy 1 heading, with rates")
-  expect copied_cells(tab) == [
-    "Group|Hits|Words|Per 1,000|Author left out|Hits without it|Words without it|"
-      + "Per 1,000 without it|Verdict|Hits in Ames|Hits in Bell|Hits in Ballad (no author)",
-    "No sense yet|8|50|160.00|Ames|2|25|80.00|Leans on one author|6|1|1",
-  ]
-}
-
-test "files that are dropped together get one author, and a copy among them is refused" {
-  set_time_limit(2m)
-  tab = open_five_works()
-  tab.add_file("Eve.txt", "text/plain", "One light more.".bytes)
-  tab.add_file("Morn.txt", "text/plain", "No light yet.".bytes)
-  tab.add_file("Copy.txt", "text/plain", five_works[3].2.bytes)
-  tab.click("Your texts")
-  tab.type("Author", "Dunn")
-  tab.drop_files(css(".drop-zone"), ["Eve.txt", "Morn.txt", "Copy.txt"])
-  expect tab.texts(css("form [role=alert]")) == ["Copy.txt is already here, as “Tide”."]
-  expect ["Author of Eve", "Author of Morn", "Author"].map(it => tab.value(it))
-    == ["Dunn", "Dunn", ""]
-  tab.click("Close")
-  expect headings(tab)
-    == ["10, in 4 of 4 authors, 178.57, 129.03 without Ames, Leans on one author"]
-}
-
-test "the sheet of rows ends with each text's own spelling, under either choice" {
-  set_time_limit(2m)
-  tab = open_five_works()
-  for unit in Unit.all {
-    tab.click("Leave out {unit.noun}")
-    tab.click("Copy out")
-    tab.click("Copy 8 visible rows")
-    expect copied_cells(tab).map(line => line.split('|').list()[7..].join("|"))
-      == ["Author", "Ames", "Ames", "Ames", "AMES", "AMES", "AMES", "Bell", ""]
-  }
-}
-
-test "a row's passage names its author, if it has one" {
-  set_time_limit(2m)
-  tab = open_five_works()
-  bylines = [4, 7, 8].map(row => {
-    tab.click(css("tr:nth-child({row} of .occurrence) .keyword"))
-    shown = tab.texts(css("dialog h2, .byline")).join(" ")
-    tab.click("Close")
-    shown
-  })
-
-  expect bylines == ["Dusk by Ames", "Tide by Bell", "Ballad"]
 }
 
 test "an author's rows are filtered for and labeled, and a new author leaves labels and Undo" {

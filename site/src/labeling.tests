@@ -22,25 +22,6 @@ test "labels stay with their occurrences through sorts, groups, searches and a r
   expect tab.is_visible("5 of 7 rows labeled")
 }
 
-// This is what's in people's browsers, so it has to go on meaning the same.
-test "labels that an earlier version saved are still on their words" {
-  tab = open_tab("/")
-  text = `{"title":"Own","body":"\ufeffÉ\r\n“Candle” 水 'candle","order":1}`
-  entries = [
-    `"10@own":{"sense":"quoted","note":""}`,
-    `"25@own":{"sense":"last","note":""}`,
-    `"1405@sample-1-marsh.txt":{"sense":"saved","note":"thrift"}`,
-    `"723@sample-6-letters.txt":{"sense":"chapel","note":""}`,
-  ]
-  tab.store_file("texts/own", text.bytes)
-  tab.store(:unsent, "labels", `{"labels":{` + entries.join(",") + `}}`)
-  tab.reload()
-  find_word(tab, "candle")
-  tab.click("Group by nothing")
-  expect senses_shown(tab) == ["quoted", "last", "", "saved", "", "", "chapel"]
-  expect tab.value(note_in(4)) == "thrift"
-}
-
 test "a row stays put until its note is written, and then joins its group" {
   tab = open_candles()
   tab.click("Group by sense")
@@ -151,23 +132,6 @@ test "Escape closes a tooltip or the suggestions first, and then takes the typin
   expect (tab.value(sense_in(2)), tab.value(note_in(2))) == ("", "odd")
 }
 
-test "what's typed just before a reload is kept, with no pause" {
-  tab = open_candles()
-  field = each(sense_in(2), note_in(2))
-  tab.type(field, "wax")
-  tab.reload()
-  tab.click("Group by nothing")
-  expect tab.value(field) == "wax"
-}
-
-// A phone may end a hidden tab without a word.
-test "what's typed just before the tab is closed or hidden is kept" {
-  tab = open_candles()
-  tab.type(sense_in(2), "wax")
-  if each(true, false) { tab.close() } else { tab.hide() }
-  expect senses_shown(open_candles()) == ["", "wax", "", "", ""]
-}
-
 test "Escape takes back typing that was saved, even after another tab's edit" {
   (first, second) = (open_candles(), open_candles())
   give_senses(first, ["wax"])
@@ -179,58 +143,6 @@ test "Escape takes back typing that was saved, even after another tab's edit" {
   first.press("escape")
   expect senses_shown(first) == ["wax", "", "c", "", ""]
   expect senses_shown(second) == ["wax", "", "c", "", ""]
-}
-
-test "undo and redo work from the keys and the buttons" {
-  tab = open_candles()
-  expect tab.is_disabled("Undo")
-  give_senses(tab, ["a", "b"])
-  tab.press("ctrl+z")
-  expect senses_shown(tab)[..2] == ["a", ""]
-  tab.click("Undo")
-  expect senses_shown(tab)[..2] == ["", ""] and tab.is_disabled("Undo")
-  tab.click("Redo")
-  tab.press("ctrl+shift+z")
-  expect senses_shown(tab)[..2] == ["a", "b"]
-}
-
-test "two tabs that label at the same time keep each other's work" {
-  (first, second) = (open_candles(), open_candles())
-  give_senses(first, ["a"])
-  first.type(sense_in(2), "b")
-  second.type(sense_in(3), "c")
-  second.press("enter")
-  first.press("enter")
-  expect senses_shown(first) == ["a", "b", "c", "", ""]
-  first.click("Undo")
-  expect senses_shown(second) == ["a", "", "c", "", ""] and first.is_disabled("Undo")
-}
-
-test "a tab that slept through another's edit doesn't save over it" {
-  tab = open_candles()
-  tab.type(sense_in(1), "a")
-  other = `{"labels":{"723@sample-6-letters.txt":{"sense":"chapel","note":""}}}`
-  tab.store(:unsent, "labels", other, is_heard: false)
-  ending = each("enter", "escape", "pause", "reload")
-  match ending {
-    "pause" => wait(1s)
-    "reload" => tab.reload()
-    else => tab.press(ending)
-  }
-
-  own = if ending == "escape" { "" } else { "a" }
-  expect senses_shown(open_candles()) == [own, "", "", "", "chapel"]
-}
-
-test "a label that can't be saved is reported, and is saved with the next one" {
-  tab = open_candles()
-  tab.set_storage_full(true)
-  give_senses(tab, ["a"])
-  expect tab.has_text(role(:alert), "couldn't be saved")
-  tab.set_storage_full(false)
-  tab.type(sense_in(2), "b")
-  tab.press("enter")
-  expect senses_shown(open_candles()) == ["a", "b", "", "", ""]
 }
 
 test "a sense isn't lost when its row is scrolled away while it's being typed" {

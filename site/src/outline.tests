@@ -136,3 +136,9 @@ test "with 61 texts, two share the last bar, and the arithmetic has each once on
   expect pages.map(page => page.size) == [25, 25, 11] and pages[0][0] == "Work 61"
   expect pages.flat_map(page => page).sorted() == titles.sorted()
 }
+
+test "one text alone has no second rate" {
+  tab = open_tab("/")
+  add_texts(tab, [("Ames", "Light")])
+  expect tab.texts(css(".rates b")) == ["1000.00", "—"] and tab.is_visible("No other text")
+}

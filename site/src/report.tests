@@ -1,5 +1,5 @@
 import test_tabs { BrowserTab, open_tab }
-import ./helpers { add_texts, copied_cells, filter_by, give_senses, note_in }
+import ./helpers { add_texts, copied_cells, filter_by, give_senses, note_in, open_five_works }
 
 with test_tabs
 
@@ -44,4 +44,28 @@ test "a download has every row, even those that are hidden" {
   sheet = csv.rows(tab.downloads()[0].text(), ',')
   expect sheet.size == 4 and sheet[1][4] == ", more light"
   expect sheet[3] == ["Bell", "3", "A very", "light", "load indeed", "weight", ""]
+}
+
+test "the sheet of headings names the author left out, and has a column for each" {
+  set_time_limit(2m)
+  tab = open_five_works()
+  tab.click("Copy out")
+  tab.click("Copy 1 heading, with rates")
+  expect copied_cells(tab) == [
+    "Group|Hits|Words|Per 1,000|Author left out|Hits without it|Words without it|"
+      + "Per 1,000 without it|Verdict|Hits in Ames|Hits in Bell|Hits in Ballad (no author)",
+    "No sense yet|8|50|160.00|Ames|2|25|80.00|Leans on one author|6|1|1",
+  ]
+}
+
+test "the sheet of rows ends with each text's own spelling, under either choice" {
+  set_time_limit(2m)
+  tab = open_five_works()
+  for unit in contributors.Unit.all {
+    tab.click("Leave out {unit.noun}")
+    tab.click("Copy out")
+    tab.click("Copy 8 visible rows")
+    expect copied_cells(tab).map(line => line.split('|').list()[7..].join("|"))
+      == ["Author", "Ames", "Ames", "Ames", "AMES", "AMES", "AMES", "Bell", ""]
+  }
 }

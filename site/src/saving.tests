@@ -1,6 +1,6 @@
 // Nothing that's typed is lost, whatever other tabs and the browser's storage do.
 import random
-import test_tabs { css, open_tab, wait }
+import test_tabs { css, open_tab, role, wait }
 import ./helpers {
   add_texts, find_word, give_senses, note_in, open_candles, sense_in, senses_shown,
 }
@@ -125,4 +125,98 @@ test "saved work that can't be read is reported, with or without rows, and isn't
   tab.reload()
   expect tab.has_text(css("main [role=alert]"), "saved {kind} couldn’t be read")
   expect (tab.stored_file("texts/a")?.text() else tab.stored(:unsent, "labels") else "") == damaged
+}
+
+test "a saved text that can't be read isn't left out in silence" {
+  tab = open_tab("/")
+  add_texts(tab, [("Ames", "light a")])
+  tab.store_file("texts/b", `{"title":"Bell","bo`.bytes)
+  tab.reload()
+  expect tab.texts(css("main [role=alert]"))
+    == ["Some of your saved texts couldn’t be read, so they aren’t counted. Try reloading."]
+}
+
+test "samples that come back after a failed save are called invented" {
+  tab = open_tab("/")
+  tab.set_storage_full(true)
+  add_texts(tab, [("Ames", "light a")])
+  tab.set_storage_full(false)
+  add_texts(tab, [("Bell", "light b")])
+  tab.reload()
+  expect tab.has_text(css(".summary"), "from 10 texts, 8 of them invented.")
+}
+
+// This is what's in people's browsers, so it has to go on meaning the same.
+test "labels that an earlier version saved are still on their words" {
+  tab = open_tab("/")
+  text = `{"title":"Own","body":"\ufeffÉ\r\n“Candle” 水 'candle","order":1}`
+  entries = [
+    `"10@own":{"sense":"quoted","note":""}`,
+    `"25@own":{"sense":"last","note":""}`,
+    `"1405@sample-1-marsh.txt":{"sense":"saved","note":"thrift"}`,
+    `"723@sample-6-letters.txt":{"sense":"chapel","note":""}`,
+  ]
+  tab.store_file("texts/own", text.bytes)
+  tab.store(:unsent, "labels", `{"labels":{` + entries.join(",") + `}}`)
+  tab.reload()
+  find_word(tab, "candle")
+  tab.click("Group by nothing")
+  expect senses_shown(tab) == ["quoted", "last", "", "saved", "", "", "chapel"]
+  expect tab.value(note_in(4)) == "thrift"
+}
+
+test "what's typed just before a reload is kept, with no pause" {
+  tab = open_candles()
+  field = each(sense_in(2), note_in(2))
+  tab.type(field, "wax")
+  tab.reload()
+  tab.click("Group by nothing")
+  expect tab.value(field) == "wax"
+}
+
+// A phone may end a hidden tab without a word.
+test "what's typed just before the tab is closed or hidden is kept" {
+  tab = open_candles()
+  tab.type(sense_in(2), "wax")
+  if each(true, false) { tab.close() } else { tab.hide() }
+  expect senses_shown(open_candles()) == ["", "wax", "", "", ""]
+}
+
+test "two tabs that label at the same time keep each other's work" {
+  (first, second) = (open_candles(), open_candles())
+  give_senses(first, ["a"])
+  first.type(sense_in(2), "b")
+  second.type(sense_in(3), "c")
+  second.press("enter")
+  first.press("enter")
+  expect senses_shown(first) == ["a", "b", "c", "", ""]
+  first.click("Undo")
+  expect senses_shown(second) == ["a", "", "c", "", ""] and first.is_disabled("Undo")
+}
+
+test "a tab that slept through another's edit doesn't save over it" {
+  tab = open_candles()
+  tab.type(sense_in(1), "a")
+  other = `{"labels":{"723@sample-6-letters.txt":{"sense":"chapel","note":""}}}`
+  tab.store(:unsent, "labels", other, is_heard: false)
+  ending = each("enter", "escape", "pause", "reload")
+  match ending {
+    "pause" => wait(1s)
+    "reload" => tab.reload()
+    else => tab.press(ending)
+  }
+
+  own = if ending == "escape" { "" } else { "a" }
+  expect senses_shown(open_candles()) == [own, "", "", "", "chapel"]
+}
+
+test "a label that can't be saved is reported, and is saved with the next one" {
+  tab = open_candles()
+  tab.set_storage_full(true)
+  give_senses(tab, ["a"])
+  expect tab.has_text(role(:alert), "couldn't be saved")
+  tab.set_storage_full(false)
+  tab.type(sense_in(2), "b")
+  tab.press("enter")
+  expect senses_shown(open_candles()) == ["a", "b", "", "", ""]
 }

@@ -1,8 +1,8 @@
 // The browser has one history for all of a page's fields, which only a real one shows.
 import test_tabs { BrowserTab, css, role }
 import ./helpers {
-  bar_field, enter, filter_by, find_word, note_at, open_works, sense_at, sense_in, senses_shown,
-  three_works,
+  bar_field, enter, filter_by, find_word, give_senses, note_at, open_candles, open_works, sense_at,
+  sense_in, senses_shown, three_works,
 }
 
 with test_tabs
@@ -320,4 +320,17 @@ test "the keys go through a row's sense and note in the order that they were typ
     tab.press(key)
     expect [tab.value(sense_at(4)), tab.value(note_at(4))] == expected and news(tab) == ""
   }
+}
+
+test "undo and redo work from the keys and the buttons" {
+  tab = open_candles()
+  expect tab.is_disabled("Undo")
+  give_senses(tab, ["a", "b"])
+  tab.press("ctrl+z")
+  expect senses_shown(tab)[..2] == ["a", ""]
+  tab.click("Undo")
+  expect senses_shown(tab)[..2] == ["", ""] and tab.is_disabled("Undo")
+  tab.click("Redo")
+  tab.press("ctrl+shift+z")
+  expect senses_shown(tab)[..2] == ["a", "b"]
 }
