@@ -84,29 +84,26 @@ test "the masthead's buttons are in one line, and Back up and Restore always hav
   }
 }
 
-test "an English line that starts with a Hebrew word reads from the left" {
-  tab = open_tab("/")
-  add_texts(tab, [("Gloss", "אור means light in the first chapter")])
-  expect tab.bounding_box(css(".before")).x < tab.bounding_box(css(".after")).x
-}
-
 test "each line and passage runs the way of most of its letters, with its word in the middle" {
   tab = open_tab("/")
   add_texts(tab, [
     ("Hebrew", "ויאמר אלהים יהי אור ויהי ערב"),
     ("Arabic", "Q 24 الله نور السماوات والأرض"),
     ("English", "and there was light upon the waters"),
-    ("Gloss", "אור is the word in the first chapter"),
+    ("Gloss", "אור means light in the first chapter"),
   ])
 
+  // The gloss has two rows: one for its Hebrew word, and one whose line starts with that word.
   find_word(tab, "אור, نور, light")
-  directions = ["rtl", "rtl", "ltr", "ltr"]
+  directions = ["rtl", "rtl", "ltr", "ltr", "ltr"]
   for width in [390, 1280] {
     tab.resize(width, 800)
     (before, boxes) = (tab.bounding_boxes(css(".before")), tab.bounding_boxes(css(".keyword")))
+    after = tab.bounding_boxes(css(".after"))
     for row, direction in directions {
       expect (boxes[row].x + boxes[row].width / 2.0 - F64(width) / 2.0).abs() < 10.0
       expect (before[row].x > boxes[row].x) == (direction == "rtl")
+      expect (before[row].x < after[row].x) == (direction == "ltr")
     }
   }
 
