@@ -2,8 +2,6 @@
 // Backs up and restores 112 texts of 150,000 words, or as many as its argument says. That takes
 // minutes, so the gate leaves it out: stet build && SITE=site/tmp/site slow/large_backup.mjs
 import assert from "node:assert/strict";
-import { writeFileSync } from "node:fs";
-import { join } from "node:path";
 import { drawing, limits, test, timed } from "../test/chromium.mjs";
 
 Object.assign(limits, { waitMs: 600_000, runMs: 1_800_000 });
@@ -15,15 +13,13 @@ const senses = [[1, "first"], [count, "last"]];
 const common = "The of and to a in I that was he it her with don’t café morning".split(" ");
 
 // Each begins with its one "light". Half of its other words are common ones.
-function writeNovel(folder, number) {
+function makeNovel(number) {
   const below = drawing(number);
   const words = Array.from({ length: length - 1 }, (_, at) => {
     const word = below(2) ? common[below(common.length)] : `word${below(20_000).toString(36)}`;
     return word + (at % 12 === 11 ? ".\n" : " ");
   });
-  const file = join(folder, `Novel ${number}.txt`);
-  writeFileSync(file, `light ${words.join("")}`);
-  return file;
+  return [`Novel ${number}.txt`, `light ${words.join("")}`];
 }
 
 // Only the rows in sight are drawn.
@@ -58,11 +54,10 @@ let backup;
 await test("a large collection is backed up, and asked about before a restore", async (tab) => {
   await tab.see("119 occurrences");
   const samples = await backUp(tab);
-  const files = Array.from({ length: count }, (_, at) => writeNovel(tab.folder, at + 1));
+  const novels = Array.from({ length: count }, (_, at) => makeNovel(at + 1));
   await timed("add the texts", async () => {
-    await tab.click("Your texts");
-    await tab.see("Add a text");
-    await tab.chooseFiles("dialog", files);
+    await tab.openTexts();
+    await tab.openFiles(novels);
     await tab.click("Close");
     await tab.see(summary);
   });

@@ -145,6 +145,25 @@ class Tab {
     await this.send("DOM.setFileInputFiles", { files, objectId: result.objectId });
   }
 
+  async openTexts() {
+    await this.click("Your texts");
+    await this.see("Add a text");
+  }
+
+  // "Your texts" has to be open. Each file is a name and its contents.
+  async openFiles(files) {
+    for (const [name, contents] of files) writeFileSync(join(this.folder, name), contents);
+    await this.chooseFiles("dialog", files.map(([name]) => join(this.folder, name)));
+  }
+
+  // Each text is a title and a body. The dialog is closed once its list says `total`.
+  async addTexts(texts, total) {
+    await this.openTexts();
+    await this.openFiles(texts.map(({ title, body }) => [`${title}.txt`, body]));
+    await this.see(total);
+    await this.click("Close");
+  }
+
   async takeDownload(name) {
     const file = join(this.folder, name);
     await until(name, () => existsSync(file) && readFileSync(file).length > 0);
@@ -177,7 +196,7 @@ class Tab {
 }
 
 // Calls `use` with a tab that shows the site. The profile and the downloads go in `folder`.
-export async function withTab(site, folder, use) {
+async function withTab(site, folder, use) {
   const server = await serve(site);
   let tab;
   const browser = launch(folder, ({ method }) => {
@@ -212,6 +231,13 @@ export async function test(name, steps) {
     rmSync(folder, { recursive: true, force: true, maxRetries: 10 });
   }
 }
+
+// A backup's text, with its fields in the order that Back up writes them.
+export function backupOf({ texts = [], set_aside = [], labels = {} }) {
+  return JSON.stringify({ concordance_backup: { texts, set_aside, labels } });
+}
+
+export const workIn = (backup) => JSON.parse(backup).concordance_backup;
 
 // Returns a function that draws a number below its limit. A seed always gives the same ones.
 export function drawing(seed) {

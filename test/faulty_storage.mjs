@@ -1,7 +1,7 @@
 #!/usr/bin/env node
 // Breaks the browser's storage under the built page, in ways that a page test can't.
 import assert from "node:assert/strict";
-import { test } from "./chromium.mjs";
+import { backupOf, test } from "./chromium.mjs";
 
 // The faults run in the page. Its texts are in IndexedDB, and its labels and ticks in localStorage.
 function refuseToReadTexts() {
@@ -43,7 +43,6 @@ function restoreMeanwhile() {
   };
 }
 
-const backupOf = (work) => JSON.stringify({ concordance_backup: work });
 const ames = { id: "a", title: "Ames", body: "The light of day." };
 
 // These differ in their texts, their authors, their ticks and their labels, so any mixture is neither.
@@ -124,5 +123,5 @@ await test("a restore gives way to one that another tab finishes first", async (
   await tab.run(restoreMeanwhile);
   await tab.restore(restored);
   await tab.see("wasn’t restored");
-  assert.equal(await backUpAfterReload(tab), backupOf({ texts: [], set_aside: [], labels: {} }));
+  assert.equal(await backUpAfterReload(tab), backupOf({}));
 });

@@ -1,8 +1,6 @@
 #!/usr/bin/env node
 // Undoes from the browser's menu, and after an input method, which a page test can't.
 import assert from "node:assert/strict";
-import { writeFileSync } from "node:fs";
-import { join } from "node:path";
 import { setTimeout as sleep } from "node:timers/promises";
 import { test } from "./chromium.mjs";
 
@@ -11,13 +9,8 @@ const note = "Note for word 4 of Dusk";
 const bar = "Sense for many rows";
 
 async function begin(tab) {
-  const file = join(tab.folder, "Dusk.txt");
-  writeFileSync(file, "The light fails, light by light.");
-  await tab.click("Your texts");
-  await tab.see("Add a text");
-  await tab.chooseFiles("dialog", [file]);
-  await tab.see("1 text, 6 words");
-  await tab.click("Close");
+  const dusk = { title: "Dusk", body: "The light fails, light by light." };
+  await tab.addTexts([dusk], "1 text, 6 words");
   await tab.type(first, "glow");
   await tab.focus(bar);
   await tab.see("1 of 3 rows labeled");

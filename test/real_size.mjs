@@ -2,10 +2,7 @@
 // Takes a thesis's worth of work through the built page, a reload, a restore and a trim: 60 texts, a
 // million words and a thousand labeled rows. What it expects is noted down as the texts are made up.
 import assert from "node:assert/strict";
-import { mkdtempSync, rmSync, writeFileSync } from "node:fs";
-import { tmpdir } from "node:os";
-import { join } from "node:path";
-import { timed, withTab } from "./chromium.mjs";
+import { test, timed, workIn } from "./chromium.mjs";
 
 // Letters of two, three and four bytes would show up an offset that's counted in other units.
 const stems = ["reed", "café", "don’t", "свет", "λόγος", "水", "𐌰𐌱", "tide", "marsh", "eel"];
@@ -106,7 +103,7 @@ function lookOfPlaceholder(selector) {
 
 // Texts 1 to 20 are one author's, under two spellings, and the next 20 are another's.
 async function giveAuthors(tab) {
-  await tab.click("Your texts");
+  await tab.openTexts();
   for (let number = 1; number <= 40; number++) {
     const author = number > 20 ? "Bell" : number % 2 ? "Ames" : "AMES";
     await tab.type(`Author of Text ${number}`, author);
@@ -131,14 +128,10 @@ async function checkAuthors(tab) {
   await tab.click("Leave out text");
 }
 
-async function work(tab, files) {
+async function work(tab) {
   await timed("add the texts", async () => {
     await tab.see("119 occurrences");
-    await tab.click("Your texts");
-    await tab.see("Add a text");
-    await tab.chooseFiles("dialog", files);
-    await tab.see("60 texts, 1,000,000 words");
-    await tab.click("Close");
+    await tab.addTexts(texts, "60 texts, 1,000,000 words");
   });
   await timed("find 1,200 rows", () => find(tab, "lamp", "1,200"));
   await timed("label 1,000 of them", async () => {
@@ -223,24 +216,17 @@ async function trim(tab) {
   await checkRows(tab, [...left, ...lamps.slice(138)]);
 }
 
-const folder = mkdtempSync(join(tmpdir(), "concordance-"));
-try {
-  const files = texts.map((text) => join(folder, `${text.title}.txt`));
-  texts.forEach((text, number) => writeFileSync(files[number], text.body));
-  let backup;
-  await withTab(process.env.SITE, folder, async (tab) => {
-    await tab.runInEveryLoad(shrinkMaps);
-    await work(tab, files);
-    await timed("back up", async () => (backup = await tab.backUp()));
-  });
-  const kept = JSON.parse(backup).concordance_backup.texts;
+let backup;
+await test("a million words are added, labeled, reopened and backed up", async (tab) => {
+  await tab.runInEveryLoad(shrinkMaps);
+  await work(tab);
+  await timed("back up", async () => (backup = await tab.backUp()));
+  const kept = workIn(backup).texts;
   assert.ok(texts.every((text, at) => kept[at].body === text.body), "a text isn't kept exactly");
-  const elsewhere = mkdtempSync(join(folder, "elsewhere-"));
-  await withTab(process.env.SITE, elsewhere, async (tab) => {
-    await tab.runInEveryLoad(shrinkMaps);
-    await restore(tab, backup);
-    await trim(tab);
-  });
-} finally {
-  rmSync(folder, { recursive: true, force: true, maxRetries: 10 });
-}
+});
+
+await test("a fresh browser restores them, and trims one", async (tab) => {
+  await tab.runInEveryLoad(shrinkMaps);
+  await restore(tab, backup);
+  await trim(tab);
+});

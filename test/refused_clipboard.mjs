@@ -1,17 +1,16 @@
 #!/usr/bin/env node
 // Has the browser refuse to write to the clipboard, which a page test can't.
 import assert from "node:assert/strict";
-import { writeFileSync } from "node:fs";
-import { join } from "node:path";
 import { test } from "./chromium.mjs";
 
-const texts = {
-  Dawn:
-    "Scanned in poor light by a volunteer. Morning light fell on the light boat, and light winds " +
-    "rose. Copy this light edition freely.",
-  Dusk: "The light fails, light by light, and we go home.",
-  Tide: "A light boat came in on the tide, and the men drew it up again.",
-};
+const dawn =
+  "Scanned in poor light by a volunteer. Morning light fell on the light boat, and light winds " +
+  "rose. Copy this light edition freely.";
+const texts = [
+  { title: "Dawn", body: dawn },
+  { title: "Dusk", body: "The light fails, light by light, and we go home." },
+  { title: "Tide", body: "A light boat came in on the tide, and the men drew it up again." },
+];
 
 // This runs in the page.
 function refuseToCopy() {
@@ -22,15 +21,7 @@ function refuseToCopy() {
 
 await test("rows that the browser won't copy aren't said to be copied", async (tab) => {
   await tab.reloadAfter(refuseToCopy);
-  await tab.click("Your texts");
-  await tab.see("Add a text");
-  const files = Object.entries(texts).map(([title, body]) => {
-    writeFileSync(join(tab.folder, `${title}.txt`), body);
-    return join(tab.folder, `${title}.txt`);
-  });
-  await tab.chooseFiles("dialog", files);
-  await tab.see("3 texts, 48 words");
-  await tab.click("Close");
+  await tab.addTexts(texts, "3 texts, 48 words");
   await tab.click("Copy out");
   await tab.click("Copy 9 visible rows");
   await tab.see("This browser wouldn’t copy that. Try a download instead.");

@@ -1,8 +1,6 @@
 #!/usr/bin/env node
 // Acts on the built page while it's still adding files, which a page test can't.
 import assert from "node:assert/strict";
-import { writeFileSync } from "node:fs";
-import { join } from "node:path";
 import { setTimeout as sleep } from "node:timers/promises";
 import { drawing, test } from "./chromium.mjs";
 
@@ -28,18 +26,7 @@ const allowReads = (tab, count) => tab.run((it) => void allowReads(it), count);
 async function begin(tab) {
   await tab.reloadAfter(holdReads);
   await tab.see("119 occurrences");
-  await openDialog(tab);
-}
-
-async function openDialog(tab) {
-  await tab.click("Your texts");
-  await tab.see("Add a text");
-}
-
-// Each is a name and its contents.
-async function openFiles(tab, files) {
-  for (const [name, contents] of files) writeFileSync(join(tab.folder, name), contents);
-  await tab.chooseFiles("dialog", files.map(([name]) => join(tab.folder, name)));
+  await tab.openTexts();
 }
 
 function longFiles(count, refused) {
@@ -51,7 +38,7 @@ function longFiles(count, refused) {
 
 await test("a file that's refused after the dialog is closed is named", async (tab) => {
   await begin(tab);
-  await openFiles(tab, longFiles(60, 51));
+  await tab.openFiles(longFiles(60, 51));
   await allowReads(tab, 10);
   await tab.see("10 texts, 160,000 words");
   await tab.click("Close");
@@ -62,10 +49,10 @@ await test("a file that's refused after the dialog is closed is named", async (t
 
 await test("it's still named when files that were waiting have had their turn", async (tab) => {
   await begin(tab);
-  await openFiles(tab, longFiles(59, 59));
+  await tab.openFiles(longFiles(59, 59));
   await allowReads(tab, 10);
   await tab.see("10 texts, 160,000 words");
-  await openFiles(tab, [["more.txt", "one more light"]]);
+  await tab.openFiles([["more.txt", "one more light"]]);
   await allowReads(tab, 50);
   await tab.see("59 texts, 928,003 words");
   assert.deepEqual(await tab.texts("form [role=alert]"), [`59.txt ${notUtf8}`]);
@@ -86,7 +73,7 @@ async function takeDrawnSteps(tab, below) {
   let [texts, serial, unread, isOpen] = [1, 0, 0, true];
   for (let step = 0; step < 24; step++) {
     const move = ["open files", "read one", "read one", "paste", "close"][below(5)];
-    if (move !== "read one" && !isOpen) await openDialog(tab);
+    if (move !== "read one" && !isOpen) await tab.openTexts();
     if (move !== "read one") isOpen = move !== "close";
     if (move === "close") await tab.click("Close");
     if (move === "read one" && unread > 0) {
@@ -108,21 +95,21 @@ async function takeDrawnSteps(tab, below) {
         return [name, contents];
       });
       unread += files.length;
-      await openFiles(tab, files);
+      await tab.openFiles(files);
     }
   }
-  if (!isOpen) await openDialog(tab);
+  if (!isOpen) await tab.openTexts();
   return { refusals, texts };
 }
 
 for (const seed of [1, 2, 3, 4]) {
   await test(`every file is added or named, through drawn steps (${seed})`, async (tab) => {
     await begin(tab);
-    await openFiles(tab, [["first.txt", "The first light"]]);
+    await tab.openFiles([["first.txt", "The first light"]]);
     await allowReads(tab, 1);
     await tab.see("1 text, 3 words");
     const { refusals, texts } = await takeDrawnSteps(tab, drawing(seed));
-    await openFiles(tab, [["last.txt", "The last light"]]);
+    await tab.openFiles([["last.txt", "The last light"]]);
     await allowReads(tab, 1000);
     await tab.focus("Include last");
     assert.deepEqual(await tab.texts("form [role=alert]"), refusals);

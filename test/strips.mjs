@@ -2,7 +2,7 @@
 // Reads strips back from pictures of the built page, since a bar can be there and not show.
 import assert from "node:assert/strict";
 import { readdirSync } from "node:fs";
-import { drawing, test } from "./chromium.mjs";
+import { backupOf, drawing, test } from "./chromium.mjs";
 
 const samples = readdirSync(new URL("../site/src/samples", import.meta.url));
 
@@ -10,7 +10,7 @@ const samples = readdirSync(new URL("../site/src/samples", import.meta.url));
 async function load(tab, texts, labels = {}) {
   const set_aside = samples.map((name) => `sample-${name}`);
   await tab.see("occurrences in");
-  await tab.restore(JSON.stringify({ concordance_backup: { texts, set_aside, labels } }));
+  await tab.restore(backupOf({ texts, set_aside, labels }));
   await tab.see("Restored");
   await tab.click("Headings only");
 }
