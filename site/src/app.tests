@@ -1,7 +1,36 @@
 import test_tabs { css, open_tab }
-import ./helpers { add_texts, find_word, keywords }
+import ./helpers {
+  add_texts, bar_field, copied_cells, enter, find_word, headings, keywords, open_works, sense_at,
+}
 
 with test_tabs
+
+test "the example in README.md runs as it's shown" {
+  set_time_limit(2m)
+  tab = open_works([
+    ("Dawn", "Ames", "Light on light, and the light of a new day."),
+    ("Dusk", "Ames", "The light fails, light by light, and we go home."),
+    ("Tide", "Bell", "A light boat came in on the tide, and the men drew it up again."),
+  ])
+
+  tab.type(bar_field, "glow")
+  tab.click("Label 7 visible rows")
+  enter(tab, sense_at(2, title: "Tide"), "weight")
+  expect headings(tab)[0] == "6, in 1 of 2 authors, 171.43, 0.00 without Ames, Mostly one author"
+  tab.click("Mostly one author")
+  expect tab.texts(css(".sum")) == ["6 hits in 35 words", "0 hits in 15 words"]
+  for button in ["Close", "Leave out text", "Copy out", "Copy 2 headings, with rates"] {
+    tab.click(button)
+  }
+
+  expect headings(tab)[0] == "6, in 2 of 3 texts, 171.43, 120.00 without Dawn, No text dominates"
+  expect copied_cells(tab) == [
+    "Group|Hits|Words|Per 1,000|Text left out|Hits without it|Words without it|"
+      + "Per 1,000 without it|Verdict|Hits in Dawn|Hits in Dusk|Hits in Tide",
+    "glow|6|35|171.43|Dawn|3|25|120.00|No text dominates|3|3|0",
+    "weight|1|35|28.57|Tide|0|20|0.00|Too few to judge|0|0|1",
+  ]
+}
 
 test "a search gives a row for each occurrence, with its text and its context" {
   tab = open_tab("/")
